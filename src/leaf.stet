@@ -1,0 +1,176 @@
+// An array hash: a hash table from word endings to counts, with no pointer or header for an entry.
+//
+// A bucket is a run of bytes that holds its entries back to back, and an entry is
+//
+//     the ending's length (a varint) | its letters (a byte each) | its count (a varint)
+//
+// All of a leaf's buckets lie in one list, the arena, each on a whole number of blocks. A bucket
+// that outgrows its blocks moves to the arena's free end. When that runs out, the buckets are
+// packed into a new arena, which closes the gaps that they left.
+import ./varint
+
+pub type Count = Int where it >= 1
+
+const block_size = 16
+
+// The number of buckets doubles when they hold more than this many entries on average.
+const max_load = 8
+
+// Its bytes begin at block number `block` of the arena.
+type Bucket { block: u32 = 0, size: u32 = 0 }
+
+pub type Leaf {
+  buckets: List<Bucket>,  // Their number is a power of two.
+  arena: List<u8> = [],
+  free_from: Size = 0,          // No bucket lies at or after this byte.
+  pub readonly size: Size = 0,  // the number of different endings
+}
+
+// Where an entry's parts are in the arena.
+type Entry { letters_at: Int, count_at: Int, count: Count }
+
+pub fn Leaf.new() -> Leaf { Leaf { buckets: [Bucket {}] } }
+
+// Adds to the ending's count.
+pub fn Leaf.add(edit self, ending: [u8], count: Count) {
+  slot = slot_of(ending, @buckets.size)
+  bucket = @buckets[slot]
+  var at = bucket.start()
+  while at < bucket.end() {
+    entry_at = at
+    entry = read_entry(@arena, edit at)
+    if @letters(entry) != ending { continue }
+
+    total = entry.count + count
+    if varint.size_of(total) == at - entry.count_at {
+      var count_at = entry.count_at
+      varint.write(edit @arena, edit count_at, total)
+    } else {
+      // The count needs another byte, so the entry is taken out and put back at the bucket's end.
+      @arena.copy_items(at, entry_at, bucket.end() - at)
+      @buckets[slot].size -= u32(at - entry_at)
+      @append(slot, ending, total)
+    }
+
+    return
+  }
+
+  @append(slot, ending, count)
+  @size += 1
+  if @size > max_load * @buckets.size { @double_buckets() }
+}
+
+// Visits each ending with its count, in no useful order.
+pub inline fn Leaf.each(self, visit: fn([u8], Count)) {
+  @each_entry(entry => visit(@letters(entry), entry.count))
+}
+
+inline fn Leaf.each_entry(self, visit: fn(Entry)) {
+  for bucket in @buckets {
+    var at = bucket.start()
+    while at < bucket.end() { visit(read_entry(@arena, edit at)) }
+  }
+}
+
+inline fn Leaf.letters(self, entry: Entry) -> [u8] { @arena[entry.letters_at..entry.count_at] }
+
+// Puts an entry at the end of a bucket that doesn't have its ending.
+fn Leaf.append(edit self, slot: Int, ending: [u8], count: Count) {
+  old_size = Int(@buckets[slot].size)
+  new_size = old_size + entry_size(ending, count)
+  if new_size > room_for(old_size) { @move_bucket(slot, room_for(new_size)) }
+  @buckets[slot].write_entry(edit @arena, ending, count)
+}
+
+// Moves a bucket to the free end of the arena, and gives it `room` bytes there.
+fn Leaf.move_bucket(edit self, slot: Int, room: Int) {
+  if @free_from + room > @arena.size { @repack(room) }
+  edit bucket = @buckets[slot]
+  @arena.copy_items(bucket.start(), @free_from, Int(bucket.size))
+  bucket.block = u32(@free_from / block_size)
+  @free_from += room
+}
+
+// Packs the buckets into a new arena that has at least `wanted` bytes free.
+fn Leaf.repack(edit self, wanted: Int) {
+  var arena = new_arena(@buckets, wanted), at = 0
+  for edit bucket in @buckets {
+    arena[at..at + bucket.size].copy_from(@arena[bucket.start()..bucket.end()])
+    bucket.block = u32(at / block_size)
+    at += room_for(bucket.size)
+  }
+
+  @arena = arena
+  @free_from = at
+}
+
+// Measures the new buckets first, so that none of them has to move while they're filled.
+fn Leaf.double_buckets(edit self) {
+  var buckets = List.filled(2 * @buckets.size, Bucket {})
+  @each((ending, count) => {
+    buckets[slot_of(ending, buckets.size)].size += u32(entry_size(ending, count))
+  })
+
+  var arena = new_arena(buckets, 0), at = 0
+  for edit bucket in buckets {
+    room = room_for(bucket.size)
+    bucket = Bucket { block: u32(at / block_size) }
+    at += room
+  }
+
+  @each((ending, count) => {
+    buckets[slot_of(ending, buckets.size)].write_entry(edit arena, ending, count)
+  })
+
+  self = Leaf { buckets, arena, free_from: at, size: @size }
+}
+
+// Half as much again is left free. Less would save memory, and more would save repacking.
+fn new_arena(buckets: [Bucket], wanted: Int) -> List<u8> {
+  used = buckets.sum(bucket => room_for(bucket.size))
+  List.filled(used + used / 2 + wanted, u8(0))
+}
+
+inline fn room_for(size: Int) -> Int { size.round_up(block_size) }
+
+inline fn Bucket.start(self) -> Int { Int(@block) * block_size }
+inline fn Bucket.end(self) -> Int { @start() + @size }
+
+// The bucket has to have room for the entry.
+inline fn Bucket.write_entry(edit self, edit arena: [u8], ending: [u8], count: Count) {
+  var at = @end()
+  varint.write(edit arena, edit at, ending.size)
+  arena[at..at + ending.size].copy_from(ending)
+  at += ending.size
+  varint.write(edit arena, edit at, count)
+  @size = u32(at - @start())
+}
+
+// Reads the entry at `at`, and moves `at` past it.
+inline fn read_entry(arena: [u8], edit at: Int) -> Entry {
+  length = varint.read(arena, edit at)
+  letters_at = at
+  at += length
+  Entry { letters_at, count_at: letters_at + length, count: varint.read(arena, edit at) }
+}
+
+inline fn entry_size(ending: [u8], count: Count) -> Int {
+  varint.size_of(ending.size) + ending.size + varint.size_of(count)
+}
+
+// Hashes eight letters at a time. Endings mostly differ in their last few letters, so each step
+// folds the high half of a product into the low half, where the mask looks.
+inline fn slot_of(ending: [u8], bucket_count: Int) -> Int {
+  var hash = u64(ending.size), at = 0
+  while at + 8 < ending.size {
+    hash = mix(hash ^ ending.load_le64(at))
+    at += 8
+  }
+
+  Int(mix(mix(hash ^ ending[at..].load_le64_padded())) & u64(bucket_count - 1))
+}
+
+inline fn mix(bits: u64) -> u64 {
+  factor = u64(0x9e37_79b9_7f4a_7c15)  // 2^64 over the golden ratio
+  (bits *% factor) ^ bits.mul_high(factor)
+}

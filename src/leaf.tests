@@ -1,0 +1,58 @@
+import random
+
+type Tally = List<(List<u8>, Int)>
+
+fn contents(leaf: Leaf) -> Tally {
+  var found = Tally()
+  leaf.each((ending, count) => found.push((copy ending, count)))
+  found.sorted()
+}
+
+// Makes the same additions to a leaf and to a Map, and compares them.
+fn expect_same_as_map(additions: [(List<u8>, Int)]) {
+  var leaf = Leaf.new(), model = Map<List<u8>, Int>()
+  for (ending, count) in additions {
+    leaf.add(ending, count)
+    model.get_or_insert(ending, 0) += count
+    expect leaf.size == model.size
+  }
+
+  expect contents(leaf) == model.map((ending, count) => (copy ending, count)).sorted()
+}
+
+test "it counts as a Map does" (additions: List<(List<u8>, u16)>) {
+  expect_same_as_map(additions.map(((ending, count)) => (copy ending, Int(count) + 1)))
+}
+
+test "it does so while buckets move and double, and counts outgrow their bytes" (seed: u8) {
+  var rng = random.new(seed)
+  expect_same_as_map(List.filled_by(600, _ => {
+    (List.filled_by(rng.below(8), _ => u8(rng.below(2))), 1 + rng.below(1 << rng.below(30)))
+  }))
+}
+
+test "a count is right at each step from one byte to three" {
+  var leaf = Leaf.new()
+  for ending in ["before", "x", "after"] { leaf.add(ending, 1) }
+  for count in 2..=16_400 {
+    leaf.add("x", 1)
+    expect contents(leaf).map(entry => entry.1) == [1, 1, count]
+  }
+}
+
+test "an ending may be empty, or too long for a length of one byte" {
+  lengths = [0, 1, 127, 128, 129, 16_383, 16_384, 70_000]
+  once = List.filled_by(lengths.size, i => (List.filled(lengths[i], u8(0)), 1))
+  expect_same_as_map(once + once)
+}
+
+test "endings that differ in only a few letters are spread over the buckets" {
+  var leaf = Leaf.new()
+  shared = List.filled(each(0, 5, 6, 13), u8(3))
+  for n in 0..4096 {
+    leaf.add(shared + [u8(n / 256), u8(n / 16 % 16), u8(n % 16)], 1)
+  }
+
+  expect leaf.buckets.size == 4096 / max_load
+  expect leaf.buckets.all(bucket => bucket.size <= 3 * max_load * (shared.size + 5))
+}
