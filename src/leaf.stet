@@ -7,6 +7,7 @@
 // All of a leaf's buckets lie in one list, the arena, each on a whole number of blocks. A bucket
 // that outgrows its blocks moves to the arena's free end. When that runs out, the buckets are
 // packed into a new arena, which closes the gaps that they left.
+import ./endings { Ending }
 import ./varint
 
 pub type Count = Int where it >= 1
@@ -63,6 +64,21 @@ pub fn Leaf.add(edit self, ending: [u8], count: Count) {
 // Visits each ending with its count, in no useful order.
 pub inline fn Leaf.each(self, visit: fn([u8], Count)) {
   @each_entry(entry => visit(@letters(entry), entry.count))
+}
+
+// Visits the endings that begin with `prefix`, in order. The leaf itself is never kept sorted.
+pub inline fn Leaf.each_in_order(self, prefix: [u8], visit: fn([u8], Count)) {
+  for ending in @sorted_endings(prefix) { visit(@arena[ending.start..ending.end], ending.count) }
+}
+
+fn Leaf.sorted_endings(self, prefix: [u8]) -> List<Ending> {
+  var found = List<Ending>()
+  @each_entry(entry => if @letters(entry).starts_with(prefix) {
+    found.push(Ending { start: entry.letters_at, end: entry.count_at, count: entry.count })
+  })
+
+  endings.sort(edit found, @arena)
+  found
 }
 
 inline fn Leaf.each_entry(self, visit: fn(Entry)) {

@@ -56,3 +56,11 @@ test "endings that differ in only a few letters are spread over the buckets" {
   expect leaf.buckets.size == 4096 / max_load
   expect leaf.buckets.all(bucket => bucket.size <= 3 * max_load * (shared.size + 5))
 }
+
+test "it lists the endings with a prefix in order" (all: List<List<u8>>, prefix: u8?) {
+  var leaf = Leaf.new(), listed = Tally()
+  for ending in all { leaf.add(ending, 1) }
+  wanted: List<u8> = if prefix is some(letter) { [letter] } else { [] }
+  leaf.each_in_order(wanted, (ending, count) => listed.push((copy ending, count)))
+  expect listed == contents(leaf).filter(entry => entry.0.starts_with(wanted))
+}

@@ -1,0 +1,25 @@
+fn expect_sorted(words: [List<u8>]) {
+  different = Set.of(words).keys()
+  var letters = List<u8>(), endings = List<Ending>()
+  for word in different {
+    endings.push(Ending { start: letters.size, end: letters.size + word.size, count: 1 })
+    letters.extend(word)
+  }
+
+  sort(edit endings, letters)
+  expect endings.map(ending => copy letters[ending.start..ending.end]) == different.sorted()
+}
+
+test "it agrees with the built-in sort" (words: List<List<u8>>) { expect_sorted(words) }
+
+// Letter 0 looks like the padding in a key, and 255 fills its top bit.
+test "it does so on endings that tie past the end of one key, and of two" {
+  letter = each(u8(0), u8(255))
+  var words = List<List<u8>>()
+  for length in reverse 0..24 {
+    start = List.filled(length, letter)
+    words.append([start + [1, 0], start + [1], start + [254], copy start])
+  }
+
+  expect_sorted(words)
+}
