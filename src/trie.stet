@@ -1,0 +1,135 @@
+// A burst trie, which counts words. A word is a run of letters, and a letter is its number in the
+// alphabet. A word's first letters lead through the nodes, and the rest is its ending in a leaf.
+import ./leaf { Count, Leaf }
+
+pub type LeafLimit = Int where it >= 1, "has to be at least 1"
+
+// Each holds an index: of `ending_at_node`, or of `leaves`.
+type Link = empty | node(u32) | leaf(u32)
+
+const root = 0
+
+pub type Trie {
+  letter_count: Size,
+  leaf_limit: LeafLimit,           // A leaf with more endings than this is split.
+  links: List<Link> = [:empty],    // The root, and then each node's links, one for each letter.
+  ending_at_node: List<Int> = [],  // The count of the word that ends at each node, or 0.
+  leaves: List<Leaf> = [],
+}
+
+pub fn Trie.new(letter_count: Size, leaf_limit: LeafLimit) -> Trie {
+  Trie { letter_count, leaf_limit }
+}
+
+// Counts the word once more.
+pub fn Trie.add(edit self, word: [u8]) {
+  (place, depth) = @follow(word)
+  match @links[place] {
+    :node(node) => @ending_at_node[node] += 1
+    :leaf(index) => {
+      @leaves[index].add(word[depth..], 1)
+      if @leaves[index].size > @leaf_limit { @split_crowded(word) }
+    }
+    :empty => {
+      @links[place] = :leaf(u32(@leaves.size))
+      @leaves.push(Leaf.new())
+      @leaves[@leaves.size - 1].add(word[depth..], 1)
+    }
+  }
+}
+
+// Goes down through the nodes until they or the word end. Returns the place of the last link in
+// `links`, and how many letters led there.
+inline fn Trie.follow(self, word: [u8]) -> (Int, Int) {
+  var place = root, depth = 0
+  while depth < word.size and @links[place] is :node(node) {
+    place = @place_of(node, word[depth])
+    depth += 1
+  }
+
+  (place, depth)
+}
+
+inline fn Trie.place_of(self, node: u32, letter: Int) -> Int {
+  require 0 <= letter < @letter_count
+
+  1 + Int(node) * @letter_count + letter
+}
+
+// Splits the leaf that the newest word has crowded. If all of its endings begin with one letter,
+// the new leaf is just as crowded, and has that word too.
+fn Trie.split_crowded(edit self, word: [u8]) {
+  loop {
+    (place, _) = @follow(word)
+    :leaf(index) = @links[place] else return
+    if @leaves[index].size <= @leaf_limit { return }
+    @split(place, index)
+  }
+}
+
+// Replaces a leaf with a node, and a leaf below that for each letter that an ending began with.
+fn Trie.split(edit self, place: Int, index: u32) {
+  var parts = List.filled_by(@letter_count, _ => Leaf.new()), ending_here = 0
+  @leaves[index].each((ending, count) => {
+    if ending.is_empty() { ending_here = count } else { parts[ending[0]].add(ending[1..], count) }
+  })
+
+  kept = parts.sum(part => part.size) + Int(ending_here > 0)
+  if kept != @leaves[index].size { panic("splitting a leaf changed the number of words") }
+
+  @links[place] = :node(u32(@ending_at_node.size))
+  @ending_at_node.push(ending_here)
+
+  // The first part takes the old leaf's index, so that `leaves` has no holes.
+  var free_index: u32? = index
+  for part in take parts {
+    if part.size == 0 {
+      @links.push(:empty)
+    } else if free_index.take() is some(free) {
+      @links.push(:leaf(free))
+      @leaves[free] = part
+    } else {
+      @links.push(:leaf(u32(@leaves.size)))
+      @leaves.push(part)
+    }
+  }
+}
+
+// A stretch of the listing that can be sorted and written without looking at the others. Its words
+// all begin with `stem`.
+pub type Section { pub readonly stem: List<u8>, content: Content }
+
+type Content = word(Count) | endings(leaf: u32, prefix: List<u8>)
+
+// Returns the sections that hold the words that begin with `prefix`, in order.
+pub fn Trie.sections(self, prefix: [u8]) -> List<Section> {
+  (top, depth) = @follow(prefix)
+  var found = List<Section>(), to_visit: List<(Link, List<u8>)> = []
+  to_visit.push((@links[top], copy prefix[..depth]))
+  while to_visit.pop() is some((link, stem)) {
+    match link {
+      :empty => {}
+      :leaf(index) => found.push(Section { stem, content: :endings(index, copy prefix[depth..]) })
+      :node(node) => {
+        if Count.of(@ending_at_node[node]) is some(count) {
+          found.push(Section { stem, content: :word(count) })
+        }
+
+        for letter in reverse 0..@letter_count {
+          child = @links[@place_of(node, letter)]
+          if child is not :empty { to_visit.push((child, stem + [u8(letter)])) }
+        }
+      }
+    }
+  }
+
+  found
+}
+
+// Visits what follows the stem in each of the section's words, in order.
+pub inline fn Trie.each_ending(self, section: Section, visit: fn([u8], Count)) {
+  match section.content {
+    :word(count) => visit([], count)
+    :endings(index, prefix) => @leaves[index].each_in_order(prefix, visit)
+  }
+}
