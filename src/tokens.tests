@@ -1,0 +1,34 @@
+fn kinds(source: Str) -> List<List<Kind>> {
+  statements(source).map(statement => [copy statement.head.kind] + statement.body.map(t => t.kind))
+}
+
+test "signs and names need no spaces around them" {
+  expect kinds("<a-b>=k'a-|+<c>?|0") == [
+    [
+      :name("a-b"),
+      :sign(:equals),
+      :text("k'a-"),
+      :sign(:bar),
+      :sign(:seam),
+      :name("c"),
+      :sign(:optional),
+      :sign(:bar),
+      :nothing,
+    ],
+  ]
+  expect kinds("a0->b/_#")
+    == [[:text("a0"), :sign(:arrow), :text("b"), :sign(:slash), :sign(:gap), :sign(:edge)]]
+}
+
+test "a statement goes on over indented lines, comments and blank lines" {
+  source = "\u{feff}a // b\r\n\n// c\n\td\u{a0}e\nf"
+  expect kinds(source) == [[:text("a"), :text("d"), :text("e")], [:text("f")]]
+  expect statements(source)[0].body[0].line == 4
+}
+
+test "an accent is the same however it was typed" { expect kinds("a\u{301}") == [[:text("á")]] }
+
+test "a broken name or a stray indent is refused" {
+  expect statements("a\nb " + each("<", ">", "<>", "<c", "<c d>")) fails Mistake { line: 2, .. }
+  expect statements("\n a") fails Mistake { line: 2, .. }
+}
