@@ -1,0 +1,39 @@
+// Counts a grammar's words in a trie, and writes them out.
+import ./alphabet { Alphabet }
+import ./expander { Expander }
+import ./grammar { Grammar, seam }
+import ./trie { LeafLimit, Section, Trie }
+
+pub type Lexicon { alphabet: Alphabet, trie: Trie }
+
+pub fn Lexicon.build(grammar: Grammar, leaf_limit: LeafLimit) -> Lexicon {
+  var trie = Trie.new(grammar.alphabet.size(), leaf_limit), word = List<u8>()
+  Expander.new(grammar).each_form(0, grammar.form_count(), form => {
+    word.clear()
+    word.extend(form)
+    word.retain(symbol => symbol != seam)
+    grammar.alphabet.merge_letters(edit word)
+    trie.add(word)
+  })
+
+  Lexicon { alphabet: grammar.alphabet, trie }
+}
+
+// Writes a line for each word, in order: its spelling, a tab and its count.
+pub fn Lexicon.write<E>(self, add: fn([u8]) fails E) {
+  for section in @trie.sections([]) { add(@lines(section)) }
+}
+
+fn Lexicon.lines(self, section: Section) -> List<u8> {
+  var stem = List<u8>(), text = List<u8>()
+  @alphabet.spell(section.stem, edit stem)
+  @trie.each_ending(section, (ending, count) => {
+    text.extend(stem)
+    @alphabet.spell(ending, edit text)
+    text.push('\t')
+    text.extend_number(count, 10)
+    text.push('\n')
+  })
+
+  text
+}
