@@ -1,9 +1,11 @@
 // Reads a grammar. README.md describes the notation.
 import ./alphabet { Alphabet, max_letters }
-import ./tokens { Mistake, Statement, Token }
+import ./tokens { Mistake, Sign, Statement, Token }
 
-// Marks where two pieces of a form were joined. It's stored among the letters, but isn't one.
-pub const seam: u8 = max_letters
+// A symbol is a letter or one of these marks, which only spelling changes can see.
+pub const seam: u8 = max_letters  // where two pieces of a form were joined
+pub const word_start: u8 = max_letters + 1
+pub const word_end: u8 = max_letters + 2
 
 // A part is named by its index in `Grammar.parts`.
 pub type Item = symbols(List<u8>) | part(Int)
@@ -12,8 +14,14 @@ pub type Item = symbols(List<u8>) | part(Int)
 // every way. `form_count` counts a form once for each way that it's made.
 pub data Part { choices: List<List<Item>>, form_count: Int }
 
+// The symbols that one place in a pattern accepts.
+pub type Class = Set<u8>
+
+// Wherever the whole pattern matches, the `target_size` symbols from `target_at` on are replaced.
+pub data Change { pattern: List<Class>, target_at: Int, target_size: Int, replacement: List<u8> }
+
 // A part only names parts before it, so every grammar is finite.
-pub data Grammar { alphabet: Alphabet, parts: List<Part>, words: Int }
+pub data Grammar { alphabet: Alphabet, parts: List<Part>, words: Int, changes: List<Change> }
 
 pub fn Grammar.form_count(self) -> Int { @parts[@words].form_count }
 
@@ -21,7 +29,9 @@ type Parser {
   alphabet: Alphabet,
   parts: List<Part> = [],
   part_named: Map<Text, Int> = Map(),
+  classes: List<Class?> = [],  // For each part, its symbols, if every choice is a single one.
   words: Int? = none,
+  changes: List<Change> = [],
 }
 
 pub fn parse(source: Str) -> Grammar {
@@ -33,7 +43,7 @@ pub fn parse(source: Str) -> Grammar {
   words = parser.words
     else fail statements[statements.size - 1].head.mistake("the grammar has no \"words\" statement")
 
-  Grammar { alphabet: parser.alphabet, parts: parser.parts, words }
+  Grammar { alphabet: parser.alphabet, parts: parser.parts, words, changes: parser.changes }
 }
 
 fn parse_letters(statement: Statement) -> Alphabet {
@@ -68,7 +78,8 @@ fn Parser.add(edit self, statement: Statement) {
       if @words is not none { fail head.mistake("there's already a \"words\" statement") }
       @words = @add_choices(head, statement.body)
     }
-    else => fail head.unexpected("a <name> or \"words\"")
+    :text("change") => @changes.push(@parse_change(statement))
+    else => fail head.unexpected("a <name>, \"words\" or \"change\"")
   }
 }
 
@@ -120,6 +131,7 @@ fn Parser.add_part(edit self, token: Token, take choices: List<List<Item>>) -> I
   form_count = count_forms(choices, @parts)
     else fail token.mistake("this makes more than {Int.max_value().with_commas()} forms")
 
+  @classes.push(class_of(choices, @classes))
   @parts.push(Part { choices, form_count })
   @parts.size - 1
 }
@@ -137,6 +149,75 @@ fn count_forms(choices: [List<Item>], parts: [Part]) -> Int? {
   }
 
   total
+}
+
+fn class_of(choices: [List<Item>], classes: [Class?]) -> Class? {
+  var class = Class()
+  for choice in choices {
+    match choice {
+      [:symbols([symbol])] => class.add(symbol)
+      [:part(part)] => class.add_all(try classes[part])
+      else => return none
+    }
+  }
+
+  class
+}
+
+// Reads `change TARGET -> REPLACEMENT`, which may go on with `/ BEFORE _ AFTER`.
+fn Parser.parse_change(self, statement: Statement) -> Change {
+  head = statement.head
+  (target, some(rest)) = cut(statement.body, :arrow) else fail head.mistake("a change needs a ->")
+  (replacing, context) = cut(rest, :slash)
+  if target.is_empty() or replacing.is_empty() {
+    fail head.mistake("a side of -> is missing; write 0 for nothing")
+  }
+
+  (before, after) = if context is some(around) {
+    (left, some(right)) = cut(around, :gap) else fail head.mistake("a change needs a _ after its /")
+    (left, right)
+  } else {
+    (rest[..0], rest[..0])
+  }
+
+  is_at_start = before.first()?.kind == :sign(:edge)
+  is_at_end = after.last()?.kind == :sign(:edge)
+  var pattern = List<Class>()
+  if is_at_start { pattern.push(Set.of([word_start])) }
+  pattern.append(@parse_pattern(before[Int(is_at_start)..]))
+  target_at = pattern.size
+  pattern.append(@parse_pattern(target))
+  target_size = pattern.size - target_at
+  pattern.append(@parse_pattern(after[..after.size - Int(is_at_end)]))
+  if is_at_end { pattern.push(Set.of([word_end])) }
+  if pattern.is_empty() {
+    fail head.mistake("a change from 0 has to say where, after a /")
+  }
+
+  replacement = replacing.flat_map(token => @symbols_of(token, "letters, + or 0"))
+  Change { pattern, target_at, target_size, replacement }
+}
+
+fn Parser.parse_pattern(self, written: [Token]) -> List<Class> {
+  var pattern = List<Class>()
+  for token in written {
+    if token.kind is :name(name) {
+      class = @classes[@find_part(token, name)]
+        else fail token.mistake("<{name}> can't be in a change, as not every choice is one letter")
+
+      pattern.push(class)
+    } else {
+      for symbol in @symbols_of(token, "letters, + or a <name>") { pattern.push(Set.of([symbol])) }
+    }
+  }
+
+  pattern
+}
+
+// Returns the tokens before the first such sign, and those after it if there is one.
+fn cut(written: [Token], sign: Sign) -> ([Token], [Token]?) {
+  at = written.find_where(token => token.kind == :sign(sign)) else return (written, none)
+  (written[..at], written[at + 1..])
 }
 
 fn Parser.find_part(self, token: Token, name: Str) -> Int {

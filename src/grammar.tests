@@ -30,7 +30,7 @@ test refusal {
   "letters a\nwords a\n | a |"  => "3: a choice is missing; write 0 for one that adds nothing"
   "letters a\nwords a?"         => "2: ? can only follow a <name>"
   "letters a\nwords a #"        => `2: expected letters, + or a <name>, but found "#"`
-  "letters a\nword a"           => `2: expected a <name> or "words", but found "word"`
+  "letters a\nword a"           => `2: expected a <name>, "words" or "change", but found "word"`
 }
 
 test "an alphabet may have 250 letters, and no more" {
@@ -45,4 +45,34 @@ test "a grammar with too many forms to count is refused" {
   expect parse(start + half).form_count() == 1 << 62
   expect refusal(start + half + each(" <x>", " |" + half))
     == "3: this makes more than 9,223,372,036,854,775,807 forms"
+}
+
+test "a change becomes one pattern, with its target marked" {
+  source = "letters a b c\n<v> = a\n<w> = <v> | c | +\nwords a\nchange b+ -> cc / # <w> _ a #"
+  pattern: List<List<u8>> = [[word_start], [0, 2, seam], [1], [seam], [0], [word_end]]
+  expect parse(source).changes == [
+    Change {
+      pattern: pattern.map(symbols => Set.of(symbols)),
+      target_at: 2,
+      target_size: 2,
+      replacement: [2, 2],
+    },
+  ]
+}
+
+fn change_refusal(change: Str) -> Text {
+  refusal("letters a b\n<long> = a | ab\n<maybe> = a | 0\nwords a\nchange {change}")
+}
+
+test change_refusal {
+  "a b"            => "5: a change needs a ->"
+  "a ->"           => "5: a side of -> is missing; write 0 for nothing"
+  "-> a / b _"     => "5: a side of -> is missing; write 0 for nothing"
+  "a -> b / a"     => "5: a change needs a _ after its /"
+  "0 -> b"         => "5: a change from 0 has to say where, after a /"
+  "a -> b / _ a _" => `5: expected letters, + or a <name>, but found "_"`
+  "a -> b / a # _" => `5: expected letters, + or a <name>, but found "#"`
+  "a -> <long>"    => `5: expected letters, + or 0, but found "<long>"`
+  "<long> -> a"    => "5: <long> can't be in a change, as not every choice is one letter"
+  "<maybe> -> a"   => "5: <maybe> can't be in a change, as not every choice is one letter"
 }

@@ -1,17 +1,18 @@
 // Counts a grammar's words in a trie, and writes them out.
 import ./alphabet { Alphabet }
+import ./changes { Changes }
 import ./expander { Expander }
-import ./grammar { Grammar, seam }
+import ./grammar { Grammar }
 import ./trie { LeafLimit, Section, Trie }
 
 pub type Lexicon { alphabet: Alphabet, trie: Trie }
 
 pub fn Lexicon.build(grammar: Grammar, leaf_limit: LeafLimit) -> Lexicon {
-  var trie = Trie.new(grammar.alphabet.size(), leaf_limit), word = List<u8>()
+  var trie = Trie.new(grammar.alphabet.size(), leaf_limit)
+  var word = List<u8>(), spare = List<u8>()
+  changes = Changes.new(grammar.changes)
   Expander.new(grammar).each_form(0, grammar.form_count(), form => {
-    word.clear()
-    word.extend(form)
-    word.retain(symbol => symbol != seam)
+    changes.apply(form, edit word, edit spare)
     grammar.alphabet.merge_letters(edit word)
     trie.add(word)
   })

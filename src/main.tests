@@ -34,6 +34,15 @@ test "list writes the words in the language's order, wherever leaves split" with
   })
 }
 
+test "forms that a change makes alike are one word" with scenarios {
+  with_grammar(
+    "letters a e k g\nwords ak+a | aga | aka | ake+a\nchange k -> g / _ +\nchange e -> 0",
+    () => {
+      expect run_command("list g") == CommandResult { stdout: "aka\t2\naga\t2\n" }
+    },
+  )
+}
+
 test "a form with no letters is the first word" with scenarios {
   with_grammar("letters a\nwords a | 0 | +", () => {
     expect run_command("list g") == CommandResult { stdout: "\t2\na\t1\n" }
