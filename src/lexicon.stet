@@ -1,9 +1,10 @@
 // Counts a grammar's words in a trie, and writes them out.
+import unicode
 import ./alphabet { Alphabet }
 import ./changes { Changes }
 import ./expander { Expander }
 import ./grammar { Grammar }
-import ./trie { LeafLimit, Section, Trie }
+import ./trie { LeafLimit, Section, Totals, Trie }
 
 pub type Lexicon { alphabet: Alphabet, trie: Trie }
 
@@ -20,9 +21,15 @@ pub fn Lexicon.build(grammar: Grammar, leaf_limit: LeafLimit) -> Lexicon {
   Lexicon { alphabet: grammar.alphabet, trie }
 }
 
-// Writes a line for each word, in order: its spelling, a tab and its count.
-pub fn Lexicon.write<E>(self, add: fn([u8]) fails E) {
-  for section in @trie.sections([]) { add(@lines(section)) }
+// Returns none if the text isn't made of the language's letters.
+pub fn Lexicon.letters_of(self, text: Str) -> List<u8>? { @alphabet.read(unicode.nfc(text)) }
+
+pub fn Lexicon.totals(self, prefix: [u8]) -> Totals { @trie.totals(prefix) }
+
+// Writes a line for each word that begins with `prefix`, in order: its spelling, a tab and its
+// count.
+pub fn Lexicon.write<E>(self, prefix: [u8], add: fn([u8]) fails E) {
+  for section in @trie.sections(prefix) { add(@lines(section)) }
 }
 
 fn Lexicon.lines(self, section: Section) -> List<u8> {

@@ -6,7 +6,7 @@ import io
 import system
 import ./grammar { Grammar }
 import ./lexicon { Lexicon }
-import ./trie { LeafLimit }
+import ./trie { LeafLimit, Totals }
 
 // Generates every word of an invented language, and counts the ways that each is made.
 data Options {
@@ -16,13 +16,19 @@ data Options {
 
 type Command =
   | list(grammar: cli.File, ListOptions)  // write every word and its count, in order
+  | find(grammar: cli.File, prefix: List<Text>, FindOptions)  // write the words with each prefix
 
 data ListOptions {
   out: cli.File?,  // save the lexicon in this file
 }
 
+data FindOptions {
+  count: Bool,  // only print how many words and forms have the prefix
+}
+
 Options is cli.Cli { command as "COMMAND" }
 ListOptions is cli.Cli { out as "-o --out" }
+FindOptions is cli.Cli { count as "-c --count" }
 
 // Each holds the message for the user.
 type Failure = bad_grammar(Text) | bad_input(Text) | write_failed(Text)
@@ -47,6 +53,8 @@ fn report_error(exit_code: u8, message: Str) -> u8 {
 fn run(options: Options) {
   match options.command {
     :list(file, listing) => list(file.path(), listing.out?.path(), options.split)
+    :find(file, prefixes, finding) =>
+      find(Lexicon.build(read_grammar(file.path()), options.split), prefixes, finding)
   }
 }
 
@@ -58,9 +66,49 @@ fn list(path: Path, out: Path?, leaf_limit: LeafLimit) {
   }
 
   // Building inside the save reports a bad --out before the long part, and not after it.
-  io.save_or_print(out, add => Lexicon.build(language, leaf_limit).write(add)) catch e {
+  io.save_or_print(out, add => Lexicon.build(language, leaf_limit).write([], add)) catch e {
     fail write_failure(e)
   }
+}
+
+// With no prefixes it answers each line of standard input, so that one build serves many queries.
+fn find(words: Lexicon, prefixes: [Text], options: FindOptions) {
+  var misspelled = 0
+  for prefix in prefixes { misspelled += Int(not answer(words, prefix, options)) }
+  if prefixes.is_empty() {
+    var input = io.stdin()
+    while (input.read_line() catch e { fail Failure.bad_input("{e}") }) is some(line) {
+      misspelled += Int(not answer(words, line.utf8_lossy(), options))
+
+      // The blank line tells another program that the answer is complete.
+      if not options.count { print("\n") }
+    }
+  }
+
+  if misspelled > 0 {
+    fail Failure.bad_input("{misspelled.with_noun("prefix", "prefixes")} couldn't be read")
+  }
+}
+
+// Returns false if the prefix isn't made of the language's letters. No word begins with it then.
+fn answer(words: Lexicon, prefix: Str, options: FindOptions) -> Bool {
+  letters = words.letters_of(prefix)
+  if letters is none {
+    io.print_error("lexicon: \"{prefix}\" can't be spelled with the letters")
+  }
+
+  if options.count {
+    totals = if letters is some(start) { words.totals(start) } else { Totals {} }
+    print("{prefix}\t{totals.words}\t{totals.forms}\n")
+  } else if letters is some(start) {
+    io.with_stdout(add => words.write(start, add)) catch e { fail write_failure(e) }
+  }
+
+  letters is not none
+}
+
+fn print(text: Str) {
+  io.with_stdout(add => add(text)) catch e { fail write_failure(e) }
 }
 
 fn read_grammar(path: Path) -> Grammar {

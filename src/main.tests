@@ -85,3 +85,36 @@ test "a reader that goes away ends the tool with 141" with scenarios {
     expect process.wait_for_exit(1m) == 141
   })
 }
+
+test "find gives the words that begin with each prefix's letters" with scenarios {
+  split = each("", " --split 1", " --split 3")
+  with_grammar(small, () => {
+    expect run_command("find g tas ŋah tt" + split)
+      == CommandResult { stdout: "tas\t2\ntass\t1\ntasa\t1\nŋaha\t1\n" }
+    expect run_command("find g --count t s sh shashasha" + split)
+      == CommandResult { stdout: "t\t10\t12\ns\t4\t4\nsh\t4\t4\nshashasha\t0\t0\n" }
+  })
+}
+
+test "with no prefix, find answers each line of its input" with scenarios {
+  with_grammar(small, () => {
+    expect run_command("find g", input: "saa\ntt\r\n\n")
+      == CommandResult { stdout: "saa\t1\n\n\n{small_listing}\n" }
+  })
+}
+
+test "a prefix's accents may be typed either way" with scenarios {
+  with_grammar("letters a á\nwords a | á", () => {
+    expect run_command("find g a\u{301}") == CommandResult { stdout: "á\t1\n" }
+  })
+}
+
+test "a misspelled prefix is reported, and the others are still answered" with scenarios {
+  with_grammar(small, () => {
+    expect run_command("find g -c", input: "tax\nŋ\n") == CommandResult {
+      exit_code: 2,
+      stdout: "tax\t0\t0\nŋ\t4\t4\n",
+      stderr: "lexicon: \"tax\" can't be spelled with the letters\nlexicon: 1 prefix couldn't be read\n",
+    }
+  })
+}

@@ -133,3 +133,26 @@ pub inline fn Trie.each_ending(self, section: Section, visit: fn([u8], Count)) {
     :endings(index, prefix) => @leaves[index].each_in_order(prefix, visit)
   }
 }
+
+// `forms` counts each word as often as it was added.
+pub data Totals { words: Int = 0, forms: Int = 0 }
+
+// Counts the words that begin with `prefix`, which needs no sorting.
+pub fn Trie.totals(self, prefix: [u8]) -> Totals {
+  var totals = Totals {}
+  for section in @sections(prefix) {
+    match section.content {
+      :word(count) => totals.add(count)
+      :endings(index, rest) => @leaves[index].each((ending, count) => {
+        if ending.starts_with(rest) { totals.add(count) }
+      })
+    }
+  }
+
+  totals
+}
+
+fn Totals.add(edit self, count: Count) {
+  @words += 1
+  @forms += count
+}

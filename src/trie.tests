@@ -72,7 +72,9 @@ test "a prefix gives its part of the listing, whether it ends at a node or in a 
 
   for _ in 0..30 {
     prefix = List.filled_by(rng.below(6), _ => u8(rng.below(4)))
-    expect listing(trie, prefix) == all.filter(entry => entry.0.starts_with(prefix))
+    wanted = all.filter(entry => entry.0.starts_with(prefix))
+    expect listing(trie, prefix) == wanted
+    expect trie.totals(prefix) == Totals { words: wanted.size, forms: wanted.sum(entry => entry.1) }
   }
 }
 

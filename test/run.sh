@@ -14,3 +14,15 @@ diff expected saved
 code=0
 "$PROGRAM" list grammar > /dev/full 2> err || code=$?
 [ "$code" = 3 ] || { echo "lost output gave exit code $code: $(cat err)"; exit 1; }
+
+# Each answer has to arrive while the input is still open, or the reads here would never end.
+mkfifo questions answers
+timeout 20 "$PROGRAM" find grammar --count < questions > answers &
+exec 3> questions 4< answers
+echo a >&3
+read -r first <&4
+echo bb >&3
+read -r second <&4
+exec 3>&-
+wait $!
+[ "$first,$second" = "$(printf 'a\t3\t4,bb\t1\t1')" ] || { echo "got $first,$second"; exit 1; }
