@@ -32,6 +32,11 @@ type Entry { letters_at: Int, count_at: Int, count: Count }
 
 pub fn Leaf.new() -> Leaf { Leaf { buckets: [Bucket {}] } }
 
+// The bytes that the entries take, without the gaps between buckets.
+pub fn Leaf.entry_bytes(self) -> Int { @buckets.sum(bucket => Int(bucket.size)) }
+
+pub fn Leaf.arena_bytes(self) -> Int { @arena.size }
+
 // Adds to the ending's count.
 pub fn Leaf.add(edit self, ending: [u8], count: Count) {
   slot = slot_of(ending, @buckets.size)

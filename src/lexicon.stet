@@ -4,7 +4,7 @@ import ./alphabet { Alphabet }
 import ./changes { Changes }
 import ./expander { Expander }
 import ./grammar { Grammar }
-import ./trie { LeafLimit, Section, Totals, Trie }
+import ./trie { LeafLimit, Memory, Section, Totals, Trie }
 
 pub type Lexicon { alphabet: Alphabet, trie: Trie }
 
@@ -25,6 +25,8 @@ pub fn Lexicon.build(grammar: Grammar, leaf_limit: LeafLimit) -> Lexicon {
 pub fn Lexicon.letters_of(self, text: Str) -> List<u8>? { @alphabet.read(unicode.nfc(text)) }
 
 pub fn Lexicon.totals(self, prefix: [u8]) -> Totals { @trie.totals(prefix) }
+
+pub program_only fn Lexicon.memory(self) -> Memory { @trie.memory() }
 
 // Writes a line for each word that begins with `prefix`, in order: its spelling, a tab and its
 // count.

@@ -4,8 +4,10 @@
 import cli
 import io
 import system
+import unix { Process }
 import ./grammar { Grammar }
 import ./lexicon { Lexicon }
+import ./report
 import ./trie { LeafLimit, Totals }
 
 // Generates every word of an invented language, and counts the ways that each is made.
@@ -17,6 +19,7 @@ data Options {
 type Command =
   | list(grammar: cli.File, ListOptions)  // write every word and its count, in order
   | find(grammar: cli.File, prefix: List<Text>, FindOptions)  // write the words with each prefix
+  | stats(grammar: cli.File)  // report how many words there are, and the memory that they take
 
 data ListOptions {
   out: cli.File?,  // save the lexicon in this file
@@ -55,6 +58,7 @@ fn run(options: Options) {
     :list(file, listing) => list(file.path(), listing.out?.path(), options.split)
     :find(file, prefixes, finding) =>
       find(Lexicon.build(read_grammar(file.path()), options.split), prefixes, finding)
+    :stats(file) => stats(Lexicon.build(read_grammar(file.path()), options.split))
   }
 }
 
@@ -105,6 +109,12 @@ fn answer(words: Lexicon, prefix: Str, options: FindOptions) -> Bool {
   }
 
   letters is not none
+}
+
+fn stats(words: Lexicon) {
+  totals = words.totals([])
+  peak_bytes: Int? = if Process.resource_usage() is :ok(_, _, peak) { peak } else { none }
+  print(report.describe(totals, words.memory(), peak_bytes))
 }
 
 fn print(text: Str) {

@@ -1,5 +1,6 @@
 // A burst trie, which counts words. A word is a run of letters, and a letter is its number in the
 // alphabet. A word's first letters lead through the nodes, and the rest is its ending in a leaf.
+import bytes
 import ./leaf { Count, Leaf }
 
 pub type LeafLimit = Int where it >= 1, "has to be at least 1"
@@ -155,4 +156,18 @@ pub fn Trie.totals(self, prefix: [u8]) -> Totals {
 fn Totals.add(edit self, count: Count) {
   @words += 1
   @forms += count
+}
+
+// The bytes that aren't entries or spare are the nodes, and each leaf's header and bucket table.
+pub data Memory { nodes: Int, leaves: Int, entry_bytes: Int, spare_bytes: Int, total_bytes: Int }
+
+pub program_only fn Trie.memory(self) -> Memory {
+  entry_bytes = @leaves.sum(leaf => leaf.entry_bytes())
+  Memory {
+    nodes: @ending_at_node.size,
+    leaves: @leaves.size,
+    entry_bytes,
+    spare_bytes: @leaves.sum(leaf => leaf.arena_bytes()) - entry_bytes,
+    total_bytes: bytes.memory_size(self) else panic("a trie is only lists of numbers"),
+  }
 }
