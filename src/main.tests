@@ -129,3 +129,15 @@ test "stats counts the words, the nodes and the packed bytes" with scenarios {
     expect lines[5] == "endings and counts 94 bytes 4.3 a word"
   })
 }
+
+const velani: [u8] = embed "../samples/velani.grammar"
+
+test "the sample language makes the words in its comments" with scenarios {
+  examples = "en+por+a | sen+ko | tep+a | gat+ul | rik+os | dras+shi | isha+a | lumi+os | tamu+ek"
+  source = velani.utf8_lossy()
+    .replace("words <inflected> <question>?", "words {examples} | varn+li | vel+m")
+  in_order = "empora ishá varneli velim tamu'ek teba drashi seŋko lumyos rigos gadul"
+  with_grammar(source, () => {
+    expect run_command("list g").stdout == in_order.words().map(word => "{word}\t1\n").join("")
+  })
+}
