@@ -12,13 +12,14 @@ import ./varint
 
 pub type Count = Int where it >= 1
 
-const block_size = 16
+const block_size = 32
 
 // The number of buckets doubles when they hold more than this many entries on average.
-const max_load = 8
+const max_load = 16
 
-// Its bytes begin at block number `block` of the arena.
-type Bucket { block: u32 = 0, size: u32 = 0 }
+// Its bytes begin at block number `block` of the arena. Each of its endings has set two bits of
+// `filter`, so about nine in ten new endings are known to be new without reading those bytes.
+type Bucket { block: u32 = 0, size: u32 = 0, filter: u64 = 0 }
 
 pub type Leaf {
   buckets: List<Bucket>,  // Their number is a power of two.
@@ -39,13 +40,24 @@ pub fn Leaf.arena_bytes(self) -> Int { @arena.size }
 
 // Adds to the ending's count.
 pub fn Leaf.add(edit self, ending: [u8], count: Count) {
-  slot = slot_of(ending, @buckets.size)
+  hash = hash_of(ending)
+  slot = slot_of(hash, @buckets.size)
+  may_have = @buckets[slot].filter & filter_bits(hash) == filter_bits(hash)
+  if may_have and @add_if_present(slot, ending, count) { return }
+
+  @append(slot, ending, count)
+  @buckets[slot].filter |= filter_bits(hash)
+  @size += 1
+  if @size > max_load * @buckets.size { self = Leaf.packed(@entries(), @arena) }
+}
+
+fn Leaf.add_if_present(edit self, slot: Int, ending: [u8], count: Count) -> Bool {
   bucket = @buckets[slot]
   var at = bucket.start()
   while at < bucket.end() {
     entry_at = at
     entry = read_entry(@arena, edit at)
-    if @letters(entry) != ending { continue }
+    if entry.letters(@arena) != ending { continue }
 
     total = entry.count + count
     if varint.size_of(total) == at - entry.count_at {
@@ -58,17 +70,62 @@ pub fn Leaf.add(edit self, ending: [u8], count: Count) {
       @append(slot, ending, total)
     }
 
-    return
+    return true
   }
 
-  @append(slot, ending, count)
-  @size += 1
-  if @size > max_load * @buckets.size { @double_buckets() }
+  false
+}
+
+// `by_letter[n]` has what follows the first letter, for the endings that begin with letter n.
+// `empty_count` is the count of the ending that has no letters, or 0.
+pub data Split { empty_count: Int, by_letter: List<Leaf> }
+
+pub fn Leaf.split(self, letter_count: Size) -> Split {
+  var groups = List.filled(letter_count, List<Entry>()), empty_count = 0
+  @each_entry(entry => {
+    if entry.letters(@arena).first() is some(letter) {
+      groups[letter].push(Entry { ..entry, letters_at: entry.letters_at + 1 })
+    } else {
+      empty_count = entry.count
+    }
+  })
+
+  Split { empty_count, by_letter: groups.map(group => Leaf.packed(group, @arena)) }
+}
+
+// Makes a leaf of entries that lie in `source`, and whose endings differ. It measures the buckets
+// first, so that none has to move. It leaves no free end, since many a leaf never grows again.
+fn Leaf.packed(entries: [Entry], source: [u8]) -> Leaf {
+  var bucket_count = 1
+  while entries.size > max_load * bucket_count { bucket_count *= 2 }
+
+  var buckets = List.filled(bucket_count, Bucket {}), slots = List.filled(entries.size, 0)
+  for index, entry in entries {
+    hash = hash_of(entry.letters(source))
+    slots[index] = slot_of(hash, bucket_count)
+    edit bucket = buckets[slots[index]]
+    bucket.size += u32(entry_size(entry.letters(source), entry.count))
+    bucket.filter |= filter_bits(hash)
+  }
+
+  var used = 0
+  for edit bucket in buckets {
+    bucket.block = u32(used / block_size)
+    used += room_for(bucket.size)
+    bucket.size = 0
+  }
+
+  var arena = List.filled(used, u8(0))
+  for index, entry in entries {
+    buckets[slots[index]].write_entry(edit arena, entry.letters(source), entry.count)
+  }
+
+  Leaf { buckets, arena, free_from: used, size: entries.size }
 }
 
 // Visits each ending with its count, in no useful order.
 pub inline fn Leaf.each(self, visit: fn([u8], Count)) {
-  @each_entry(entry => visit(@letters(entry), entry.count))
+  @each_entry(entry => visit(entry.letters(@arena), entry.count))
 }
 
 // Visits the endings that begin with `prefix`, in order. The leaf itself is never kept sorted.
@@ -78,7 +135,7 @@ pub inline fn Leaf.each_in_order(self, prefix: [u8], visit: fn([u8], Count)) {
 
 fn Leaf.sorted_endings(self, prefix: [u8]) -> List<Ending> {
   var found = List<Ending>()
-  @each_entry(entry => if @letters(entry).starts_with(prefix) {
+  @each_entry(entry => if entry.letters(@arena).starts_with(prefix) {
     found.push(Ending { start: entry.letters_at, end: entry.count_at, count: entry.count })
   })
 
@@ -93,7 +150,14 @@ inline fn Leaf.each_entry(self, visit: fn(Entry)) {
   }
 }
 
-inline fn Leaf.letters(self, entry: Entry) -> [u8] { @arena[entry.letters_at..entry.count_at] }
+fn Leaf.entries(self) -> List<Entry> {
+  var found = List<Entry>()
+  found.reserve(@size)
+  @each_entry(entry => found.push(entry))
+  found
+}
+
+inline fn Entry.letters(self, arena: [u8]) -> [u8] { arena[@letters_at..@count_at] }
 
 // Puts an entry at the end of a bucket that doesn't have its ending.
 fn Leaf.append(edit self, slot: Int, ending: [u8], count: Count) {
@@ -112,9 +176,11 @@ fn Leaf.move_bucket(edit self, slot: Int, room: Int) {
   @free_from += room
 }
 
-// Packs the buckets into a new arena that has at least `wanted` bytes free.
+// Packs the buckets into a new arena that has at least `wanted` bytes free, and half as much again
+// as they take. Less would save memory, and more would save repacking.
 fn Leaf.repack(edit self, wanted: Int) {
-  var arena = new_arena(@buckets, wanted), at = 0
+  used = @buckets.sum(bucket => room_for(bucket.size))
+  var arena = List.filled(used + used / 2 + wanted, u8(0)), at = 0
   for edit bucket in @buckets {
     arena[at..at + bucket.size].copy_from(@arena[bucket.start()..bucket.end()])
     bucket.block = u32(at / block_size)
@@ -123,33 +189,6 @@ fn Leaf.repack(edit self, wanted: Int) {
 
   @arena = arena
   @free_from = at
-}
-
-// Measures the new buckets first, so that none of them has to move while they're filled.
-fn Leaf.double_buckets(edit self) {
-  var buckets = List.filled(2 * @buckets.size, Bucket {})
-  @each((ending, count) => {
-    buckets[slot_of(ending, buckets.size)].size += u32(entry_size(ending, count))
-  })
-
-  var arena = new_arena(buckets, 0), at = 0
-  for edit bucket in buckets {
-    room = room_for(bucket.size)
-    bucket = Bucket { block: u32(at / block_size) }
-    at += room
-  }
-
-  @each((ending, count) => {
-    buckets[slot_of(ending, buckets.size)].write_entry(edit arena, ending, count)
-  })
-
-  self = Leaf { buckets, arena, free_from: at, size: @size }
-}
-
-// Half as much again is left free. Less would save memory, and more would save repacking.
-fn new_arena(buckets: [Bucket], wanted: Int) -> List<u8> {
-  used = buckets.sum(bucket => room_for(bucket.size))
-  List.filled(used + used / 2 + wanted, u8(0))
 }
 
 inline fn room_for(size: Int) -> Int { size.round_up(block_size) }
@@ -180,15 +219,22 @@ inline fn entry_size(ending: [u8], count: Count) -> Int {
 }
 
 // Hashes eight letters at a time. Endings mostly differ in their last few letters, so each step
-// folds the high half of a product into the low half, where the mask looks.
-inline fn slot_of(ending: [u8], bucket_count: Int) -> Int {
+// folds the high half of a product into the low half, which picks the slot.
+inline fn hash_of(ending: [u8]) -> u64 {
   var hash = u64(ending.size), at = 0
   while at + 8 < ending.size {
     hash = mix(hash ^ ending.load_le64(at))
     at += 8
   }
 
-  Int(mix(mix(hash ^ ending[at..].load_le64_padded())) & u64(bucket_count - 1))
+  mix(mix(hash ^ ending[at..].load_le64_padded()))
+}
+
+// The slot comes from the hash's low bits, and the filter's bits from its high ones.
+inline fn slot_of(hash: u64, bucket_count: Int) -> Int { Int(hash & u64(bucket_count - 1)) }
+
+inline fn filter_bits(hash: u64) -> u64 {
+  (u64(1) << (hash >> 58)) | (u64(1) << ((hash >> 52) & 63))
 }
 
 inline fn mix(bits: u64) -> u64 {

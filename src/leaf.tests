@@ -64,3 +64,24 @@ test "it lists the endings with a prefix in order" (all: List<List<u8>>, prefix:
   leaf.each_in_order(wanted, (ending, count) => listed.push((copy ending, count)))
   expect listed == contents(leaf).filter(entry => entry.0.starts_with(wanted))
 }
+
+test "a split keeps every ending and count, and its parts can still find them" (seed: u8) {
+  var rng = random.new(seed), leaf = Leaf.new()
+  for _ in 0..400 {
+    leaf.add(List.filled_by(rng.below(6), _ => u8(rng.below(3))), 1 + rng.below(200))
+  }
+
+  var split = leaf.split(4), rejoined = Tally()
+  if split.empty_count > 0 { rejoined.push(([], split.empty_count)) }
+  for letter, edit part in split.by_letter {
+    before = contents(part)
+    for (rest, count) in before {
+      rejoined.push(([u8(letter)] + rest, count))
+      part.add(rest, 1)
+    }
+
+    expect contents(part) == before.map(((rest, count)) => (copy rest, count + 1))
+  }
+
+  expect rejoined == contents(leaf)
+}

@@ -1,7 +1,7 @@
 // A burst trie, which counts words. A word is a run of letters, and a letter is its number in the
 // alphabet. A word's first letters lead through the nodes, and the rest is its ending in a leaf.
 import bytes
-import ./leaf { Count, Leaf }
+import ./leaf { Count, Leaf, Split }
 
 pub type LeafLimit = Int where it >= 1, "has to be at least 1"
 
@@ -70,20 +70,16 @@ fn Trie.split_crowded(edit self, word: [u8]) {
 
 // Replaces a leaf with a node, and a leaf below that for each letter that an ending began with.
 fn Trie.split(edit self, place: Int, index: u32) {
-  var parts = List.filled_by(@letter_count, _ => Leaf.new()), ending_here = 0
-  @leaves[index].each((ending, count) => {
-    if ending.is_empty() { ending_here = count } else { parts[ending[0]].add(ending[1..], count) }
-  })
-
-  kept = parts.sum(part => part.size) + Int(ending_here > 0)
+  Split { empty_count, by_letter } = @leaves[index].split(@letter_count)
+  kept = by_letter.sum(part => part.size) + Int(empty_count > 0)
   if kept != @leaves[index].size { panic("splitting a leaf changed the number of words") }
 
   @links[place] = :node(u32(@ending_at_node.size))
-  @ending_at_node.push(ending_here)
+  @ending_at_node.push(empty_count)
 
   // The first part takes the old leaf's index, so that `leaves` has no holes.
   var free_index: u32? = index
-  for part in take parts {
+  for part in take by_letter {
     if part.size == 0 {
       @links.push(:empty)
     } else if free_index.take() is some(free) {
