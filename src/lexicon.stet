@@ -1,23 +1,19 @@
 // Counts a grammar's words in a trie, and writes them out.
+import parallel
 import unicode
 import ./alphabet { Alphabet }
-import ./changes { Changes }
-import ./expander { Expander }
 import ./grammar { Grammar }
 import ./trie { LeafLimit, Memory, Section, Totals, Trie }
+import ./words
+
+const forms_in_batch = 4096
+const sections_at_once = 128
 
 pub type Lexicon { alphabet: Alphabet, trie: Trie }
 
 pub fn Lexicon.build(grammar: Grammar, leaf_limit: LeafLimit) -> Lexicon {
   var trie = Trie.new(grammar.alphabet.size(), leaf_limit)
-  var word = List<u8>(), spare = List<u8>()
-  changes = Changes.new(grammar.changes)
-  Expander.new(grammar).each_form(0, grammar.form_count(), form => {
-    changes.apply(form, edit word, edit spare)
-    grammar.alphabet.merge_letters(edit word)
-    trie.add(word)
-  })
-
+  words.each_word(grammar, forms_in_batch, word => trie.add(word))
   Lexicon { alphabet: grammar.alphabet, trie }
 }
 
@@ -31,7 +27,9 @@ pub program_only fn Lexicon.memory(self) -> Memory { @trie.memory() }
 // Writes a line for each word that begins with `prefix`, in order: its spelling, a tab and its
 // count.
 pub fn Lexicon.write<E>(self, prefix: [u8], add: fn([u8]) fails E) {
-  for section in @trie.sections(prefix) { add(@lines(section)) }
+  for sections in @trie.sections(prefix).chunks(sections_at_once) {
+    for text in parallel.map(sections, section => @lines(section)) { add(text) }
+  }
 }
 
 fn Lexicon.lines(self, section: Section) -> List<u8> {
