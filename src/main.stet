@@ -12,7 +12,7 @@ import ./trie { LeafLimit, Totals }
 
 // Generates every word of an invented language, and counts the ways that each is made.
 data Options {
-  split: LeafLimit = 8192,  // split a leaf that has more than N words
+  split: LeafLimit = 2048,  // split a leaf that has more than N words
   command: Command,
 }
 

@@ -118,7 +118,7 @@ def compare(source, splits, rng):
 
 rng = random.Random(1)
 for _ in range(200):
-    compare(random_grammar(rng), [1, rng.randint(2, 40), 8192], rng)
+    compare(random_grammar(rng), [1, rng.randint(2, 40), 2048], rng)
 
 # Without its compounds, the sample has about 190,000 forms.
-compare(SAMPLE.read_text(encoding="utf-8").replace("<modifier>?", ""), [3, 200, 8192], rng)
+compare(SAMPLE.read_text(encoding="utf-8").replace("<modifier>?", ""), [3, 200, 2048], rng)
