@@ -63,6 +63,12 @@ fn run(options: Options) {
 }
 
 fn list(path: Path, out: Path?, leaf_limit: LeafLimit) {
+  // Nothing is written for a grammar that was refused, or over the grammar itself.
+  claim before io.save_or_print(_, _) { read_grammar returned _ }
+  claim before io.save_or_print(saved, _) {
+    if saved is some(target) { io.is_same_file(path, target) returned false }
+  }
+
   language = read_grammar(path)
   if out is some(target) {
     is_grammar = io.is_same_file(path, target) catch e { fail write_failure(e) }
