@@ -16,3 +16,18 @@
 5. A grammar with a mistake is refused, with the line of the mistake, and a run that fails leaves
    the earlier lexicon and the grammar as they were.
 6. Ten million forms take seconds, and a hundred million fit in a few gigabytes.
+
+## Other rules
+- Text is cut into letters by taking the longest one that leaves the rest readable. In a grammar, a
+  space or a seam keeps two letters apart for the spelling changes, and the finished word is cut
+  afresh from its spelling.
+- A prefix is matched by letters, so if `sh` is a letter, `s` doesn't find the words that begin with
+  it. An empty prefix finds every word.
+- A prefix that isn't made of letters is reported and gets an empty answer. The other prefixes are
+  still answered, and the exit code is 2.
+- When `find` reads standard input, a blank line ends each list of words.
+- A form with no letters is a word too, and is listed first.
+- Grammars and prefixes are UTF-8, and are put in Unicode's composed form (NFC). So an accent that
+  composes with its vowel can't be a letter by itself: list `á` as well as `a`. Case matters.
+- A grammar is refused if one of its parts makes 2^63 forms or more.
+- No trie is saved, so every run builds it from the grammar.
