@@ -1,243 +1,127 @@
-// An array hash: a hash table from word endings to counts, with no pointer or header for an entry.
-//
-// A bucket is a run of bytes that holds its entries back to back, and an entry is
-//
-//     the ending's length (a varint) | its letters (a byte each) | its count (a varint)
-//
-// All of a leaf's buckets lie in one list, the arena, each on a whole number of blocks. A bucket
-// that outgrows its blocks moves to the arena's free end. When that runs out, the buckets are
-// packed into a new arena, which closes the gaps that they left.
-import ./endings { Ending }
-import ./varint
+// A leaf of the trie, which counts word endings in two array hashes. An ending that's short enough
+// to pack is always in the first, and any other is in the second.
+import sorted/numbers
+import ./byte_table { ByteTable, Count }
+import ./packed_table { PackedTable }
+import ./packing { Packing, count_of, key_of, large_count }
 
-pub type Count = Int where it >= 1
+pub type Leaf { short: PackedTable = PackedTable.new(), long: ByteTable? = none }
 
-const block_size = 32
+pub fn Leaf.new() -> Leaf { Leaf {} }
 
-// The number of buckets doubles when they hold more than this many entries on average.
-const max_load = 16
+// The number of different endings.
+pub inline fn Leaf.size(self) -> Size { @short.size + (@long?.size else 0) }
 
-// Its bytes begin at block number `block` of the arena. Each of its endings has set two bits of
-// `filter`, so about nine in ten new endings are known to be new without reading those bytes.
-type Bucket { block: u32 = 0, size: u32 = 0, filter: u64 = 0 }
-
-pub type Leaf {
-  buckets: List<Bucket>,  // Their number is a power of two.
-  arena: List<u8> = [],
-  free_from: Size = 0,          // No bucket lies at or after this byte.
-  pub readonly size: Size = 0,  // the number of different endings
-}
-
-// Where an entry's parts are in the arena.
-type Entry { letters_at: Int, count_at: Int, count: Count }
-
-pub fn Leaf.new() -> Leaf { Leaf { buckets: [Bucket {}] } }
-
-// The bytes that the entries take, without the gaps between buckets.
-pub fn Leaf.entry_bytes(self) -> Int { @buckets.sum(bucket => Int(bucket.size)) }
-
-pub fn Leaf.arena_bytes(self) -> Int { @arena.size }
+// The bytes that the entries take, and those that there's room for.
+pub fn Leaf.entry_bytes(self) -> Int { @short.entry_bytes() + (@long?.entry_bytes() else 0) }
+pub fn Leaf.room_bytes(self) -> Int { @short.slot_bytes() + (@long?.arena_bytes() else 0) }
 
 // Adds to the ending's count.
-pub fn Leaf.add(edit self, ending: [u8], count: Count) {
-  hash = hash_of(ending)
-  slot = slot_of(hash, @buckets.size)
-  may_have = @buckets[slot].filter & filter_bits(hash) == filter_bits(hash)
-  if may_have and @add_if_present(slot, ending, count) { return }
+pub fn Leaf.add(edit self, packing: Packing, ending: [u8], count: Count) {
+  if ending.size <= packing.capacity { return @short.add(packing.pack(ending), count) }
 
-  @append(slot, ending, count)
-  @buckets[slot].filter |= filter_bits(hash)
-  @size += 1
-  if @size > max_load * @buckets.size { self = Leaf.packed(@entries(), @arena) }
-}
-
-fn Leaf.add_if_present(edit self, slot: Int, ending: [u8], count: Count) -> Bool {
-  bucket = @buckets[slot]
-  var at = bucket.start()
-  while at < bucket.end() {
-    entry_at = at
-    entry = read_entry(@arena, edit at)
-    if entry.letters(@arena) != ending { continue }
-
-    total = entry.count + count
-    if varint.size_of(total) == at - entry.count_at {
-      var count_at = entry.count_at
-      varint.write(edit @arena, edit count_at, total)
-    } else {
-      // The count needs another byte, so the entry is taken out and put back at the bucket's end.
-      @arena.copy_items(at, entry_at, bucket.end() - at)
-      @buckets[slot].size -= u32(at - entry_at)
-      @append(slot, ending, total)
-    }
-
-    return true
-  }
-
-  false
+  if @long is none { @long = ByteTable.new() }
+  if edit @long is some(long) { long.add(ending, count) }
 }
 
 // `by_letter[n]` has what follows the first letter, for the endings that begin with letter n.
 // `empty_count` is the count of the ending that has no letters, or 0.
 pub data Split { empty_count: Int, by_letter: List<Leaf> }
 
-pub fn Leaf.split(self, letter_count: Size) -> Split {
-  var groups = List.filled(letter_count, List<Entry>()), empty_count = 0
-  @each_entry(entry => {
-    if entry.letters(@arena).first() is some(letter) {
-      groups[letter].push(Entry { ..entry, letters_at: entry.letters_at + 1 })
-    } else {
-      empty_count = entry.count
+pub fn Leaf.split(self, packing: Packing) -> Split {
+  var split = Split { empty_count: 0, by_letter: List.filled(packing.letter_count, Leaf {}) }
+  var entries = @short.entries()
+  if @short.has_large_counts() {
+    for entry in entries {
+      if count_of(entry) == large_count {
+        split.add(packing, packing.unpack(entry), @short.count(entry))
+      }
     }
-  })
 
-  Split { empty_count, by_letter: groups.map(group => Leaf.packed(group, @arena)) }
+    entries.retain(entry => count_of(entry) < large_count)
+  }
+
+  groups = packing.group(entries)
+  split.empty_count += groups.without_letters().sum(entry => count_of(entry))
+  for letter, edit part in split.by_letter { part.short.add_all(groups.after(letter)) }
+
+  if @long is some(long) {
+    // An ending that was one letter too long can be packed now.
+    tables = long.split(packing.letter_count, packing.capacity + 1, (ending, count) => {
+      split.add(packing, ending, count)
+    })
+
+    for letter, table in take tables { split.by_letter[letter].long = table }
+  }
+
+  split
 }
 
-// Makes a leaf of entries that lie in `source`, and whose endings differ. It measures the buckets
-// first, so that none has to move. It leaves no free end, since many a leaf never grows again.
-fn Leaf.packed(entries: [Entry], source: [u8]) -> Leaf {
-  var bucket_count = 1
-  while entries.size > max_load * bucket_count { bucket_count *= 2 }
-
-  var buckets = List.filled(bucket_count, Bucket {}), slots = List.filled(entries.size, 0)
-  for index, entry in entries {
-    hash = hash_of(entry.letters(source))
-    slots[index] = slot_of(hash, bucket_count)
-    edit bucket = buckets[slots[index]]
-    bucket.size += u32(entry_size(entry.letters(source), entry.count))
-    bucket.filter |= filter_bits(hash)
+fn Split.add(edit self, packing: Packing, ending: [u8], count: Count) {
+  match ending {
+    [] => @empty_count += count
+    [letter, ..] => @by_letter[letter].add(packing, ending[1..], count)
   }
-
-  var used = 0
-  for edit bucket in buckets {
-    bucket.block = u32(used / block_size)
-    used += room_for(bucket.size)
-    bucket.size = 0
-  }
-
-  var arena = List.filled(used, u8(0))
-  for index, entry in entries {
-    buckets[slots[index]].write_entry(edit arena, entry.letters(source), entry.count)
-  }
-
-  Leaf { buckets, arena, free_from: used, size: entries.size }
 }
 
-// Visits each ending with its count, in no useful order.
-pub inline fn Leaf.each(self, visit: fn([u8], Count)) {
-  @each_entry(entry => visit(entry.letters(@arena), entry.count))
+// Some of a listing. Only a long ending or a large count comes singly.
+pub type Run = packed([u64]) | single([u8], Count)
+
+pub fn Run.each(self, packing: Packing, visit: fn([u8], Count)) {
+  match self {
+    :packed(entries) => for entry in entries { visit(packing.unpack(entry), count_of(entry)) }
+    :single(ending, count) => visit(ending, count)
+  }
 }
 
 // Visits the endings that begin with `prefix`, in order. The leaf itself is never kept sorted.
-pub inline fn Leaf.each_in_order(self, prefix: [u8], visit: fn([u8], Count)) {
-  for ending in @sorted_endings(prefix) { visit(@arena[ending.start..ending.end], ending.count) }
-}
+pub inline fn Leaf.each_in_order(self, packing: Packing, prefix: [u8], visit: fn(Run)) {
+  var entries = @short.entries(), done = 0
+  packing.retain_prefix(edit entries, prefix)
+  numbers.sort_u64s(edit entries)
 
-fn Leaf.sorted_endings(self, prefix: [u8]) -> List<Ending> {
-  var found = List<Ending>()
-  @each_entry(entry => if entry.letters(@arena).starts_with(prefix) {
-    found.push(Ending { start: entry.letters_at, end: entry.count_at, count: entry.count })
-  })
-
-  endings.sort(edit found, @arena)
-  found
-}
-
-inline fn Leaf.each_entry(self, visit: fn(Entry)) {
-  for bucket in @buckets {
-    var at = bucket.start()
-    while at < bucket.end() { visit(read_entry(@arena, edit at)) }
-  }
-}
-
-fn Leaf.entries(self) -> List<Entry> {
-  var found = List<Entry>()
-  found.reserve(@size)
-  @each_entry(entry => found.push(entry))
-  found
-}
-
-inline fn Entry.letters(self, arena: [u8]) -> [u8] { arena[@letters_at..@count_at] }
-
-// Puts an entry at the end of a bucket that doesn't have its ending.
-fn Leaf.append(edit self, slot: Int, ending: [u8], count: Count) {
-  old_size = Int(@buckets[slot].size)
-  new_size = old_size + entry_size(ending, count)
-  if new_size > room_for(old_size) { @move_bucket(slot, room_for(new_size)) }
-  @buckets[slot].write_entry(edit @arena, ending, count)
-}
-
-// Moves a bucket to the free end of the arena, and gives it `room` bytes there.
-fn Leaf.move_bucket(edit self, slot: Int, room: Int) {
-  if @free_from + room > @arena.size { @repack(room) }
-  edit bucket = @buckets[slot]
-  @arena.copy_items(bucket.start(), @free_from, Int(bucket.size))
-  bucket.block = u32(@free_from / block_size)
-  @free_from += room
-}
-
-// Packs the buckets into a new arena that has at least `wanted` bytes free, and half as much again
-// as they take. Less would save memory, and more would save repacking.
-fn Leaf.repack(edit self, wanted: Int) {
-  used = @buckets.sum(bucket => room_for(bucket.size))
-  var arena = List.filled(used + used / 2 + wanted, u8(0)), at = 0
-  for edit bucket in @buckets {
-    arena[at..at + bucket.size].copy_from(@arena[bucket.start()..bucket.end()])
-    bucket.block = u32(at / block_size)
-    at += room_for(bucket.size)
+  if @long is some(long) {
+    long.each_in_order(prefix, (ending, count) => {
+      start = packing.pack(ending[..packing.capacity])
+      earlier = entries[done..].partition_point(entry => key_of(entry) <= start)
+      @each_run(packing, entries[done..done + earlier], visit)
+      done += earlier
+      visit(:single(ending, count))
+    })
   }
 
-  @arena = arena
-  @free_from = at
+  @each_run(packing, entries[done..], visit)
 }
 
-inline fn room_for(size: Int) -> Int { size.round_up(block_size) }
-
-inline fn Bucket.start(self) -> Int { Int(@block) * block_size }
-inline fn Bucket.end(self) -> Int { @start() + @size }
-
-// The bucket has to have room for the entry.
-inline fn Bucket.write_entry(edit self, edit arena: [u8], ending: [u8], count: Count) {
-  var at = @end()
-  varint.write(edit arena, edit at, ending.size)
-  arena[at..at + ending.size].copy_from(ending)
-  at += ending.size
-  varint.write(edit arena, edit at, count)
-  @size = u32(at - @start())
-}
-
-// Reads the entry at `at`, and moves `at` past it.
-inline fn read_entry(arena: [u8], edit at: Int) -> Entry {
-  length = varint.read(arena, edit at)
-  letters_at = at
-  at += length
-  Entry { letters_at, count_at: letters_at + length, count: varint.read(arena, edit at) }
-}
-
-inline fn entry_size(ending: [u8], count: Count) -> Int {
-  varint.size_of(ending.size) + ending.size + varint.size_of(count)
-}
-
-// Hashes eight letters at a time. Endings mostly differ in their last few letters, so each step
-// folds the high half of a product into the low half, which picks the slot.
-inline fn hash_of(ending: [u8]) -> u64 {
-  var hash = u64(ending.size), at = 0
-  while at + 8 < ending.size {
-    hash = mix(hash ^ ending.load_le64(at))
-    at += 8
+inline fn Leaf.each_run(self, packing: Packing, entries: [u64], visit: fn(Run)) {
+  var rest = entries
+  while @short.has_large_counts() and rest.find_where(e => count_of(e) == large_count) is some(at) {
+    if at > 0 { visit(:packed(rest[..at])) }
+    visit(:single(packing.unpack(rest[at]), @short.count(rest[at])))
+    rest = rest[at + 1..]
   }
 
-  mix(mix(hash ^ ending[at..].load_le64_padded()))
+  if not rest.is_empty() { visit(:packed(rest)) }
 }
 
-// The slot comes from the hash's low bits, and the filter's bits from its high ones.
-inline fn slot_of(hash: u64, bucket_count: Int) -> Int { Int(hash & u64(bucket_count - 1)) }
+// `forms` counts each word as often as it was added.
+pub data Totals { words: Int = 0, forms: Int = 0 }
 
-inline fn filter_bits(hash: u64) -> u64 {
-  (u64(1) << (hash >> 58)) | (u64(1) << ((hash >> 52) & 63))
+pub fn Totals.add(edit self, more: Totals) {
+  @words += more.words
+  @forms += more.forms
 }
 
-inline fn mix(bits: u64) -> u64 {
-  factor = u64(0x9e37_79b9_7f4a_7c15)  // 2^64 over the golden ratio
-  (bits *% factor) ^ bits.mul_high(factor)
+// Counts the endings that begin with `prefix`.
+pub fn Leaf.totals(self, packing: Packing, prefix: [u8]) -> Totals {
+  var entries = @short.entries()
+  packing.retain_prefix(edit entries, prefix)
+  var totals = Totals { words: entries.size, forms: entries.sum(entry => @short.count(entry)) }
+  if @long is some(long) {
+    long.each((ending, count) => if ending.starts_with(prefix) {
+      totals.add(Totals { words: 1, forms: count })
+    })
+  }
+
+  totals
 }

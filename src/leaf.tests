@@ -2,86 +2,63 @@ import random
 
 type Tally = List<(List<u8>, Int)>
 
-fn contents(leaf: Leaf) -> Tally {
-  var found = Tally()
-  leaf.each((ending, count) => found.push((copy ending, count)))
-  found.sorted()
+// An entry holds seven of these letters, so the endings below fall on both sides of that.
+const wide = Packing.new(200)
+
+fn listing(leaf: Leaf, prefix: [u8] = []) -> Tally {
+  var listed = Tally()
+  leaf.each_in_order(wide, prefix, run => {
+    run.each(wide, (ending, count) => listed.push((copy ending, count)))
+  })
+
+  listed
 }
 
-// Makes the same additions to a leaf and to a Map, and compares them.
-fn expect_same_as_map(additions: [(List<u8>, Int)]) {
+fn random_ending(edit rng: random.Rng) -> List<u8> {
+  List.filled_by(rng.below(11), _ => u8(rng.below(rng.below(3) + 1)))
+}
+
+// Returns a leaf, and the sorted tally that a Map makes of the same additions.
+fn random_leaf(edit rng: random.Rng) -> (Leaf, Tally) {
   var leaf = Leaf.new(), model = Map<List<u8>, Int>()
-  for (ending, count) in additions {
-    leaf.add(ending, count)
+  for _ in 0..rng.below(400) {
+    (ending, count) = (random_ending(edit rng), 1 + rng.below(200))
+    leaf.add(wide, ending, count)
     model.get_or_insert(ending, 0) += count
-    expect leaf.size == model.size
+    expect leaf.size() == model.size
   }
 
-  expect contents(leaf) == model.map((ending, count) => (copy ending, count)).sorted()
+  (leaf, model.map((ending, count) => (copy ending, count)).sorted())
 }
 
-test "it counts as a Map does" (additions: List<(List<u8>, u16)>) {
-  expect_same_as_map(additions.map(((ending, count)) => (copy ending, Int(count) + 1)))
-}
-
-test "it does so while buckets move and double, and counts outgrow their bytes" (seed: u8) {
+test "short and long endings are listed and counted together" (seed: u8) {
   var rng = random.new(seed)
-  expect_same_as_map(List.filled_by(600, _ => {
-    (List.filled_by(rng.below(8), _ => u8(rng.below(2))), 1 + rng.below(1 << rng.below(30)))
-  }))
-}
+  (leaf, all) = random_leaf(edit rng)
+  expect listing(leaf) == all
 
-test "a count is right at each step from one byte to three" {
-  var leaf = Leaf.new()
-  for ending in ["before", "x", "after"] { leaf.add(ending, 1) }
-  for count in 2..=16_400 {
-    leaf.add("x", 1)
-    expect contents(leaf).map(entry => entry.1) == [1, 1, count]
+  for _ in 0..10 {
+    prefix = random_ending(edit rng)
+    wanted = all.filter(entry => entry.0.starts_with(prefix))
+    expect listing(leaf, prefix) == wanted
+    expect leaf.totals(wide, prefix)
+      == Totals { words: wanted.size, forms: wanted.sum(entry => entry.1) }
   }
-}
-
-test "an ending may be empty, or too long for a length of one byte" {
-  lengths = [0, 1, 127, 128, 129, 16_383, 16_384, 70_000]
-  once = List.filled_by(lengths.size, i => (List.filled(lengths[i], u8(0)), 1))
-  expect_same_as_map(once + once)
-}
-
-test "endings that differ in only a few letters are spread over the buckets" {
-  var leaf = Leaf.new()
-  shared = List.filled(each(0, 5, 6, 13), u8(3))
-  for n in 0..4096 {
-    leaf.add(shared + [u8(n / 256), u8(n / 16 % 16), u8(n % 16)], 1)
-  }
-
-  expect leaf.buckets.size == 4096 / max_load
-  expect leaf.buckets.all(bucket => bucket.size <= 3 * max_load * (shared.size + 5))
-}
-
-test "it lists the endings with a prefix in order" (all: List<List<u8>>, prefix: u8?) {
-  var leaf = Leaf.new(), listed = Tally()
-  for ending in all { leaf.add(ending, 1) }
-  wanted: List<u8> = if prefix is some(letter) { [letter] } else { [] }
-  leaf.each_in_order(wanted, (ending, count) => listed.push((copy ending, count)))
-  expect listed == contents(leaf).filter(entry => entry.0.starts_with(wanted))
 }
 
 test "a split keeps every ending and count, and its parts can still find them" (seed: u8) {
-  var rng = random.new(seed), leaf = Leaf.new()
-  for _ in 0..400 {
-    leaf.add(List.filled_by(rng.below(6), _ => u8(rng.below(3))), 1 + rng.below(200))
-  }
-
-  var split = leaf.split(4), rejoined = Tally()
+  var rng = random.new(seed), rejoined = Tally()
+  (leaf, all) = random_leaf(edit rng)
+  var split = leaf.split(wide)
   if split.empty_count > 0 { rejoined.push(([], split.empty_count)) }
   for letter, edit part in split.by_letter {
-    before = contents(part)
+    before = listing(part)
     for (rest, count) in before {
       rejoined.push(([u8(letter)] + rest, count))
-      part.add(rest, 1)
+      part.add(wide, rest, 1)
     }
 
-    expect contents(part) == before.map(((rest, count)) => (copy rest, count + 1))
+    expect listing(part) == before.map(((rest, count)) => (copy rest, count + 1))
   }
 
-  expect rejoined == contents(leaf)
+  expect rejoined == all
 }

@@ -3,7 +3,9 @@ import parallel
 import unicode
 import ./alphabet { Alphabet }
 import ./grammar { Grammar }
-import ./trie { LeafLimit, Memory, Section, Totals, Trie }
+import ./leaf { Totals }
+import ./packing { Packing }
+import ./trie { LeafLimit, Memory, Section, Trie }
 import ./words
 
 const forms_in_batch = 4096
@@ -33,15 +35,20 @@ pub fn Lexicon.write<E>(self, prefix: [u8], add: fn([u8]) fails E) {
 }
 
 fn Lexicon.lines(self, section: Section) -> List<u8> {
+  packing = Packing.new(@alphabet.size())
   var stem = List<u8>(), text = List<u8>()
   @alphabet.spell(section.stem, edit stem)
-  @trie.each_ending(section, (ending, count) => {
-    text.extend(stem)
-    @alphabet.spell(ending, edit text)
-    text.push('\t')
-    text.extend_number(count, 10)
-    text.push('\n')
+  @trie.each_run(section, run => {
+    run.each(packing, (ending, count) => @add_line(stem, ending, count, edit text))
   })
 
   text
+}
+
+fn Lexicon.add_line(self, stem: [u8], ending: [u8], count: Int, edit text: List<u8>) {
+  text.extend(stem)
+  @alphabet.spell(ending, edit text)
+  text.push('\t')
+  text.extend_number(count, 10)
+  text.push('\n')
 }

@@ -6,9 +6,10 @@ import io
 import system
 import unix { Process }
 import ./grammar { Grammar }
+import ./leaf { Totals }
 import ./lexicon { Lexicon }
 import ./report
-import ./trie { LeafLimit, Totals }
+import ./trie { LeafLimit }
 
 // Generates every word of an invented language, and counts the ways that each is made.
 data Options {

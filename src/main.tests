@@ -119,14 +119,14 @@ test "a misspelled prefix is reported, and the others are still answered" with s
   })
 }
 
-// The root splits into leaves for t, s, ŋ and sh. Their 22 endings have 50 letters in all, and each
-// has a byte for its length and one for its count.
+// The root splits into leaves for t, s, ŋ and sh. Each of their 22 endings is packed, with its
+// count, in eight bytes.
 test "stats counts the words, the nodes and the packed bytes" with scenarios {
   with_grammar(small, () => {
     lines =
       run_command("stats g --split 10").stdout.lines().map(line => line.words().list().join(" "))
     expect lines[..4] == ["forms 24", "words 22", "nodes 1", "leaves 4"]
-    expect lines[5] == "endings and counts 94 bytes 4.3 a word"
+    expect lines[5] == "endings and counts 176 bytes 8.0 a word"
   })
 }
 

@@ -1,5 +1,6 @@
 // Lays out what the stats command prints.
-import ./trie { Memory, Totals }
+import ./leaf { Totals }
+import ./trie { Memory }
 
 // `peak_bytes` is the most that the whole process has used, if the system says.
 pub fn describe(totals: Totals, memory: Memory, peak_bytes: Int?) -> Text {

@@ -1,7 +1,9 @@
 // A burst trie, which counts words. A word is a run of letters, and a letter is its number in the
 // alphabet. A word's first letters lead through the nodes, and the rest is its ending in a leaf.
 import bytes
-import ./leaf { Count, Leaf, Split }
+import ./byte_table { Count }
+import ./leaf { Leaf, Run, Split, Totals }
+import ./packing { Packing }
 
 pub type LeafLimit = Int where it >= 1, "has to be at least 1"
 
@@ -11,7 +13,7 @@ type Link = empty | node(u32) | leaf(u32)
 const root = 0
 
 pub type Trie {
-  letter_count: Size,
+  packing: Packing,
   leaf_limit: LeafLimit,           // A leaf with more endings than this is split.
   links: List<Link> = [:empty],    // The root, and then each node's links, one for each letter.
   ending_at_node: List<Int> = [],  // The count of the word that ends at each node, or 0.
@@ -19,7 +21,7 @@ pub type Trie {
 }
 
 pub fn Trie.new(letter_count: Size, leaf_limit: LeafLimit) -> Trie {
-  Trie { letter_count, leaf_limit }
+  Trie { packing: Packing.new(letter_count), leaf_limit }
 }
 
 // Counts the word once more.
@@ -28,13 +30,13 @@ pub fn Trie.add(edit self, word: [u8]) {
   match @links[place] {
     :node(node) => @ending_at_node[node] += 1
     :leaf(index) => {
-      @leaves[index].add(word[depth..], 1)
-      if @leaves[index].size > @leaf_limit { @split_crowded(word) }
+      @leaves[index].add(@packing, word[depth..], 1)
+      if @leaves[index].size() > @leaf_limit { @split_crowded(word) }
     }
     :empty => {
       @links[place] = :leaf(u32(@leaves.size))
       @leaves.push(Leaf.new())
-      @leaves[@leaves.size - 1].add(word[depth..], 1)
+      @leaves[@leaves.size - 1].add(@packing, word[depth..], 1)
     }
   }
 }
@@ -52,9 +54,9 @@ inline fn Trie.follow(self, word: [u8]) -> (Int, Int) {
 }
 
 inline fn Trie.place_of(self, node: u32, letter: Int) -> Int {
-  require 0 <= letter < @letter_count
+  require 0 <= letter < @packing.letter_count
 
-  1 + Int(node) * @letter_count + letter
+  1 + Int(node) * @packing.letter_count + letter
 }
 
 // Splits the leaf that the newest word has crowded. If all of its endings begin with one letter,
@@ -63,16 +65,16 @@ fn Trie.split_crowded(edit self, word: [u8]) {
   loop {
     (place, _) = @follow(word)
     :leaf(index) = @links[place] else return
-    if @leaves[index].size <= @leaf_limit { return }
+    if @leaves[index].size() <= @leaf_limit { return }
     @split(place, index)
   }
 }
 
 // Replaces a leaf with a node, and a leaf below that for each letter that an ending began with.
 fn Trie.split(edit self, place: Int, index: u32) {
-  Split { empty_count, by_letter } = @leaves[index].split(@letter_count)
-  kept = by_letter.sum(part => part.size) + Int(empty_count > 0)
-  if kept != @leaves[index].size { panic("splitting a leaf changed the number of words") }
+  Split { empty_count, by_letter } = @leaves[index].split(@packing)
+  kept = by_letter.sum(part => part.size()) + Int(empty_count > 0)
+  if kept != @leaves[index].size() { panic("splitting a leaf changed the number of words") }
 
   @links[place] = :node(u32(@ending_at_node.size))
   @ending_at_node.push(empty_count)
@@ -80,7 +82,7 @@ fn Trie.split(edit self, place: Int, index: u32) {
   // The first part takes the old leaf's index, so that `leaves` has no holes.
   var free_index: u32? = index
   for part in take by_letter {
-    if part.size == 0 {
+    if part.size() == 0 {
       @links.push(:empty)
     } else if free_index.take() is some(free) {
       @links.push(:leaf(free))
@@ -112,7 +114,7 @@ pub fn Trie.sections(self, prefix: [u8]) -> List<Section> {
           found.push(Section { stem, content: :word(count) })
         }
 
-        for letter in reverse 0..@letter_count {
+        for letter in reverse 0..@packing.letter_count {
           child = @links[@place_of(node, letter)]
           if child is not :empty { to_visit.push((child, stem + [u8(letter)])) }
         }
@@ -124,34 +126,24 @@ pub fn Trie.sections(self, prefix: [u8]) -> List<Section> {
 }
 
 // Visits what follows the stem in each of the section's words, in order.
-pub inline fn Trie.each_ending(self, section: Section, visit: fn([u8], Count)) {
+pub inline fn Trie.each_run(self, section: Section, visit: fn(Run)) {
   match section.content {
-    :word(count) => visit([], count)
-    :endings(index, prefix) => @leaves[index].each_in_order(prefix, visit)
+    :word(count) => visit(:single([], count))
+    :endings(index, prefix) => @leaves[index].each_in_order(@packing, prefix, visit)
   }
 }
-
-// `forms` counts each word as often as it was added.
-pub data Totals { words: Int = 0, forms: Int = 0 }
 
 // Counts the words that begin with `prefix`, which needs no sorting.
 pub fn Trie.totals(self, prefix: [u8]) -> Totals {
   var totals = Totals {}
   for section in @sections(prefix) {
-    match section.content {
-      :word(count) => totals.add(count)
-      :endings(index, rest) => @leaves[index].each((ending, count) => {
-        if ending.starts_with(rest) { totals.add(count) }
-      })
-    }
+    totals.add(match section.content {
+      :word(count) => Totals { words: 1, forms: count }
+      :endings(index, rest) => @leaves[index].totals(@packing, rest)
+    })
   }
 
   totals
-}
-
-fn Totals.add(edit self, count: Count) {
-  @words += 1
-  @forms += count
 }
 
 // The bytes that aren't entries or spare are the nodes, and each leaf's header and bucket table.
@@ -163,7 +155,7 @@ pub program_only fn Trie.memory(self) -> Memory {
     nodes: @ending_at_node.size,
     leaves: @leaves.size,
     entry_bytes,
-    spare_bytes: @leaves.sum(leaf => leaf.arena_bytes()) - entry_bytes,
+    spare_bytes: @leaves.sum(leaf => leaf.room_bytes()) - entry_bytes,
     total_bytes: bytes.memory_size(self) else panic("a trie is only lists of numbers"),
   }
 }

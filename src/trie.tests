@@ -16,7 +16,9 @@ fn trie_of(words: [List<u8>], letter_count: Size, leaf_limit: LeafLimit) -> Trie
 fn listing(trie: Trie, prefix: [u8] = []) -> Tally {
   var listed = Tally()
   for section in trie.sections(prefix) {
-    trie.each_ending(section, (ending, count) => listed.push((section.stem + ending, count)))
+    trie.each_run(section, run => {
+      run.each(trie.packing, (ending, count) => listed.push((section.stem + ending, count)))
+    })
   }
 
   listed
@@ -36,7 +38,7 @@ test "after each word, the listing is the words so far, sorted and tallied" (
     trie.add(bytes_of(word))
     added.push(bytes_of(word))
     expect listing(trie) == sort_and_tally(added)
-    expect trie.leaves.all(leaf => 1 <= leaf.size <= limit)
+    expect trie.leaves.all(leaf => 1 <= leaf.size() <= limit)
   }
 }
 
