@@ -5,7 +5,7 @@
 pub const max_letters = 250
 
 pub type Alphabet {
-  spellings: List<Text>,
+  pub readonly spellings: List<Text>,
   // For each first byte, the letters whose spellings begin with it, longest first.
   by_first_byte: List<List<u8>>,
   // For each pair of letters, whether a longer letter might be read where the pair begins.

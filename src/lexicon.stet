@@ -4,19 +4,19 @@ import unicode
 import ./alphabet { Alphabet }
 import ./grammar { Grammar }
 import ./leaf { Totals }
-import ./packing { Packing }
+import ./speller { Page, Speller }
 import ./trie { LeafLimit, Memory, Section, Trie }
 import ./words
 
 const forms_in_batch = 4096
 const sections_at_once = 128
 
-pub type Lexicon { alphabet: Alphabet, trie: Trie }
+pub type Lexicon { alphabet: Alphabet, speller: Speller, trie: Trie }
 
 pub fn Lexicon.build(grammar: Grammar, leaf_limit: LeafLimit) -> Lexicon {
   var trie = Trie.new(grammar.alphabet.size(), leaf_limit)
   words.each_word(grammar, forms_in_batch, word => trie.add(word))
-  Lexicon { alphabet: grammar.alphabet, trie }
+  Lexicon { alphabet: grammar.alphabet, speller: Speller.new(grammar.alphabet), trie }
 }
 
 // Returns none if the text isn't made of the language's letters.
@@ -35,20 +35,8 @@ pub fn Lexicon.write<E>(self, prefix: [u8], add: fn([u8]) fails E) {
 }
 
 fn Lexicon.lines(self, section: Section) -> List<u8> {
-  packing = Packing.new(@alphabet.size())
-  var stem = List<u8>(), text = List<u8>()
+  var stem = List<u8>(), page = Page.new()
   @alphabet.spell(section.stem, edit stem)
-  @trie.each_run(section, run => {
-    run.each(packing, (ending, count) => @add_line(stem, ending, count, edit text))
-  })
-
-  text
-}
-
-fn Lexicon.add_line(self, stem: [u8], ending: [u8], count: Int, edit text: List<u8>) {
-  text.extend(stem)
-  @alphabet.spell(ending, edit text)
-  text.push('\t')
-  text.extend_number(count, 10)
-  text.push('\n')
+  @trie.each_run(section, run => @speller.add_lines(stem, run, edit page))
+  page.into_bytes()
 }

@@ -1,0 +1,126 @@
+// Writes the lines of a listing: a word's spelling, a tab and its count.
+//
+// A packed ending is spelled a few letters at a time, from a table of snippets. A snippet is up to
+// seven bytes of text in a u64, below its size. All eight bytes are stored, and what comes next
+// overwrites those that don't belong, so no branch depends on a word's length.
+import ./alphabet { Alphabet }
+import ./leaf { Run }
+import ./packing { Packing, count_of, key_of }
+
+const max_snippet_size = 7
+const max_group_bits = 15
+
+// A stem that's spelled in this many bytes is copied as one block.
+const block_size = 32
+
+const count_snippets = List.filled_by(256, count => snippet_of("\t{count}\n"))
+
+pub type Speller {
+  alphabet: Alphabet,
+  packing: Packing,
+  group_size: Size,     // The letters in a snippet, which is 0 if some letter is too long for one.
+  snippets: List<u64>,  // The spelling of each group of letters, by its bits in an entry.
+}
+
+pub fn Speller.new(alphabet: Alphabet) -> Speller {
+  packing = Packing.new(alphabet.size())
+  longest = alphabet.spellings.map(spelling => spelling.size).max() else panic("there are letters")
+  group_size = min(max_group_bits / packing.letter_bits, max_snippet_size / longest)
+
+  var snippets: List<u64> = [snippet_of([])]
+  for _ in 0..group_size {
+    var longer = List.filled(snippets.size << packing.letter_bits, u64(0))
+    for letter, spelling in alphabet.spellings {
+      first = snippet_of(spelling)
+      for rest, snippet in snippets {
+        longer[(letter + 1) * snippets.size + rest] = joined(first, snippet)
+      }
+    }
+
+    snippets = longer
+  }
+
+  Speller { alphabet, packing, group_size, snippets }
+}
+
+fn snippet_of(text: [u8]) -> u64 { text.load_le64_padded() | (u64(text.size) << 56) }
+
+inline fn size_of(snippet: u64) -> Int { Int(snippet >> 56) }
+
+fn joined(first: u64, second: u64) -> u64 {
+  size = u64(size_of(second)) << 56
+  first + size + ((second - size) << (8 * size_of(first)))
+}
+
+// Text that's being written. The bytes past `size` are room for more.
+pub type Page { bytes: List<u8>, size: Size = 0 }
+
+pub fn Page.new() -> Page { Page { bytes: [] } }
+
+pub fn Page.add(edit self, text: [u8]) {
+  @bytes.grow_to(@size + text.size, 0)
+  @bytes[@size..@size + text.size].copy_from(text)
+  @size += text.size
+}
+
+pub fn Page.into_bytes(take self) -> List<u8> {
+  var bytes = take @bytes
+  bytes.truncate(@size)
+  bytes
+}
+
+// Adds a line for each of the run's endings. `stem` is the spelling of what comes before them.
+pub fn Speller.add_lines(self, stem: [u8], run: Run, edit page: Page) {
+  if run is :packed(entries) and @group_size > 0 { return @add_packed(stem, entries, edit page) }
+
+  page.bytes.truncate(page.size)
+  run.each(@packing, (ending, count) => {
+    page.bytes.extend(stem)
+    @alphabet.spell(ending, edit page.bytes)
+    page.bytes.push('\t')
+    page.bytes.extend_number(count, 10)
+    page.bytes.push('\n')
+  })
+
+  page.size = page.bytes.size
+}
+
+simd fn Speller.add_packed(self, stem: [u8], entries: [u64], edit page: Page) {
+  var all_keys: u64 = 0
+  for entry in entries { all_keys |= key_of(entry) }
+  group_bits = @group_size * @packing.letter_bits
+  group_count = (64 - all_keys.trailing_zeros()).ceil_div(group_bits)
+
+  longest_line = stem.size + (group_count + 1) * max_snippet_size
+  page.bytes.grow_to(page.size + entries.size * longest_line + block_size, 0)
+
+  var block = [u8(0); block_size]
+  if stem.size <= block_size { block[..stem.size].copy_from(stem) }
+
+  edit text = page.bytes[..]
+  snippets = @snippets[..]
+  var at: Int = page.size
+  for entry in entries {
+    if stem.size <= block_size {
+      text[at..at + block_size].copy_from(block)
+    } else {
+      text[at..at + stem.size].copy_from(stem)
+    }
+
+    at += stem.size
+    var rest = key_of(entry)
+    for _ in 0..group_count {
+      put(edit text, edit at, snippets[Int(rest >> (64 - group_bits))])
+      rest = rest <<% group_bits
+    }
+
+    put(edit text, edit at, count_snippets[count_of(entry)])
+  }
+
+  page.size = at
+}
+
+inline fn put(edit text: [u8], edit at: Int, snippet: u64) {
+  text.store_le64(at, snippet)
+  at += size_of(snippet)
+}
