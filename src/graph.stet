@@ -1,0 +1,122 @@
+// A grammar's forms as a graph without cycles. Each path from its start to its end is one way to
+// make a form, which is the labels on that path, joined. Forms that go on alike share their nodes,
+// so a few thousand edges can hold a hundred million of them.
+import ./grammar { Grammar, word_end, word_start }
+
+// The graph would cost more than it saves, or has a path that's too long to follow by recursion.
+pub data TooLarge {}
+
+const max_path_edges = 1000
+
+// The work of a node, and the symbols that are as much work, compared with that of an edge.
+const node_work = 8
+const symbols_in_work = 8
+
+// The node where every path ends.
+pub const end: u32 = 0
+
+// Its label is `from..to` of its node's symbols.
+pub data Edge { from: u32, to: u32, target: u32 }
+
+pub data Node { symbols: List<u8> = [], edges: List<Edge> = [] }
+
+pub inline fn Node.label(self, edge: Edge) -> [u8] { @symbols[Int(edge.from)..Int(edge.to)] }
+
+pub fn Node.add_edge(edit self, label: [u8], target: u32) {
+  from = u32(@symbols.size)
+  @symbols.extend(label)
+  @edges.push(Edge { from, to: u32(@symbols.size), target })
+}
+
+// An edge always leads to an earlier node. `work` is what it cost to build.
+pub type Graph { pub readonly nodes: List<Node>, pub readonly start: u32, pub readonly work: Int }
+
+// Makes a graph from its end back to its start.
+pub type Builder {
+  max_work: Int,
+  work: Int = 0,
+  nodes: List<Node> = [Node {}],
+  heights: List<Int> = [0],  // For each node, the edges on the longest path from it.
+  known: Map<Node, u32> = Map(),
+}
+
+pub fn Builder.new(max_work: Int) -> Builder { Builder { max_work } }
+
+// Counts the work of making an edge, or some such thing, that has this many symbols.
+pub inline fn Builder.spend(edit self, symbol_count: Int) {
+  @work += 1 + symbol_count / symbols_in_work
+  if @work > @max_work { fail TooLarge {} }
+}
+
+// Returns the number of a node that has the same paths as this one.
+pub fn Builder.add(edit self, take node: Node) -> u32 {
+  require not node.edges.is_empty()
+
+  @spend(node_work * symbols_in_work)
+  if node.edges is [only] and node.symbols.is_empty() { return only.target }
+
+  number = @known.get_or_insert(node, u32(@nodes.size))
+  if number < @nodes.size { return number }
+
+  var height = 0
+  for edge in node.edges { height = max(height, @heights[edge.target] + 1) }
+  if height > max_path_edges { fail TooLarge {} }
+  @heights.push(height)
+  @nodes.push(node)
+  number
+}
+
+fn Builder.add_before(edit self, label: [u8], target: u32) -> u32 {
+  @spend(label.size)
+  var node = Node {}
+  node.add_edge(label, target)
+  @add(node)
+}
+
+pub fn Builder.finish(take self, start: u32) -> Graph {
+  Graph { nodes: take @nodes, start, work: @work }
+}
+
+// The graph of the forms before any spelling change, each between `word_start` and `word_end`.
+pub fn Graph.of_forms(language: Grammar, max_work: Int) -> Graph {
+  var builder = Builder.new(max_work), made = Map<(Int, u32), u32>()
+  last = builder.add_before([word_end], end)
+  words = add_part(language, language.words, last, edit builder, edit made) catch TooDeep(_) {
+    fail TooLarge {}
+  }
+
+  start = builder.add_before([word_start], words)
+  builder.finish(start)
+}
+
+// Returns a node whose paths are the part's forms, each followed by those of `next`.
+fn add_part(
+  language: Grammar,
+  part: Int,
+  next: u32,
+  edit builder: Builder,
+  edit made: Map<(Int, u32), u32>,
+) -> u32 {
+  max_depth max_path_edges
+
+  if made.get((part, next)) is some(number) { return number }
+
+  var node = Node {}
+  for choice in language.parts[part].choices {
+    var label: [u8] = [], target = next
+    for at, item in reverse choice {
+      match item {
+        :symbols(symbols) if at == 0 => label = symbols
+        :symbols(symbols) => target = builder.add_before(symbols, target)
+        :part(inner) => target = add_part(language, inner, target, edit builder, edit made)
+      }
+    }
+
+    builder.spend(label.size + choice.size)
+    node.add_edge(label, target)
+  }
+
+  number = builder.add(node)
+  made[(part, next)] = number
+  number
+}

@@ -1,0 +1,61 @@
+// Random grammars, and the plain ways to get their forms and words.
+import random
+import ./expander { Expander }
+import ./grammar { Grammar }
+import ./graph { Graph }
+
+// Several of these can be read in more than one way when they meet.
+const spellings = ["a", "b", "c", "é", "ab", "bc", "aa", "abc", "cé", "cab"]
+
+fn some_of(edit rng: random.Rng, items: [Text], low: Int, high: Int) -> Text {
+  chosen = List.filled_by(low + rng.below(high - low + 1), _ => copy items[rng.below(items.size)])
+  if chosen.is_empty() { "0" } else { chosen.join(" ") }
+}
+
+// It has at most a few hundred forms. Half of the time, unused letters make the alphabet so large
+// that an entry holds only seven.
+pub fn random_grammar(edit rng: random.Rng) -> Grammar {
+  var letters = spellings.map(spelling => "{spelling}")
+  rng.shuffle(edit letters)
+  letters.truncate(5)
+  unused = List.filled_by(130 * rng.below(2), n => " x{n}").join("")
+  symbols = letters + ["+"]
+  places = symbols + ["<k>"]
+
+  var source = "letters {letters.join(" ")}{unused}\n"
+  source += "<k> = " + List.filled_by(3, _ => some_of(edit rng, symbols, 1, 1)).join(" | ")
+  source += "\n<x> = <k> | " + List.filled_by(3, _ => some_of(edit rng, symbols, 0, 4)).join(" | ")
+  source += "\nwords "
+    + List
+      .filled_by(3, _ => {
+        "<x> {some_of(edit rng, symbols + ["<x>?"], 0, 2)} {some_of(edit rng, symbols, 0, 5)}"
+      })
+      .join(" | ")
+
+  for _ in 0..rng.below(6) {
+    before = ["", "", "# "][rng.below(3)] + some_of(edit rng, places, 0, 2)
+    after = some_of(edit rng, places, 0, 2) + ["", "", " #"][rng.below(3)]
+    target = some_of(edit rng, places, Int(before == "0" and after == "0"), 2)
+    source += "\nchange {target} -> {some_of(edit rng, symbols, 0, 2)} / {before} _ {after}"
+  }
+
+  grammar.parse(source) catch e { panic("{e.message} in {source}") }
+}
+
+pub fn sorted_forms(language: Grammar) -> List<List<u8>> {
+  var forms = List<List<u8>>()
+  Expander.new(language).each_form(0, language.form_count(), form => forms.push(copy form))
+  forms.sorted()
+}
+
+// Returns what's on each path, sorted.
+pub fn sorted_paths(paths: Graph) -> List<List<u8>> {
+  var found = List<List<u8>>(), to_follow: List<(u32, List<u8>)> = [(paths.start, [])]
+  while to_follow.pop() is some((number, so_far)) {
+    if number == graph.end { found.push(so_far) }
+    node = paths.nodes[number]
+    for edge in node.edges { to_follow.push((edge.target, so_far + node.label(edge))) }
+  }
+
+  found.sorted()
+}
