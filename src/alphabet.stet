@@ -81,4 +81,22 @@ pub fn Alphabet.merge_letters(self, edit word: List<u8>) {
   word = @read(text) else panic("a spelling that was made of letters can be read")
 }
 
+// Whether some letter's spelling could begin in that of `word`, and go on into the `next` letter's.
+// If that's none, it may be any letter.
+pub fn Alphabet.may_span(self, word: [u8], next: u8?) -> Bool {
+  var text = List<u8>()
+  @spell(word, edit text)
+  after = if next is some(letter) { @spellings[letter][..] } else { "" }
+  for at, byte in text {
+    for letter in @by_first_byte[byte] {
+      rest = @spellings[letter].bytes.strip_prefix(text[at..]) else continue
+      if not rest.is_empty() and (rest.starts_with(after) or after.bytes.starts_with(rest)) {
+        return true
+      }
+    }
+  }
+
+  false
+}
+
 inline fn pair(first: u8, second: u8) -> Int { Int(first) * 256 + second }

@@ -3,6 +3,7 @@ import random
 import ./expander { Expander }
 import ./grammar { Grammar }
 import ./graph { Graph }
+import ./words
 
 // Several of these can be read in more than one way when they meet.
 const spellings = ["a", "b", "c", "é", "ab", "bc", "aa", "abc", "cé", "cab"]
@@ -46,6 +47,12 @@ pub fn sorted_forms(language: Grammar) -> List<List<u8>> {
   var forms = List<List<u8>>()
   Expander.new(language).each_form(0, language.form_count(), form => forms.push(copy form))
   forms.sorted()
+}
+
+pub fn sorted_words(language: Grammar) -> List<List<u8>> {
+  var found = List<List<u8>>()
+  words.each_word(language, 1000, word => found.push(copy word))
+  found.sorted()
 }
 
 // Returns what's on each path, sorted.
