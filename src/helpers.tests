@@ -3,6 +3,7 @@ import random
 import ./expander { Expander }
 import ./grammar { Grammar }
 import ./graph { Graph }
+import ./trie { Trie }
 import ./words
 
 // Several of these can be read in more than one way when they meet.
@@ -65,4 +66,22 @@ pub fn sorted_paths(paths: Graph) -> List<List<u8>> {
   }
 
   found.sorted()
+}
+
+pub type Tally = List<(List<u8>, Int)>
+
+pub fn listing(trie: Trie, prefix: [u8] = []) -> Tally {
+  var listed = Tally()
+  for section in trie.sections(prefix) {
+    trie.each_run(section, run => {
+      run.each(trie.packing, (ending, count) => listed.push((section.stem + ending, count)))
+    })
+  }
+
+  listed
+}
+
+// The plain version.
+pub fn sort_and_tally(words: [List<u8>]) -> Tally {
+  words.sorted().chunks_by(word => copy word).map(same => (copy same[0], same.size))
 }

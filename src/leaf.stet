@@ -24,6 +24,8 @@ pub fn Leaf.add(edit self, packing: Packing, ending: [u8], count: Count) {
   if edit @long is some(long) { long.add(ending, count) }
 }
 
+pub fn Leaf.add_packed(edit self, entries: [u64]) { @short.add_all(entries) }
+
 // `by_letter[n]` has what follows the first letter, for the endings that begin with letter n.
 // `empty_count` is the count of the ending that has no letters, or 0.
 pub data Split { empty_count: Int, by_letter: List<Leaf> }
@@ -42,8 +44,8 @@ pub fn Leaf.split(self, packing: Packing) -> Split {
   }
 
   groups = packing.group(entries)
-  split.empty_count += groups.without_letters().sum(entry => count_of(entry))
-  for letter, edit part in split.by_letter { part.short.add_all(groups.after(letter)) }
+  split.empty_count += groups.count_without_letters()
+  for letter, edit part in split.by_letter { part.add_packed(groups.after(letter)) }
 
   if @long is some(long) {
     // An ending that was one letter too long can be packed now.

@@ -85,5 +85,5 @@ pub fn Packing.group(self, entries: [u64]) -> Groups {
   Groups { entries: grouped, ends: next }
 }
 
-pub fn Groups.without_letters(self) -> [u64] { @entries[..@ends[0]] }
+pub fn Groups.count_without_letters(self) -> Int { @entries[..@ends[0]].sum(count_of) }
 pub fn Groups.after(self, letter: Int) -> [u64] { @entries[@ends[letter]..@ends[letter + 1]] }

@@ -40,7 +40,7 @@ test "entries are chosen by a prefix, and grouped by their first letter" (
   expect kept.map(entry => packing.unpack(entry)) == endings.filter(e => e.starts_with(prefix))
 
   groups = packing.group(entries)
-  expect groups.without_letters() == entries.filter(entry => entry == 7)
+  expect groups.count_without_letters() == 7 * endings.count(e => e.is_empty())
   for letter in 0..letter_count {
     expect groups.after(letter)
       == endings.filter(e => e.first() == u8(letter)).map(e => packing.pack(e[1..]) | 7)

@@ -13,7 +13,7 @@ type Link = empty | node(u32) | leaf(u32)
 const root = 0
 
 pub type Trie {
-  packing: Packing,
+  pub readonly packing: Packing,
   leaf_limit: LeafLimit,           // A leaf with more endings than this is split.
   links: List<Link> = [:empty],    // The root, and then each node's links, one for each letter.
   ending_at_node: List<Int> = [],  // The count of the word that ends at each node, or 0.
@@ -24,21 +24,50 @@ pub fn Trie.new(letter_count: Size, leaf_limit: LeafLimit) -> Trie {
   Trie { packing: Packing.new(letter_count), leaf_limit }
 }
 
-// Counts the word once more.
-pub fn Trie.add(edit self, word: [u8]) {
+// Adds to the word's count.
+pub fn Trie.add(edit self, word: [u8], count: Count = 1) {
   (place, depth) = @follow(word)
-  match @links[place] {
-    :node(node) => @ending_at_node[node] += 1
-    :leaf(index) => {
-      @leaves[index].add(@packing, word[depth..], 1)
-      if @leaves[index].size() > @leaf_limit { @split_crowded(word) }
-    }
-    :empty => {
-      @links[place] = :leaf(u32(@leaves.size))
-      @leaves.push(Leaf.new())
-      @leaves[@leaves.size - 1].add(@packing, word[depth..], 1)
-    }
+  if @links[place] is :node(node) {
+    @ending_at_node[node] += count
+  } else {
+    index = @leaf_at(place)
+    @leaves[index].add(@packing, word[depth..], count)
+    @split_crowded(place)
   }
+}
+
+// Adds words that have been packed with their counts, none of which may be large.
+pub fn Trie.add_packed(edit self, entries: [u64]) { @add_below(root, entries) }
+
+fn Trie.add_below(edit self, place: Int, entries: [u64]) {
+  var rest = entries
+  while not rest.is_empty() {
+    if @links[place] is :node(node) { return @pass_down(node, rest) }
+
+    // The leaf takes as many as it can with at most one word too many.
+    index = @leaf_at(place)
+    taken = min(rest.size - 1, @leaf_limit - @leaves[index].size()) + 1
+    @leaves[index].add_packed(rest[..taken])
+    @split_crowded(place)
+    rest = rest[taken..]
+  }
+}
+
+fn Trie.pass_down(edit self, node: u32, entries: [u64]) {
+  groups = @packing.group(entries)
+  @ending_at_node[node] += groups.count_without_letters()
+  for letter in 0..@packing.letter_count {
+    @add_below(@place_of(node, letter), groups.after(letter))
+  }
+}
+
+// Returns the index of the leaf at a place that has no node, and makes one if it's empty.
+inline fn Trie.leaf_at(edit self, place: Int) -> u32 {
+  if @links[place] is :leaf(index) { return index }
+  new_index = u32(@leaves.size)
+  @links[place] = :leaf(new_index)
+  @leaves.push(Leaf.new())
+  new_index
 }
 
 // Goes down through the nodes until they or the word end. Returns the place of the last link in
@@ -59,15 +88,20 @@ inline fn Trie.place_of(self, node: u32, letter: Int) -> Int {
   1 + Int(node) * @packing.letter_count + letter
 }
 
-// Splits the leaf that the newest word has crowded. If all of its endings begin with one letter,
-// the new leaf is just as crowded, and has that word too.
-fn Trie.split_crowded(edit self, word: [u8]) {
-  loop {
-    (place, _) = @follow(word)
-    :leaf(index) = @links[place] else return
-    if @leaves[index].size() <= @leaf_limit { return }
+// Splits the leaf at this place if it has one ending too many. If all of them begin with one
+// letter, the new leaf is just as crowded.
+inline fn Trie.split_crowded(edit self, first: Int) {
+  var place = first
+  while @crowded_leaf(place) is some(index) {
+    below = @links.size
     @split(place, index)
+    letter = @links[below..].find_where(link => link is :leaf(_)) else return
+    place = below + letter
   }
+}
+
+inline fn Trie.crowded_leaf(self, place: Int) -> u32? {
+  if @links[place] is :leaf(index) and @leaves[index].size() > @leaf_limit { index } else { none }
 }
 
 // Replaces a leaf with a node, and a leaf below that for each letter that an ending began with.

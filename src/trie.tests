@@ -1,9 +1,9 @@
 import random
+import ./helpers { listing, sort_and_tally }
 
 type Letter = u8 where it < 3
 type Word = List<Letter>
 type SmallLimit = Int where 1 <= it <= 5
-type Tally = List<(List<u8>, Int)>
 
 fn bytes_of(word: Word) -> List<u8> { word.map(letter => u8(letter)) }
 
@@ -11,22 +11,6 @@ fn trie_of(words: [List<u8>], letter_count: Size, leaf_limit: LeafLimit) -> Trie
   var trie = Trie.new(letter_count, leaf_limit)
   for word in words { trie.add(word) }
   trie
-}
-
-fn listing(trie: Trie, prefix: [u8] = []) -> Tally {
-  var listed = Tally()
-  for section in trie.sections(prefix) {
-    trie.each_run(section, run => {
-      run.each(trie.packing, (ending, count) => listed.push((section.stem + ending, count)))
-    })
-  }
-
-  listed
-}
-
-// The plain version.
-fn sort_and_tally(words: [List<u8>]) -> Tally {
-  words.sorted().chunks_by(word => copy word).map(same => (copy same[0], same.size))
 }
 
 test "after each word, the listing is the words so far, sorted and tallied" (
@@ -37,6 +21,17 @@ test "after each word, the listing is the words so far, sorted and tallied" (
   for word in words {
     trie.add(bytes_of(word))
     added.push(bytes_of(word))
+    expect listing(trie) == sort_and_tally(added)
+    expect trie.leaves.all(leaf => 1 <= leaf.size() <= limit)
+  }
+}
+
+test "so it is after each batch of packed words" (seed: u8, limit: SmallLimit) {
+  var rng = random.new(seed), trie = Trie.new(3, limit), added = List<List<u8>>()
+  for _ in 0..5 {
+    words = List.filled_by(rng.below(40), _ => List.filled_by(rng.below(6), _ => u8(rng.below(3))))
+    trie.add_packed(words.map(word => trie.packing.pack(word) | 2))
+    added.append(words + words)
     expect listing(trie) == sort_and_tally(added)
     expect trie.leaves.all(leaf => 1 <= leaf.size() <= limit)
   }

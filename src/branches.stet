@@ -1,0 +1,268 @@
+// Finds a language's forms by how their words begin, so that the trie can be built a branch at a
+// time. A small branch fits in a core's cache, and no other branch has any of its words.
+import ./graph { Graph }
+import ./packing { Packing, large_count }
+import ./trie { Trie }
+
+// A node with at most this many paths keeps them all packed, until the table for that is full.
+const max_tails_each = 256
+const max_tails = 1 << 20
+
+// A branch with more forms than this is divided until its endings are short enough to pack.
+const max_unpacked_paths = 256
+
+// Its label is `size` letters from `letters_at`. `key` has them packed, if they fit. `paths_before`
+// counts the paths by its node's earlier edges.
+type Edge { letters_at: u32, size: u32, target: u32, key: u64, paths_before: Int }
+
+// Its edges are `from..to`, in the order of their labels. `longest` is the most letters on a path
+// from it, and `tails_at` is where the keys of its paths begin.
+type Node { from: u32, to: u32, paths: Int, longest: Int, tails_at: u32? }
+
+// A graph of finished words, laid out for searching.
+pub type WordGraph {
+  packing: Packing,
+  letters: List<u8> = [],
+  edges: List<Edge> = [],
+  nodes: List<Node> = [Node { from: 0, to: 0, paths: 1, longest: 0, tails_at: 0 }],
+  tails: List<u64> = [0],
+  start: u32,
+}
+
+pub fn WordGraph.new(words: Graph, letter_count: Size) -> WordGraph {
+  var made = WordGraph { packing: Packing.new(letter_count), start: words.start }
+  for node in words.nodes[1..] { made.add_node(node) }
+  made
+}
+
+fn WordGraph.add_node(edit self, node: graph.Node) {
+  from = @edges.size
+  var paths = 0, longest = 0
+  for edge in node.edges.sorted_by(edge => node.label(edge)) {
+    label = node.label(edge)
+    @edges.push(Edge {
+      letters_at: u32(@letters.size),
+      size: u32(label.size),
+      target: edge.target,
+      key: if label.size <= @packing.capacity { @packing.pack(label) } else { 0 },
+      paths_before: paths,
+    })
+
+    @letters.extend(label)
+    paths += @nodes[edge.target].paths
+    longest = max(longest, label.size + @nodes[edge.target].longest)
+  }
+
+  @nodes.push(Node { from: u32(from), to: u32(@edges.size), paths, longest, tails_at: none })
+  if paths <= max_tails_each and longest <= @packing.capacity and @tails.size < max_tails {
+    var keys = List<u64>()
+    @add_entries(u32(@nodes.size - 1), 0, 0, edit keys)
+    @nodes[@nodes.size - 1].tails_at = u32(@tails.size)
+    @tails.extend(keys)
+  }
+}
+
+inline fn WordGraph.label(self, edge: Edge) -> [u8] {
+  @letters[Int(edge.letters_at)..Int(edge.letters_at) + edge.size]
+}
+
+// Edges `from..to` of one node. A branch's prefix leads `offset` letters into each of them, in
+// `ways` different ways, and each has letters left after that.
+type Strand { from: u32, to: u32, offset: u32, ways: Int }
+
+// The forms whose words begin with `prefix`. `count` of them are just that, and the rest go on by
+// its strands.
+pub type Branch { pub readonly prefix: List<u8>, count: Int = 0, strands: List<Strand> = [] }
+
+// Nodes that a branch's prefix leads exactly to, each with the number of ways that it does.
+type Arrivals = Heap<(u32, Int)>
+
+// Returns the branch for a prefix, which has no forms if no word begins with that.
+pub fn WordGraph.branch(self, prefix: [u8]) -> Branch {
+  var branch = Branch { prefix }, arrivals = Arrivals(), before = List<Strand>()
+  arrive(edit arrivals, @start, 1)
+  @go_on(edit arrivals, edit branch)
+  for letter in prefix {
+    swap(edit before, edit branch.strands)
+    branch.strands.clear()
+    branch.count = 0
+    for strand in before {
+      from = @end_of_letters(strand, Int(letter))
+      to = @end_of_letters(Strand { ..strand, from }, Int(letter) + 1)
+      @add_strand(
+        Strand { ..strand, from, to, offset: strand.offset + 1 },
+        edit arrivals,
+        edit branch,
+      )
+    }
+
+    @go_on(edit arrivals, edit branch)
+  }
+
+  branch
+}
+
+// Splits a branch by its next letter, and returns the parts in order. If its prefix is a word, the
+// first part has only that.
+pub fn WordGraph.divide(self, branch: Branch) -> List<Branch> {
+  var parts = List<Branch>(), arrivals = Arrivals(), rest = copy branch.strands
+  if branch.count > 0 {
+    parts.push(Branch { prefix: branch.prefix, count: branch.count })
+  }
+
+  while not rest.is_empty() {
+    var letter = u8.max_value()
+    for strand in rest { letter = min(letter, @next_letter(strand)) }
+
+    var part = Branch { prefix: concat([branch.prefix, [letter]]) }
+    for edit strand in rest {
+      if @next_letter(strand) != letter { continue }
+      to = @end_of_letters(strand, Int(letter) + 1)
+      @add_strand(Strand { ..strand, to, offset: strand.offset + 1 }, edit arrivals, edit part)
+      strand.from = to
+    }
+
+    rest.retain(strand => strand.from < strand.to)
+    @go_on(edit arrivals, edit part)
+    parts.push(part)
+  }
+
+  parts
+}
+
+inline fn WordGraph.next_letter(self, strand: Strand) -> u8 {
+  @letters[@edges[strand.from].letters_at + strand.offset]
+}
+
+// Returns the end of the strand's edges whose next letters are below `limit`.
+inline fn WordGraph.end_of_letters(self, strand: Strand, limit: Int) -> u32 {
+  below =
+    @edges_of(strand).partition_point(edge => { @letters[edge.letters_at + strand.offset] < limit })
+  strand.from + u32(below)
+}
+
+inline fn WordGraph.edges_of(self, strand: Strand) -> [Edge] {
+  @edges[Int(strand.from)..Int(strand.to)]
+}
+
+// Adds a strand, but for any edges that have no letters left. Those sort first.
+fn WordGraph.add_strand(self, take strand: Strand, edit arrivals: Arrivals, edit branch: Branch) {
+  while strand.from < strand.to and @edges[strand.from].size == strand.offset {
+    arrive(edit arrivals, @edges[strand.from].target, strand.ways)
+    strand.from += 1
+  }
+
+  if strand.from < strand.to { branch.strands.push(strand) }
+}
+
+// Edges lead to lower numbers. So taking the highest first finds every way to a node before going
+// on from it, and however many ways there are, it makes one strand.
+inline fn is_higher(a: (u32, Int), b: (u32, Int)) -> Bool { a.0 > b.0 }
+
+fn arrive(edit arrivals: Arrivals, node: u32, ways: Int) { arrivals.push((node, ways), is_higher) }
+
+fn WordGraph.go_on(self, edit arrivals: Arrivals, edit branch: Branch) {
+  var ways = 0
+  while arrivals.pop(is_higher) is some((number, more)) {
+    ways += more
+    if arrivals.peek() is some(next) and next.0 == number { continue }
+
+    node = @nodes[number]
+    if number == graph.end { branch.count = ways }
+    @add_strand(
+      Strand { from: node.from, to: node.to, offset: 0, ways },
+      edit arrivals,
+      edit branch,
+    )
+    ways = 0
+  }
+}
+
+// Returns how many additions it takes to fill a trie with the branch. That's at most its forms, and
+// at least its words.
+pub fn WordGraph.paths(self, branch: Branch) -> Int {
+  var paths = Int(branch.count > 0)
+  for strand in branch.strands {
+    last = @edges[strand.to - 1]
+    paths += last.paths_before - @edges[strand.from].paths_before + @nodes[last.target].paths
+  }
+
+  paths
+}
+
+// Whether each form is sure to fit in an entry.
+fn WordGraph.can_pack(self, branch: Branch) -> Bool {
+  branch.strands.all(strand => {
+    strand.ways < large_count and @edges_of(strand).all(edge => {
+      Int(edge.size - strand.offset) + @nodes[edge.target].longest <= @packing.capacity
+    })
+  })
+}
+
+// Whether the branch should go into one trie, and not be divided.
+pub fn WordGraph.is_small(self, branch: Branch, max_paths: Int) -> Bool {
+  paths = @paths(branch)
+  paths <= max_paths and (paths <= max_unpacked_paths or @can_pack(branch))
+}
+
+// Adds to a trie what follows the prefix in each of the branch's forms.
+pub fn WordGraph.stream(self, branch: Branch, edit words: Trie) {
+  if @can_pack(branch) {
+    var entries = List<u64>()
+    entries.reserve(@paths(branch))
+    @each_edge(branch, (letters, target, ways) => {
+      @add_entries(target, @packing.pack(letters) | u64(ways), letters.size, edit entries)
+    })
+
+    words.add_packed(entries)
+  } else {
+    var word = List<u8>()
+    @each_edge(branch, (letters, target, ways) => {
+      @add_words(letters, target, ways, edit word, edit words)
+    })
+  }
+
+  if branch.count > 0 { words.add([], branch.count) }
+}
+
+// Visits the letters that are left on each edge, its target, and the number of ways to it.
+inline fn WordGraph.each_edge(self, branch: Branch, visit: fn([u8], u32, Int)) {
+  for strand in branch.strands {
+    for edge in @edges_of(strand) {
+      visit(@label(edge)[Int(strand.offset)..], edge.target, strand.ways)
+    }
+  }
+}
+
+// Appends an entry for each path from the node: `head`, which has `size` letters, and then the
+// path.
+simd fn WordGraph.add_entries(self, number: u32, head: u64, size: Int, edit entries: List<u64>) {
+  node = @nodes[number]
+  shift = size * @packing.letter_bits
+  if node.tails_at is some(at) {
+    for tail in @tails[Int(at)..at + node.paths] { entries.push(head | (tail >> shift)) }
+  } else {
+    for edge in @edges[Int(node.from)..Int(node.to)] {
+      @add_entries(edge.target, head | (edge.key >> shift), size + edge.size, edit entries)
+    }
+  }
+}
+
+// Adds `word`, then `letters`, then each path from the node. It leaves `word` as it was.
+fn WordGraph.add_words(
+  self,
+  letters: [u8],
+  number: u32,
+  count: Int,
+  edit word: List<u8>,
+  edit words: Trie,
+) {
+  word.extend(letters)
+  if number == graph.end { words.add(word, count) }
+  node = @nodes[number]
+  for edge in @edges[Int(node.from)..Int(node.to)] {
+    @add_words(@label(edge), edge.target, count, edit word, edit words)
+  }
+
+  word.truncate(word.size - letters.size)
+}

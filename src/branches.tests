@@ -1,0 +1,53 @@
+import random
+import ./grammar { Grammar }
+import ./helpers { Tally, listing, random_grammar, sort_and_tally, sorted_words }
+import ./rewriting
+
+fn word_graph(language: Grammar) -> WordGraph {
+  words = rewriting.graph_of_words(language, 1_000_000) else panic("the grammar is small")
+  WordGraph.new(words, language.alphabet.size())
+}
+
+fn WordGraph.tally(self, branch: Branch, max_paths: Int) -> Tally {
+  if not @is_small(branch, max_paths) {
+    return @divide(branch).flat_map(part => @tally(part, max_paths))
+  }
+
+  var words = Trie.new(@packing.letter_count, 20)
+  @stream(branch, edit words)
+  found = listing(words).map(((ending, count)) => (branch.prefix + ending, count))
+  expect found.size <= @paths(branch) <= found.sum(entry => entry.1)
+  found
+}
+
+test "a branch has the words with its prefix, however far it's divided" (seed: u16) {
+  var rng = random.new(seed)
+  language = random_grammar(edit rng)
+  forms = word_graph(language)
+  all = sort_and_tally(sorted_words(language))
+  expect forms.tally(forms.branch([]), [1, 10, 1000][rng.below(3)]) == all
+
+  for _ in 0..10 {
+    start = all[rng.below(all.size)].0.first_items(rng.below(8))
+    prefix = start + List.filled(rng.below(2), u8(rng.below(5)))
+    expect forms.tally(forms.branch(prefix), 1 + rng.below(30))
+      == all.filter(entry => entry.0.starts_with(prefix))
+  }
+}
+
+test "many ways to the same place are one path" {
+  source =
+    "letters a b c\n<x> = a | b\nwords" + " <x>".repeat(60) + " c <x>\nchange <x> -> 0 / _ <x>"
+  forms = word_graph(grammar.parse(source + "\nchange <x> -> 0 / _ c"))
+  expect forms.paths(forms.branch([])) == 2
+  expect forms.tally(forms.branch([]), 10) == [([2, 0], 1 << 60), ([2, 1], 1 << 60)]
+}
+
+test "a branch whose endings are too long to pack is divided until they fit" {
+  forms = word_graph(
+    grammar.parse("letters a b\n<x> = a | b\nwords" + " <x>".repeat(10) + " a".repeat(19))
+  )
+  expect forms.packing.capacity == 28
+  expect not forms.is_small(forms.branch([]), 1024) and forms.is_small(forms.branch([0]), 1024)
+  expect forms.tally(forms.branch([]), 1024).size == 1024
+}
