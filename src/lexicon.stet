@@ -1,42 +1,204 @@
 // Counts a grammar's words in a trie, and writes them out.
+//
+// The whole trie is seldom needed at once. Each small branch of it is built when its turn comes,
+// listed or counted, and dropped. Only a grammar that has no small graph gets a whole trie.
 import parallel
 import unicode
 import ./alphabet { Alphabet }
+import ./branches { Branch, WordGraph }
 import ./grammar { Grammar }
 import ./leaf { Totals }
+import ./rewriting
 import ./speller { Page, Speller }
 import ./trie { LeafLimit, Memory, Section, Trie }
 import ./words
 
 const forms_in_batch = 4096
-const sections_at_once = 128
+const jobs_at_once = 64
 
-pub type Lexicon { alphabet: Alphabet, speller: Speller, trie: Trie }
+// A graph may always take this much work, however few forms it has.
+const min_graph_work = 100_000
 
-pub fn Lexicon.build(grammar: Grammar, leaf_limit: LeafLimit) -> Lexicon {
-  var trie = Trie.new(grammar.alphabet.size(), leaf_limit)
-  words.each_word(grammar, forms_in_batch, word => trie.add(word))
-  Lexicon { alphabet: grammar.alphabet, speller: Speller.new(grammar.alphabet), trie }
+// These only change how the work is done. Tests make them small.
+pub data Limits {
+  leaf: LeafLimit,
+  branch: Int = 4096,       // the paths that go into one trie
+  job: Int = 32_768,        // the paths that a core takes at a time
+  graph_work: Int? = none,  // By default, it's far less than building a whole trie would take.
+}
+
+type Source = graph(WordGraph) | whole(Trie)
+
+pub type Lexicon { alphabet: Alphabet, speller: Speller, limits: Limits, source: Source }
+
+pub fn Lexicon.new(grammar: Grammar, limits: Limits) -> Lexicon {
+  letter_count = grammar.alphabet.size()
+  max_work = limits.graph_work else max(grammar.form_count() / 2, min_graph_work)
+  source: Source = if rewriting.graph_of_words(grammar, max_work) is some(graph) {
+    :graph(WordGraph.new(graph, letter_count))
+  } else {
+    var whole = Trie.new(letter_count, limits.leaf)
+    words.each_word(grammar, forms_in_batch, word => whole.add(word))
+    :whole(whole)
+  }
+
+  Lexicon { alphabet: grammar.alphabet, speller: Speller.new(grammar.alphabet), limits, source }
 }
 
 // Returns none if the text isn't made of the language's letters.
 pub fn Lexicon.letters_of(self, text: Str) -> List<u8>? { @alphabet.read(unicode.nfc(text)) }
 
-pub fn Lexicon.totals(self, prefix: [u8]) -> Totals { @trie.totals(prefix) }
+// A stretch of the listing that can be made without looking at the others.
+pub type Piece = branch(Branch) | section(Section)
 
-pub program_only fn Lexicon.memory(self) -> Memory { @trie.memory() }
-
-// Writes a line for each word that begins with `prefix`, in order: its spelling, a tab and its
-// count.
-pub fn Lexicon.write<E>(self, prefix: [u8], add: fn([u8]) fails E) {
-  for sections in @trie.sections(prefix).chunks(sections_at_once) {
-    for text in parallel.map(sections, section => @lines(section)) { add(text) }
+// Returns the pieces that have the words that begin with `prefix`, in order.
+pub fn Lexicon.pieces(self, prefix: [u8]) -> List<Piece> {
+  match @source {
+    :graph(forms) => [:branch(forms.branch(prefix))]
+    :whole(whole) => whole.sections(prefix).map(section => Piece.section(section))
   }
 }
 
-fn Lexicon.lines(self, section: Section) -> List<u8> {
-  var stem = List<u8>(), page = Page.new()
-  @alphabet.spell(section.stem, edit stem)
-  @trie.each_run(section, run => @speller.add_lines(stem, run, edit page))
+fn Lexicon.graph(self) -> read WordGraph {
+  :graph(forms) = @source else panic("a branch comes from a graph")
+  forms
+}
+
+fn Lexicon.whole(self) -> read Trie {
+  :whole(whole) = @source else panic("a section comes from a whole trie")
+  whole
+}
+
+fn Lexicon.size_of(self, piece: Piece) -> Int {
+  match piece {
+    :branch(branch) => @graph().paths(branch)
+    :section(section) => @whole().size_of(section)
+  }
+}
+
+// Pieces that are still to be done, with the next one last.
+pub type Queue { pieces: List<Piece> }
+
+pub fn Queue.new(take pieces: List<Piece>) -> Queue {
+  pieces.reverse()
+  Queue { pieces }
+}
+
+// Takes enough of the queue to keep a core busy for a moment, or returns none if it's empty.
+pub fn Lexicon.next_job(self, edit queue: Queue) -> List<Piece>? {
+  var job = List<Piece>(), total = 0
+  while total < @limits.job and queue.pieces.pop() is some(piece) {
+    size = @size_of(piece)
+    if size > @limits.job and piece is :branch(branch) {
+      var parts = @graph().divide(branch)
+      while parts.pop() is some(part) { queue.pieces.push(:branch(part)) }
+    } else {
+      job.push(piece)
+      total += size
+    }
+  }
+
+  if job.is_empty() { none } else { job }
+}
+
+// Builds each small branch of this one in turn, and visits its prefix and the trie of what follows.
+// Returns how many branches it had to divide.
+inline fn Lexicon.each_trie(self, branch: Branch, visit: fn([u8], Trie)) -> ignorable Int {
+  forms = @graph()
+  var to_do: List<Branch> = [branch], divided = 0
+  while to_do.pop() is some(next) {
+    if forms.is_small(next, @limits.branch) {
+      var endings = Trie.new(@alphabet.size(), @limits.leaf)
+      forms.stream(next, edit endings)
+      visit(next.prefix, endings)
+    } else {
+      var parts = forms.divide(next)
+      parts.reverse()
+      to_do.append(parts)
+      divided += 1
+    }
+  }
+
+  divided
+}
+
+// Returns a line for each of the pieces' words, in order: its spelling, a tab and its count.
+pub fn Lexicon.lines(self, pieces: [Piece]) -> List<u8> {
+  var page = Page.new()
+  for piece in pieces {
+    match piece {
+      :branch(branch) => @each_trie(branch, (prefix, endings) => {
+        for section in endings.sections([]) { @add_lines(prefix, endings, section, edit page) }
+      })
+      :section(section) => @add_lines([], @whole(), section, edit page)
+    }
+  }
+
   page.into_bytes()
+}
+
+fn Lexicon.add_lines(self, prefix: [u8], endings: Trie, section: Section, edit page: Page) {
+  var stem = List<u8>()
+  @alphabet.spell(prefix, edit stem)
+  @alphabet.spell(section.stem, edit stem)
+  endings.each_run(section, run => @speller.add_lines(stem, run, edit page))
+}
+
+// Writes the lines of the words that begin with `prefix`.
+pub fn Lexicon.write<E>(self, prefix: [u8], add: fn([u8]) fails E) {
+  @each_round(@pieces(prefix), jobs => {
+    for text in parallel.map(jobs, job => @lines(job)) { add(text) }
+  })
+}
+
+// Visits the jobs that the pieces make, enough at a time for all the cores.
+fn Lexicon.each_round<E>(self, take pieces: List<Piece>, visit: fn([List<Piece>]) fails E) {
+  var queue = Queue.new(pieces)
+  while not queue.pieces.is_empty() {
+    var jobs = List<List<Piece>>()
+    while jobs.size < jobs_at_once and @next_job(edit queue) is some(job) { jobs.push(job) }
+    visit(jobs)
+  }
+}
+
+// Counts the words that begin with `prefix`.
+pub fn Lexicon.totals(self, prefix: [u8]) -> Totals {
+  if @source is :whole(whole) { return whole.totals(prefix) }
+
+  var totals = Totals {}
+  @each_round(@pieces(prefix), jobs => {
+    for more in parallel.map(jobs, job => @survey(job).0) { totals.add(more) }
+  })
+
+  totals
+}
+
+// Returns the words, and what the trie takes if its branches are added together.
+pub program_only fn Lexicon.stats(self) -> (Totals, Memory) {
+  if @source is :whole(whole) { return (whole.totals([]), whole.memory()) }
+
+  var totals = Totals {}, memory = Memory {}
+  @each_round(@pieces([]), jobs => {
+    for (words, bytes) in parallel.map(jobs, job => @survey(job)) {
+      totals.add(words)
+      memory.add(bytes)
+    }
+  })
+
+  (totals, memory)
+}
+
+program_only fn Lexicon.survey(self, pieces: [Piece]) -> (Totals, Memory) {
+  var totals = Totals {}, memory = Memory {}
+  for piece in pieces {
+    :branch(branch) = piece else continue
+    divided = @each_trie(branch, (_, endings) => {
+      totals.add(endings.totals([]))
+      memory.add(endings.memory())
+    })
+
+    memory.nodes += divided
+  }
+
+  (totals, memory)
 }

@@ -7,7 +7,7 @@ import system
 import unix { Process }
 import ./grammar { Grammar }
 import ./leaf { Totals }
-import ./lexicon { Lexicon }
+import ./lexicon { Lexicon, Limits }
 import ./report
 import ./trie { LeafLimit }
 
@@ -55,15 +55,16 @@ fn report_error(exit_code: u8, message: Str) -> u8 {
 }
 
 fn run(options: Options) {
+  limits = Limits { leaf: options.split }
   match options.command {
-    :list(file, listing) => list(file.path(), listing.out?.path(), options.split)
+    :list(file, listing) => list(file.path(), listing.out?.path(), limits)
     :find(file, prefixes, finding) =>
-      find(Lexicon.build(read_grammar(file.path()), options.split), prefixes, finding)
-    :stats(file) => stats(Lexicon.build(read_grammar(file.path()), options.split))
+      find(Lexicon.new(read_grammar(file.path()), limits), prefixes, finding)
+    :stats(file) => stats(Lexicon.new(read_grammar(file.path()), limits))
   }
 }
 
-fn list(path: Path, out: Path?, leaf_limit: LeafLimit) {
+fn list(path: Path, out: Path?, limits: Limits) {
   // Nothing is written for a grammar that was refused, or over the grammar itself.
   claim before io.save_or_print(_, _) { read_grammar returned _ }
   claim before io.save_or_print(saved, _) {
@@ -77,7 +78,7 @@ fn list(path: Path, out: Path?, leaf_limit: LeafLimit) {
   }
 
   // Building inside the save reports a bad --out before the long part, and not after it.
-  io.save_or_print(out, add => Lexicon.build(language, leaf_limit).write([], add)) catch e {
+  io.save_or_print(out, add => Lexicon.new(language, limits).write([], add)) catch e {
     fail write_failure(e)
   }
 }
@@ -119,9 +120,9 @@ fn answer(words: Lexicon, prefix: Str, options: FindOptions) -> Bool {
 }
 
 fn stats(words: Lexicon) {
-  totals = words.totals([])
+  (totals, memory) = words.stats()
   peak_bytes: Int? = if Process.resource_usage() is :ok(_, _, peak) { peak } else { none }
-  print(report.describe(totals, words.memory(), peak_bytes))
+  print(report.describe(totals, memory, peak_bytes))
 }
 
 fn print(text: Str) {

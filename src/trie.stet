@@ -159,6 +159,11 @@ pub fn Trie.sections(self, prefix: [u8]) -> List<Section> {
   found
 }
 
+// Returns how many words have to be looked at to list the section.
+pub fn Trie.size_of(self, section: Section) -> Int {
+  if section.content is :endings(index, _) { @leaves[index].size() } else { 1 }
+}
+
 // Visits what follows the stem in each of the section's words, in order.
 pub inline fn Trie.each_run(self, section: Section, visit: fn(Run)) {
   match section.content {
@@ -181,7 +186,21 @@ pub fn Trie.totals(self, prefix: [u8]) -> Totals {
 }
 
 // The bytes that aren't entries or spare are the nodes, and each leaf's header and bucket table.
-pub data Memory { nodes: Int, leaves: Int, entry_bytes: Int, spare_bytes: Int, total_bytes: Int }
+pub data Memory {
+  nodes: Int = 0,
+  leaves: Int = 0,
+  entry_bytes: Int = 0,
+  spare_bytes: Int = 0,
+  total_bytes: Int = 0,
+}
+
+pub fn Memory.add(edit self, more: Memory) {
+  @nodes += more.nodes
+  @leaves += more.leaves
+  @entry_bytes += more.entry_bytes
+  @spare_bytes += more.spare_bytes
+  @total_bytes += more.total_bytes
+}
 
 pub program_only fn Trie.memory(self) -> Memory {
   entry_bytes = @leaves.sum(leaf => leaf.entry_bytes())

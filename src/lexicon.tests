@@ -1,0 +1,41 @@
+import random
+import ./helpers { Tally, random_grammar, sort_and_tally, sorted_words }
+
+fn text_of(language: Grammar, tally: Tally) -> List<u8> {
+  var text = List<u8>()
+  for (word, count) in tally {
+    language.alphabet.spell(word, edit text)
+    text.extend("\t{count}\n")
+  }
+
+  text
+}
+
+fn totals_of(tally: Tally) -> Totals {
+  Totals { words: tally.size, forms: tally.sum(entry => entry.1) }
+}
+
+test "by branches or from a whole trie, it gives what sorting and tallying does" (seed: u16) {
+  var rng = random.new(seed)
+  language = random_grammar(edit rng)
+  all = sort_and_tally(sorted_words(language))
+  is_whole = rng.below(3) == 0
+  lexicon = Lexicon.new(language, Limits {
+    leaf: 1 + rng.below(20),
+    branch: 1 + rng.below(40),
+    job: 1 + rng.below(80),
+    graph_work: if is_whole { 0 } else { none },
+  })
+
+  expect (lexicon.source is :whole(_)) == is_whole
+  expect lexicon.stats().0 == totals_of(all)
+
+  for size in 0..8 {
+    prefix = all[rng.below(all.size)].0.first_items(size) + List.filled(size % 2, u8(rng.below(5)))
+    wanted = all.filter(entry => entry.0.starts_with(prefix))
+    var written = List<u8>()
+    lexicon.write(prefix, text => written.extend(text))
+    expect written == text_of(language, wanted)
+    expect lexicon.totals(prefix) == totals_of(wanted)
+  }
+}
