@@ -14,7 +14,7 @@ import ./trie { LeafLimit, Memory, Section, Trie }
 import ./words
 
 const forms_in_batch = 4096
-const jobs_at_once = 64
+const jobs_in_round = 32
 
 // A graph may always take this much work, however few forms it has.
 const min_graph_work = 100_000
@@ -23,7 +23,7 @@ const min_graph_work = 100_000
 pub data Limits {
   leaf: LeafLimit,
   branch: Int = 4096,       // the paths that go into one trie
-  job: Int = 32_768,        // the paths that a core takes at a time
+  job: Int = 16_384,        // the paths that a core takes at a time
   graph_work: Int? = none,  // By default, it's far less than building a whole trie would take.
 }
 
@@ -77,15 +77,15 @@ fn Lexicon.size_of(self, piece: Piece) -> Int {
 }
 
 // Pieces that are still to be done, with the next one last.
-pub type Queue { pieces: List<Piece> }
+type Queue { pieces: List<Piece> }
 
-pub fn Queue.new(take pieces: List<Piece>) -> Queue {
+fn Queue.new(take pieces: List<Piece>) -> Queue {
   pieces.reverse()
   Queue { pieces }
 }
 
 // Takes enough of the queue to keep a core busy for a moment, or returns none if it's empty.
-pub fn Lexicon.next_job(self, edit queue: Queue) -> List<Piece>? {
+fn Lexicon.next_job(self, edit queue: Queue) -> List<Piece>? {
   var job = List<Piece>(), total = 0
   while total < @limits.job and queue.pieces.pop() is some(piece) {
     size = @size_of(piece)
@@ -122,9 +122,9 @@ inline fn Lexicon.each_trie(self, branch: Branch, visit: fn([u8], Trie)) -> igno
   divided
 }
 
-// Returns a line for each of the pieces' words, in order: its spelling, a tab and its count.
-pub fn Lexicon.lines(self, pieces: [Piece]) -> List<u8> {
-  var page = Page.new()
+// Sets the page to a line for each of the pieces' words: its spelling, a tab and its count.
+fn Lexicon.fill(self, pieces: [Piece], edit page: Page) {
+  page.clear()
   for piece in pieces {
     match piece {
       :branch(branch) => @each_trie(branch, (prefix, endings) => {
@@ -133,8 +133,6 @@ pub fn Lexicon.lines(self, pieces: [Piece]) -> List<u8> {
       :section(section) => @add_lines([], @whole(), section, edit page)
     }
   }
-
-  page.into_bytes()
 }
 
 fn Lexicon.add_lines(self, prefix: [u8], endings: Trie, section: Section, edit page: Page) {
@@ -144,21 +142,56 @@ fn Lexicon.add_lines(self, prefix: [u8], endings: Trie, section: Section, edit p
   endings.each_run(section, run => @speller.add_lines(stem, run, edit page))
 }
 
-// Writes the lines of the words that begin with `prefix`.
-pub fn Lexicon.write<E>(self, prefix: [u8], add: fn([u8]) fails E) {
-  @each_round(@pieces(prefix), jobs => {
-    for text in parallel.map(jobs, job => @lines(job)) { add(text) }
+// Writes the lines of the pieces' words. Other cores fill the next round of pages meanwhile.
+pub inline fn Lexicon.write<E>(self, take pieces: List<Piece>, add: nonblocking fn([u8]) fails E) {
+  var queue = Queue.new(pieces), ready = Round {}, next = Round {}
+  @fill_round(edit queue, edit ready)
+  while not queue.pieces.is_empty() {
+    _ = parallel.both_complete(() => ready.each(add), () => @fill_round(edit queue, edit next))
+    swap(edit ready, edit next)
+  }
+
+  ready.each(add)
+}
+
+// Does the same for an `add` that can't be called while other cores work.
+pub fn Lexicon.write_in_turns<E>(self, take pieces: List<Piece>, add: fn([u8]) fails E) {
+  var queue = Queue.new(pieces), round = Round {}
+  while not queue.pieces.is_empty() {
+    @fill_round(edit queue, edit round)
+    round.each(add)
+  }
+}
+
+// The first `size` pages have been filled. They're all kept, so that their memory is used again.
+type Round { pages: List<Page> = [], size: Size = 0 }
+
+inline fn Round.each<E>(self, add: fn([u8]) fails E) {
+  for page in @pages[..@size] { add(page.text()) }
+}
+
+fn Lexicon.fill_round(self, edit queue: Queue, edit round: Round) {
+  jobs = @next_jobs(edit queue)
+  round.size = jobs.size
+  round.pages.grow_to(jobs.size, Page.new())
+  round.pages[..jobs.size].parallel_each((index, edit page) => {
+    // Pages that are side by side share a cache line, so each is filled in a local.
+    var local = replace(edit page, Page.new())
+    @fill(jobs[index], edit local)
+    page = local
   })
 }
 
+fn Lexicon.next_jobs(self, edit queue: Queue) -> List<List<Piece>> {
+  var jobs = List<List<Piece>>()
+  while jobs.size < jobs_in_round and @next_job(edit queue) is some(job) { jobs.push(job) }
+  jobs
+}
+
 // Visits the jobs that the pieces make, enough at a time for all the cores.
-fn Lexicon.each_round<E>(self, take pieces: List<Piece>, visit: fn([List<Piece>]) fails E) {
+fn Lexicon.each_round(self, take pieces: List<Piece>, visit: fn([List<Piece>])) {
   var queue = Queue.new(pieces)
-  while not queue.pieces.is_empty() {
-    var jobs = List<List<Piece>>()
-    while jobs.size < jobs_at_once and @next_job(edit queue) is some(job) { jobs.push(job) }
-    visit(jobs)
-  }
+  while not queue.pieces.is_empty() { visit(@next_jobs(edit queue)) }
 }
 
 // Counts the words that begin with `prefix`.

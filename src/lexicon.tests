@@ -33,9 +33,10 @@ test "by branches or from a whole trie, it gives what sorting and tallying does"
   for size in 0..8 {
     prefix = all[rng.below(all.size)].0.first_items(size) + List.filled(size % 2, u8(rng.below(5)))
     wanted = all.filter(entry => entry.0.starts_with(prefix))
-    var written = List<u8>()
-    lexicon.write(prefix, text => written.extend(text))
-    expect written == text_of(language, wanted)
+    var written = List<u8>(), in_turns = List<u8>()
+    lexicon.write(lexicon.pieces(prefix), text => written.extend(text))
+    lexicon.write_in_turns(lexicon.pieces(prefix), text => in_turns.extend(text))
+    expect written == text_of(language, wanted) and in_turns == written
     expect lexicon.totals(prefix) == totals_of(wanted)
   }
 }

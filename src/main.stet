@@ -2,12 +2,14 @@
 //
 // The command line, the files and the exit codes.
 import cli
+import file_changes
 import io
 import system
 import unix { Process }
 import ./grammar { Grammar }
 import ./leaf { Totals }
 import ./lexicon { Lexicon, Limits }
+import ./output
 import ./report
 import ./trie { LeafLimit }
 
@@ -66,6 +68,11 @@ fn run(options: Options) {
 
 fn list(path: Path, out: Path?, limits: Limits) {
   // Nothing is written for a grammar that was refused, or over the grammar itself.
+  claim before output.save(_, _, _) { read_grammar returned _ }
+  claim before file_changes.save_by_writer(target, _, _) {
+    read_grammar returned _ and io.is_same_file(path, target) returned false
+  }
+
   claim before io.save_or_print(_, _) { read_grammar returned _ }
   claim before io.save_or_print(saved, _) {
     if saved is some(target) { io.is_same_file(path, target) returned false }
@@ -77,10 +84,7 @@ fn list(path: Path, out: Path?, limits: Limits) {
     if is_grammar { fail Failure.bad_input("--out would replace the grammar") }
   }
 
-  // Building inside the save reports a bad --out before the long part, and not after it.
-  io.save_or_print(out, add => Lexicon.new(language, limits).write([], add)) catch e {
-    fail write_failure(e)
-  }
+  output.save(language, limits, out) catch e { fail write_failure(e) }
 }
 
 // With no prefixes it answers each line of standard input, so that one build serves many queries.
@@ -113,7 +117,7 @@ fn answer(words: Lexicon, prefix: Str, options: FindOptions) -> Bool {
     totals = if letters is some(start) { words.totals(start) } else { Totals {} }
     print("{prefix}\t{totals.words}\t{totals.forms}\n")
   } else if letters is some(start) {
-    io.with_stdout(add => words.write(start, add)) catch e { fail write_failure(e) }
+    output.print(words, words.pieces(start)) catch e { fail write_failure(e) }
   }
 
   letters is not none

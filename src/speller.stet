@@ -63,11 +63,9 @@ pub fn Page.add(edit self, text: [u8]) {
   @size += text.size
 }
 
-pub fn Page.into_bytes(take self) -> List<u8> {
-  var bytes = take @bytes
-  bytes.truncate(@size)
-  bytes
-}
+pub fn Page.clear(edit self) { @size = 0 }
+
+pub fn Page.text(self) -> [u8] { @bytes[..@size] }
 
 // Adds a line for each of the run's endings. `stem` is the spelling of what comes before them.
 pub fn Speller.add_lines(self, stem: [u8], run: Run, edit page: Page) {

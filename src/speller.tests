@@ -28,5 +28,5 @@ test "packed endings are spelled as they are one at a time, whatever the letters
     expected.extend("{stem}{alphabet.spellings[0]}\t1000\n\n")
   }
 
-  expect page.into_bytes() == expected
+  expect page.text() == expected
 }

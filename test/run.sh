@@ -11,6 +11,21 @@ diff expected printed
 "$PROGRAM" list grammar --out saved
 diff expected saved
 
+# A named pipe, an open descriptor and a link are each written through, and not replaced.
+mkfifo pipe
+timeout 20 cat pipe > piped &
+timeout 20 "$PROGRAM" list grammar --out pipe
+wait $!
+diff expected piped
+
+echo earlier > appended
+"$PROGRAM" list grammar --out /dev/stdout >> appended
+{ echo earlier; cat expected; } | diff - appended
+
+ln -s target link
+"$PROGRAM" list grammar --out link
+diff expected target
+
 code=0
 "$PROGRAM" list grammar > /dev/full 2> err || code=$?
 [ "$code" = 3 ] || { echo "lost output gave exit code $code: $(cat err)"; exit 1; }
