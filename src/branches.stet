@@ -130,6 +130,29 @@ pub fn WordGraph.divide(self, branch: Branch) -> List<Branch> {
   parts
 }
 
+// Divides the branch until its parts are small, and visits those in order. Returns how many times
+// it had to.
+pub inline fn WordGraph.each_part(
+  self,
+  branch: Branch,
+  is_small: fn(Branch) -> Bool,
+  visit: fn(Branch),
+) -> Int {
+  var to_do: List<Branch> = [branch], divided = 0
+  while to_do.pop() is some(next) {
+    if is_small(next) {
+      visit(next)
+    } else {
+      var parts = @divide(next)
+      parts.reverse()
+      to_do.append(parts)
+      divided += 1
+    }
+  }
+
+  divided
+}
+
 inline fn WordGraph.next_letter(self, strand: Strand) -> u8 {
   @letters[@edges[strand.from].letters_at + strand.offset]
 }
@@ -177,6 +200,8 @@ fn WordGraph.go_on(self, edit arrivals: Arrivals, edit branch: Branch) {
     ways = 0
   }
 }
+
+pub fn WordGraph.path_count(self) -> Int { @nodes[@start].paths }
 
 // Returns how many additions it takes to fill a trie with the branch. That's at most its forms, and
 // at least its words.

@@ -30,13 +30,19 @@ test "by branches or from a whole trie, it gives what sorting and tallying does"
   expect (lexicon.source is :whole(_)) == is_whole
   expect lexicon.stats().0 == totals_of(all)
 
-  for size in 0..8 {
+  var counted = Counted.new(), prefixes = List<List<u8>>(), totals = List<Totals>()
+  for size in [2, 0, 3, 1, 0, 4, 7, 6, 5] {
     prefix = all[rng.below(all.size)].0.first_items(size) + List.filled(size % 2, u8(rng.below(5)))
     wanted = all.filter(entry => entry.0.starts_with(prefix))
     var written = List<u8>(), in_turns = List<u8>()
     lexicon.write(lexicon.pieces(prefix), text => written.extend(text))
     lexicon.write_in_turns(lexicon.pieces(prefix), text => in_turns.extend(text))
     expect written == text_of(language, wanted) and in_turns == written
-    expect lexicon.totals(prefix) == totals_of(wanted)
+    expect lexicon.totals([prefix], edit counted) == [totals_of(wanted)]
+    prefixes.push(prefix)
+    totals.push(totals_of(wanted))
   }
+
+  var fresh = Counted.new()
+  expect lexicon.totals(prefixes, edit fresh) == totals
 }

@@ -6,8 +6,8 @@ import file_changes
 import io
 import system
 import unix { Process }
+import ./finder { Finder }
 import ./grammar { Grammar }
-import ./leaf { Totals }
 import ./lexicon { Lexicon, Limits }
 import ./output
 import ./report
@@ -87,40 +87,32 @@ fn list(path: Path, out: Path?, limits: Limits) {
   output.save(language, limits, out) catch e { fail write_failure(e) }
 }
 
-// With no prefixes it answers each line of standard input, so that one build serves many queries.
+// With no prefixes it answers each line of standard input, so that one run serves many queries.
 fn find(words: Lexicon, prefixes: [Text], options: FindOptions) {
-  var misspelled = 0
-  for prefix in prefixes { misspelled += Int(not answer(words, prefix, options)) }
+  var finder = Finder.new(words, counts: options.count, ends_answers: prefixes.is_empty())
+  finder.answer(prefixes) catch e { fail write_failure(e) }
   if prefixes.is_empty() {
     var input = io.stdin()
-    while (input.read_line() catch e { fail Failure.bad_input("{e}") }) is some(line) {
-      misspelled += Int(not answer(words, line.utf8_lossy(), options))
-
-      // The blank line tells another program that the answer is complete.
-      if not options.count { print("\n") }
+    while (lines_at_hand(edit input) catch e { fail Failure.bad_input("{e}") }) is some(lines) {
+      finder.answer(lines) catch e { fail write_failure(e) }
     }
   }
 
-  if misspelled > 0 {
-    fail Failure.bad_input("{misspelled.with_noun("prefix", "prefixes")} couldn't be read")
+  if finder.misspelled > 0 {
+    fail Failure.bad_input("{finder.misspelled.with_noun("prefix", "prefixes")} couldn't be read")
   }
 }
 
-// Returns false if the prefix isn't made of the language's letters. No word begins with it then.
-fn answer(words: Lexicon, prefix: Str, options: FindOptions) -> Bool {
-  letters = words.letters_of(prefix)
-  if letters is none {
-    io.print_error("lexicon: \"{prefix}\" can't be spelled with the letters")
+// Waits for one line, and returns it with any others that have already come. Another program may
+// want their answers before it sends more.
+fn lines_at_hand(edit input: io.Reader) -> List<Text>? {
+  var lines = List<Text>()
+  while lines.is_empty() or input.buffered().has('\n') {
+    line = try input.read_line()
+    lines.push(line.utf8_lossy())
   }
 
-  if options.count {
-    totals = if letters is some(start) { words.totals(start) } else { Totals {} }
-    print("{prefix}\t{totals.words}\t{totals.forms}\n")
-  } else if letters is some(start) {
-    output.print(words, words.pieces(start)) catch e { fail write_failure(e) }
-  }
-
-  letters is not none
+  lines
 }
 
 fn stats(words: Lexicon) {

@@ -119,6 +119,14 @@ test "a misspelled prefix is reported, and the others are still answered" with s
   })
 }
 
+test "misspelled prefixes keep their places among the others" with scenarios {
+  with_grammar(small, () => {
+    answered = run_command("find g", input: "x\nsaa\nx\ny\ntaa\nŋaa\nz")
+    expect answered.exit_code == 2 and answered.stderr.lines().size == 5
+    expect answered.stdout == "\nsaa\t1\n\n\n\ntaa\t1\n\nŋaa\t1\n\n\n"
+  })
+}
+
 // The root splits into leaves for t, s, ŋ and sh. Each of their 22 endings is packed, with its
 // count, in eight bytes.
 test "stats counts the words, the nodes and the packed bytes" with scenarios {

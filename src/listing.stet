@@ -1,0 +1,115 @@
+// Makes a lexicon's lines on all cores, and passes them on in order.
+part of lexicon
+
+const jobs_in_round = 32
+
+// A stretch of the listing that can be made without looking at the others.
+pub type Piece = branch(Branch) | section(Section) | blank_line
+
+// Returns the pieces that have the words that begin with `prefix`, in order.
+pub fn Lexicon.pieces(self, prefix: [u8]) -> List<Piece> {
+  match @source {
+    :graph(forms) => [:branch(forms.branch(prefix))]
+    :whole(whole) => whole.sections(prefix).map(section => Piece.section(section))
+  }
+}
+
+fn Lexicon.size_of(self, piece: Piece) -> Int {
+  match piece {
+    :branch(branch) => @graph().paths(branch)
+    :section(section) => @whole().size_of(section)
+    :blank_line => 1
+  }
+}
+
+// Pieces that are still to be done, with the next one last.
+type Queue { pieces: List<Piece> }
+
+fn Queue.new(take pieces: List<Piece>) -> Queue {
+  pieces.reverse()
+  Queue { pieces }
+}
+
+// Takes enough of the queue to keep a core busy for a moment, or returns none if it's empty.
+fn Lexicon.next_job(self, edit queue: Queue) -> List<Piece>? {
+  var job = List<Piece>(), total = 0
+  while total < @limits.job and queue.pieces.pop() is some(piece) {
+    size = @size_of(piece)
+    if size > @limits.job and piece is :branch(branch) {
+      var parts = @graph().divide(branch)
+      while parts.pop() is some(part) { queue.pieces.push(:branch(part)) }
+    } else {
+      job.push(piece)
+      total += size
+    }
+  }
+
+  if job.is_empty() { none } else { job }
+}
+
+// Sets the page to a line for each of the pieces' words: its spelling, a tab and its count.
+fn Lexicon.fill(self, pieces: [Piece], edit page: Page) {
+  page.clear()
+  for piece in pieces {
+    match piece {
+      :branch(branch) => @each_trie(branch, (prefix, endings) => {
+        for section in endings.sections([]) { @add_lines(prefix, endings, section, edit page) }
+      })
+      :section(section) => @add_lines([], @whole(), section, edit page)
+      :blank_line => page.add("\n")
+    }
+  }
+}
+
+fn Lexicon.add_lines(self, prefix: [u8], endings: Trie, section: Section, edit page: Page) {
+  var stem = List<u8>()
+  @alphabet.spell(prefix, edit stem)
+  @alphabet.spell(section.stem, edit stem)
+  endings.each_run(section, run => @speller.add_lines(stem, run, edit page))
+}
+
+// Writes the lines of the pieces' words. Other cores fill the next round of pages meanwhile.
+pub inline fn Lexicon.write<E>(self, take pieces: List<Piece>, add: nonblocking fn([u8]) fails E) {
+  var queue = Queue.new(pieces), ready = Round {}, next = Round {}
+  @fill_round(edit queue, edit ready)
+  while not queue.pieces.is_empty() {
+    _ = parallel.both_complete(() => ready.each(add), () => @fill_round(edit queue, edit next))
+    swap(edit ready, edit next)
+  }
+
+  ready.each(add)
+}
+
+// Does the same for an `add` that can't be called while other cores work.
+pub fn Lexicon.write_in_turns<E>(self, take pieces: List<Piece>, add: fn([u8]) fails E) {
+  var queue = Queue.new(pieces), round = Round {}
+  while not queue.pieces.is_empty() {
+    @fill_round(edit queue, edit round)
+    round.each(add)
+  }
+}
+
+// The first `size` pages have been filled. They're all kept, so that their memory is used again.
+type Round { pages: List<Page> = [], size: Size = 0 }
+
+inline fn Round.each<E>(self, add: fn([u8]) fails E) {
+  for page in @pages[..@size] { add(page.text()) }
+}
+
+fn Lexicon.fill_round(self, edit queue: Queue, edit round: Round) {
+  jobs = @next_jobs(edit queue)
+  round.size = jobs.size
+  round.pages.grow_to(jobs.size, Page.new())
+  round.pages[..jobs.size].parallel_each((index, edit page) => {
+    // Pages that are side by side share a cache line, so each is filled in a local.
+    var local = replace(edit page, Page.new())
+    @fill(jobs[index], edit local)
+    page = local
+  })
+}
+
+fn Lexicon.next_jobs(self, edit queue: Queue) -> List<List<Piece>> {
+  var jobs = List<List<Piece>>()
+  while jobs.size < jobs_in_round and @next_job(edit queue) is some(job) { jobs.push(job) }
+  jobs
+}
