@@ -24,7 +24,7 @@ const min_graph_work = 100_000
 pub data Limits {
   leaf: LeafLimit,
   branch: Int = 4096,       // the paths that go into one trie
-  job: Int = 16_384,        // the paths that a core takes at a time
+  job: Int = 8192,          // the paths that a core takes at a time
   graph_work: Int? = none,  // By default, it's far less than building a whole trie would take.
 }
 

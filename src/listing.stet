@@ -1,7 +1,7 @@
 // Makes a lexicon's lines on all cores, and passes them on in order.
 part of lexicon
 
-const jobs_in_round = 32
+const jobs_in_round = 16
 
 // A stretch of the listing that can be made without looking at the others.
 pub type Piece = branch(Branch) | section(Section) | blank_line

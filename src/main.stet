@@ -15,7 +15,7 @@ import ./trie { LeafLimit }
 
 // Generates every word of an invented language, and counts the ways that each is made.
 data Options {
-  split: LeafLimit = 2048,  // split a leaf that has more than N words
+  split: LeafLimit = 4096,  // split a leaf that has more than N words
   command: Command,
 }
 

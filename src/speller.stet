@@ -8,17 +8,25 @@ import ./leaf { Run }
 import ./packing { Packing, count_of, key_of }
 
 const max_snippet_size = 7
-const max_group_bits = 15
+const max_group_bits = 16
+const table_size = 1 << max_group_bits
 
-// A stem that's spelled in this many bytes is copied as one block.
+type GroupBits = Int where 1 <= it <= max_group_bits
+
+// This much of a stem's spelling is copied as one block.
 const block_size = 32
+
+// From that block on, a line and what's stored past its end are within this many bytes. An entry
+// has at most 56 letters.
+const window_size = block_size + 56 * max_snippet_size + 8
 
 const count_snippets = List.filled_by(256, count => snippet_of("\t{count}\n"))
 
 pub type Speller {
   alphabet: Alphabet,
   packing: Packing,
-  group_size: Size,     // The letters in a snippet, which is 0 if some letter is too long for one.
+  group_size: Size,  // The letters in a snippet, which is 0 if some letter is too long for one.
+  group_bits: GroupBits,
   snippets: List<u64>,  // The spelling of each group of letters, by its bits in an entry.
 }
 
@@ -40,15 +48,18 @@ pub fn Speller.new(alphabet: Alphabet) -> Speller {
     snippets = longer
   }
 
-  Speller { alphabet, packing, group_size, snippets }
+  var table = List.filled(table_size, u64(0))
+  table[..snippets.size].copy_from(snippets)
+  group_bits = max(group_size, 1) * packing.letter_bits
+  Speller { alphabet, packing, group_size, group_bits, snippets: table }
 }
 
-fn snippet_of(text: [u8]) -> u64 { text.load_le64_padded() | (u64(text.size) << 56) }
+fn snippet_of(text: [u8]) -> u64 { text.load_le64_padded() | (u64(text.size) << 61) }
 
-inline fn size_of(snippet: u64) -> Int { Int(snippet >> 56) }
+inline fn size_of(snippet: u64) -> Int { Int(snippet >> 61) }
 
 fn joined(first: u64, second: u64) -> u64 {
-  size = u64(size_of(second)) << 56
+  size = u64(size_of(second)) << 61
   first + size + ((second - size) << (8 * size_of(first)))
 }
 
@@ -86,39 +97,60 @@ pub fn Speller.add_lines(self, stem: [u8], run: Run, edit page: Page) {
 simd fn Speller.add_packed(self, stem: [u8], entries: [u64], edit page: Page) {
   var all_keys: u64 = 0
   for entry in entries { all_keys |= key_of(entry) }
-  group_bits = @group_size * @packing.letter_bits
-  group_count = (64 - all_keys.trailing_zeros()).ceil_div(group_bits)
+  group_count = (64 - all_keys.trailing_zeros()).ceil_div(@group_bits)
 
   longest_line = stem.size + (group_count + 1) * max_snippet_size
-  page.bytes.grow_to(page.size + entries.size * longest_line + block_size, 0)
+  page.bytes.grow_to(page.size + entries.size * longest_line + window_size, 0)
 
+  // The usual counts each get a loop that's unrolled, and has no guards inside a line.
+  edit text = page.bytes[page.size..]
+  page.size += match group_count {
+    0..=2 => @write_lines(stem, entries, 2, edit text)
+    3 => @write_lines(stem, entries, 3, edit text)
+    4 => @write_lines(stem, entries, 4, edit text)
+    5 => @write_lines(stem, entries, 5, edit text)
+    else => @write_lines(stem, entries, group_count, edit text)
+  }
+}
+
+// Returns the size of the lines.
+inline fn Speller.write_lines(
+  self,
+  stem: [u8],
+  entries: [u64],
+  group_count: Int,
+  edit text: [u8],
+) -> Int {
+  in_block = min(stem.size, block_size)
+  before_block = stem[..stem.size - in_block]
   var block = [u8(0); block_size]
-  if stem.size <= block_size { block[..stem.size].copy_from(stem) }
+  block[..in_block].copy_from(stem[before_block.size..])
 
-  edit text = page.bytes[..]
-  snippets = @snippets[..]
-  var at: Int = page.size
+  (snippets, group_bits) = (@snippets[..table_size], @group_bits)
+  var at = 0
   for entry in entries {
-    if stem.size <= block_size {
-      text[at..at + block_size].copy_from(block)
-    } else {
-      text[at..at + stem.size].copy_from(stem)
+    if not before_block.is_empty() {
+      text[at..at + before_block.size].copy_from(before_block)
+      at += before_block.size
     }
 
-    at += stem.size
-    var rest = key_of(entry)
+    text.prefetch(at + 1024)
+    edit line = text[at..at + window_size]
+    line[..block_size].copy_from(block)
+    var size: Int = in_block, rest = key_of(entry)
     for _ in 0..group_count {
-      put(edit text, edit at, snippets[Int(rest >> (64 - group_bits))])
+      put(edit line, edit size, snippets[Int(u16.wrap(rest >> (64 - group_bits)))])
       rest = rest <<% group_bits
     }
 
-    put(edit text, edit at, count_snippets[count_of(entry)])
+    put(edit line, edit size, count_snippets[count_of(entry)])
+    at += size
   }
 
-  page.size = at
+  at
 }
 
-inline fn put(edit text: [u8], edit at: Int, snippet: u64) {
-  text.store_le64(at, snippet)
-  at += size_of(snippet)
+inline fn put(edit line: [u8], edit size: Int, snippet: u64) {
+  line.store_le64(size, snippet)
+  size += size_of(snippet)
 }
