@@ -1,8 +1,7 @@
 // An array hash for endings that are short enough to pack, with their counts, into a u64 each.
 //
 // A bucket is 64 contiguous bytes, which hold up to eight entries from its front. All eight are
-// compared at once, so adding takes no branch on whether the ending is new. A full bucket passes
-// its further endings to the next.
+// compared at once. A full bucket passes its further endings to the next.
 import ./packing { count_mask, count_of, key_of, large_count }
 
 const bucket_size = 8
@@ -12,7 +11,10 @@ const min_load = 4
 const max_load = 6
 
 pub type PackedTable {
-  slots: List<u64> = [],         // An empty one is 0, which no entry is, since it has a count.
+  slots: List<u64> = [],
+  // The entries in each bucket. A new one's place comes from here and not from the search, so the
+  // processor can go on to the next ending before the search is done.
+  sizes: List<u8> = [],
   large: Map<u64, Int> = Map(),  // By key, the counts that are too large for their entries.
   pub readonly size: Size = 0,   // the number of different endings
 }
@@ -27,7 +29,7 @@ pub fn PackedTable.add_all(edit self, entries: [u64]) {
   @make_room(entries.size)
   var done = 0
   loop {
-    (small, new) = add_while_small(edit @slots, entries[done..])
+    (small, new) = add_while_small(edit @slots, edit @sizes, entries[done..])
     @size += new
     done += small
     entry = entries.get(done) else return
@@ -44,8 +46,9 @@ pub fn PackedTable.add(edit self, key: u64, count: Int) {
 }
 
 fn PackedTable.add_with_room(edit self, key: u64, count: Int) {
-  edit slot = @slots[find_slot(@slots, key)]
-  if slot == 0 { @size += 1 }
+  (place, is_new) = put_if_new(edit @slots, edit @sizes, key)
+  @size += Int(is_new)
+  edit slot = @slots[place]
   if count_of(slot) == large_count {
     @large.get_or_insert(key, 0) += count
   } else {
@@ -55,33 +58,44 @@ fn PackedTable.add_with_room(edit self, key: u64, count: Int) {
   }
 }
 
-// Stops before an entry that would have a large count. Returns how many entries it added, and how
+// Stops before an entry that would make a count large. Returns how many entries it added, and how
 // many of those were new.
-simd fn add_while_small(edit slots: [u64], entries: [u64]) -> (Int, Int) {
+simd fn add_while_small(edit slots: [u64], edit sizes: [u8], entries: [u64]) -> (Int, Int) {
   var new = 0
   for done, entry in entries {
-    edit slot = slots[find_slot(slots, key_of(entry))]
-    if count_of(slot) + count_of(entry) >= large_count { return (done, new) }
-    new += Int(slot == 0)
-    slot = entry + (slot & count_mask)
+    (place, is_new) = put_if_new(edit slots, edit sizes, entry)
+    if is_new {
+      new += 1
+    } else {
+      if count_of(slots[place]) + count_of(entry) >= large_count { return (done, new) }
+      slots[place] += entry & count_mask
+    }
   }
 
   (entries.size, new)
 }
 
-// Returns the slot that has the key, or else the empty one where it belongs.
-inline fn find_slot(slots: [u64], key: u64) -> Int {
-  var at = Int(mix(key).mul_high(u64(slots.size / bucket_size))) * bucket_size
+// Stores the entry unless its key is there already. Returns that key's slot, and whether it's new.
+inline fn put_if_new(edit slots: [u64], edit sizes: [u8], entry: u64) -> (Int, Bool) {
+  var index = Int(mix(key_of(entry)).mul_high(u64(sizes.size)))
   loop {
-    bucket = slots[at..at + bucket_size]
-    var fitting: u32 = 0
+    at = index * bucket_size
+    edit bucket = slots[at..at + bucket_size]
+    var same: u32 = 0
     for k in 0..bucket_size {
-      fitting |= if (key_of(bucket[k]) == key) | (bucket[k] == 0) { u32(1) << k } else { 0 }
+      same |= if (bucket[k] ^ entry) <= count_mask { u32(1) << k } else { 0 }
     }
 
-    if fitting != 0 { return at + fitting.trailing_zeros() }
-    at += bucket_size
-    if at == slots.size { at = 0 }
+    // An empty slot looks like the key of the ending that has no letters.
+    size = Int(sizes[index])
+    if same != 0 and same.trailing_zeros() < size { return (at + same.trailing_zeros(), false) }
+    if size < bucket_size {
+      bucket[size] = entry
+      sizes[index] = u8(size + 1)
+      return (at + size, true)
+    }
+
+    index = if index + 1 == sizes.size { 0 } else { index + 1 }
   }
 }
 
@@ -92,35 +106,26 @@ pub inline fn mix(bits: u64) -> u64 {
 }
 
 inline fn PackedTable.make_room(edit self, more: Int) {
-  if @size + more > @slots.size / bucket_size * max_load { @grow(@size + more) }
+  if @size + more > @sizes.size * max_load { @grow(@size + more) }
 }
 
 fn PackedTable.grow(edit self, size: Int) {
   entries = @entries()
-  @slots = List.filled(size.ceil_div(min_load) * bucket_size, 0)
-  place_all(edit @slots, entries)
-}
-
-simd fn place_all(edit slots: [u64], entries: [u64]) {
-  for entry in entries { slots[find_slot(slots, key_of(entry))] = entry }
+  @sizes = List.filled(size.ceil_div(min_load), 0)
+  @slots = List.filled(@sizes.size * bucket_size, 0)
+  _ = add_while_small(edit @slots, edit @sizes, entries)  // They're all new, so it doesn't stop.
 }
 
 // Returns the entries in no useful order. `count` gives their counts.
 pub simd fn PackedTable.entries(self) -> List<u64> {
   // Each bucket is copied whole, and the next one overwrites its empty slots.
-  var found = List.filled(@size + bucket_size, u64(0)), size = 0
-  for at in 0..@slots.size by bucket_size {
-    bucket = @slots[at..at + bucket_size]
-    found[size..size + bucket_size].copy_from(bucket)
-    var used: u32 = 0
-    for k in 0..bucket_size {
-      used |= if bucket[k] != 0 { u32(1) << k } else { 0 }
-    }
-
-    size += used.count_ones()
+  var found = List.filled(@size + bucket_size, u64(0)), end = 0
+  for index, size in @sizes {
+    found[end..end + bucket_size].copy_from(@slots.chunk(index, bucket_size))
+    end += size
   }
 
-  found.truncate(size)
+  found.truncate(end)
   found
 }
 
