@@ -8,12 +8,15 @@ import ./trie { Trie }
 const max_tails_each = 256
 const max_tails = 1 << 20
 
+// The most edges that a node takes in from the nodes that it skips to.
+const max_merged_edges = 64
+
 // A branch with more forms than this is divided until its endings are short enough to pack.
 const max_unpacked_paths = 256
 
-// Its label is `size` letters from `letters_at`. `key` has them packed, if they fit. `paths_before`
+// Its label is `size` letters from `letters_at`. `key` has as many of them as fit. `paths_before`
 // counts the paths by its node's earlier edges.
-type Edge { letters_at: u32, size: u32, target: u32, key: u64, paths_before: Int }
+type Edge { letters_at: u32, size: u32, target: u32, key: u64, paths_before: Int = 0 }
 
 // Its edges are `from..to`, in the order of their labels. `longest` is the most letters on a path
 // from it, and `tails_at` is where the keys of its paths begin.
@@ -36,23 +39,34 @@ pub fn WordGraph.new(words: Graph, letter_count: Size) -> WordGraph {
 }
 
 fn WordGraph.add_node(edit self, node: graph.Node) {
-  from = @edges.size
-  var paths = 0, longest = 0
-  for edge in node.edges.sorted_by(edge => node.label(edge)) {
+  merges = @should_merge(node)
+  var edges = List<Edge>()
+  for edge in node.edges {
     label = node.label(edge)
-    @edges.push(Edge {
-      letters_at: u32(@letters.size),
-      size: u32(label.size),
-      target: edge.target,
-      key: if label.size <= @packing.capacity { @packing.pack(label) } else { 0 },
-      paths_before: paths,
-    })
+    if merges and is_skip(edge) {
+      edges.extend(@edges_from(edge.target))
+    } else {
+      edges.push(Edge {
+        letters_at: u32(@letters.size),
+        size: u32(label.size),
+        target: edge.target,
+        key: @packing.pack(label.first_items(@packing.capacity)),
+      })
 
-    @letters.extend(label)
-    paths += @nodes[edge.target].paths
-    longest = max(longest, label.size + @nodes[edge.target].longest)
+      @letters.extend(label)
+    }
   }
 
+  edges.sort_by(edge => @label(edge))
+  var paths = 0, longest = 0
+  for edit edge in edges {
+    edge.paths_before = paths
+    paths += @nodes[edge.target].paths
+    longest = max(longest, edge.size + @nodes[edge.target].longest)
+  }
+
+  from = @edges.size
+  @edges.append(edges)
   @nodes.push(Node { from: u32(from), to: u32(@edges.size), paths, longest, tails_at: none })
   if paths <= max_tails_each and longest <= @packing.capacity and @tails.size < max_tails {
     var keys = List<u64>()
@@ -60,6 +74,27 @@ fn WordGraph.add_node(edit self, node: graph.Node) {
     @nodes[@nodes.size - 1].tails_at = u32(@tails.size)
     @tails.extend(keys)
   }
+}
+
+// An optional part has such an edge.
+fn is_skip(edge: graph.Edge) -> Bool { edge.from == edge.to and edge.target != graph.end }
+
+// Whether to replace the node's skips with the edges that follow them, so that a search has fewer
+// nodes to look in. Two skips to one node are left, since a branch takes those as one strand.
+fn WordGraph.should_merge(self, node: graph.Node) -> Bool {
+  var targets = List<u32>(), following = 0
+  for edge in node.edges {
+    if not is_skip(edge) { continue }
+    following += @edges_from(edge.target).size
+    if following > max_merged_edges or targets.has(edge.target) { return false }
+    targets.push(edge.target)
+  }
+
+  true
+}
+
+inline fn WordGraph.edges_from(self, number: u32) -> [Edge] {
+  @edges[Int(@nodes[number].from)..Int(@nodes[number].to)]
 }
 
 inline fn WordGraph.label(self, edge: Edge) -> [u8] {
@@ -88,7 +123,9 @@ pub fn WordGraph.branch(self, prefix: [u8]) -> Branch {
     branch.count = 0
     for strand in before {
       from = @end_of_letters(strand, Int(letter))
-      to = @end_of_letters(Strand { ..strand, from }, Int(letter) + 1)
+      rest = Strand { ..strand, from }
+      if from == strand.to or @next_letter(rest) != letter { continue }
+      to = @end_of_letters(rest, Int(letter) + 1)
       @add_strand(
         Strand { ..strand, from, to, offset: strand.offset + 1 },
         edit arrivals,
@@ -159,8 +196,15 @@ inline fn WordGraph.next_letter(self, strand: Strand) -> u8 {
 
 // Returns the end of the strand's edges whose next letters are below `limit`.
 inline fn WordGraph.end_of_letters(self, strand: Strand, limit: Int) -> u32 {
-  below =
-    @edges_of(strand).partition_point(edge => { @letters[edge.letters_at + strand.offset] < limit })
+  edges = @edges_of(strand)
+  below = if strand.offset < @packing.capacity {
+    // The edges agree in their earlier letters, so their keys say it without reading the labels.
+    bound = @packing.bound(edges[0].key, Int(strand.offset), limit)
+    edges.partition_point(edge => edge.key <= bound)
+  } else {
+    edges.partition_point(edge => @letters[edge.letters_at + strand.offset] < limit)
+  }
+
   strand.from + u32(below)
 }
 
@@ -267,7 +311,7 @@ simd fn WordGraph.add_entries(self, number: u32, head: u64, size: Int, edit entr
   if node.tails_at is some(at) {
     for tail in @tails[Int(at)..at + node.paths] { entries.push(head | (tail >> shift)) }
   } else {
-    for edge in @edges[Int(node.from)..Int(node.to)] {
+    for edge in @edges_from(number) {
       @add_entries(edge.target, head | (edge.key >> shift), size + edge.size, edit entries)
     }
   }
@@ -284,8 +328,7 @@ fn WordGraph.add_words(
 ) {
   word.extend(letters)
   if number == graph.end { words.add(word, count) }
-  node = @nodes[number]
-  for edge in @edges[Int(node.from)..Int(node.to)] {
+  for edge in @edges_from(number) {
     @add_words(@label(edge), edge.target, count, edit word, edit words)
   }
 

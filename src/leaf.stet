@@ -116,9 +116,14 @@ pub fn Totals.add(edit self, more: Totals) {
 
 // Counts the endings that begin with `prefix`.
 pub fn Leaf.totals(self, packing: Packing, prefix: [u8]) -> Totals {
-  var entries = @short.entries()
-  packing.retain_prefix(edit entries, prefix)
-  var totals = Totals { words: entries.size, forms: entries.sum(entry => @short.count(entry)) }
+  var totals = if prefix.is_empty() {
+    Totals { words: @short.size, forms: @short.sum_of_counts() }
+  } else {
+    var entries = @short.entries()
+    packing.retain_prefix(edit entries, prefix)
+    Totals { words: entries.size, forms: entries.sum(entry => @short.count(entry)) }
+  }
+
   if @long is some(long) {
     long.each((ending, count) => if ending.starts_with(prefix) {
       totals.add(Totals { words: 1, forms: count })

@@ -136,3 +136,10 @@ pub inline fn PackedTable.count(self, entry: u64) -> Int {
   if count_of(entry) < large_count { return count_of(entry) }
   @large.get(key_of(entry)) else panic("a large count was kept")
 }
+
+pub simd fn PackedTable.sum_of_counts(self) -> Int {
+  var sum = 0
+  for slot in @slots { sum += count_of(slot) }
+  for _, count in @large { sum += count - large_count }
+  sum
+}

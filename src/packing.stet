@@ -56,6 +56,16 @@ pub inline fn Packing.without_first(self, entry: u64) -> u64 {
   (key_of(entry) <<% @letter_bits) | (entry & count_mask)
 }
 
+// Returns the highest number whose first `size` letters are the key's, and whose next is below
+// `limit`.
+pub inline fn Packing.bound(self, key: u64, size: Int, limit: Int) -> u64 {
+  require 0 <= size < @capacity, 0 <= limit <= @letter_count
+
+  later_bits = 64 - (size + 1) * @letter_bits
+  start = key & ~(u64.max_value() >> (size * @letter_bits))
+  start | (u64(limit) << later_bits) | ((u64(1) << later_bits) - 1)
+}
+
 // Keeps the entries whose endings begin with `prefix`.
 pub fn Packing.retain_prefix(self, edit entries: List<u64>, prefix: [u8]) {
   if prefix.is_empty() { return }
