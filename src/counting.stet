@@ -4,22 +4,31 @@ part of lexicon
 // A share may have this fraction of a language's paths, so that a huge one doesn't have too many.
 const shares_in_language = 16_384
 
-// The totals of the larger shares that have been counted so far, by their prefixes.
-pub type Counted { totals: Map<List<u8>, Totals> }
+// The totals so far of the prefixes that were asked for, and of their shares. Small ones aren't
+// kept, since they're quick to count again and there's no limit to how many might be asked for.
+pub type Counted { prefixes: Map<List<u8>, Totals>, shares: Map<List<u8>, Totals> }
 
-pub fn Counted.new() -> Counted { Counted { totals: Map() } }
+pub fn Counted.new() -> Counted { Counted { prefixes: Map(), shares: Map() } }
+
+fn Lexicon.is_worth_keeping(self, totals: Totals) -> Bool { totals.words > @limits.job / 16 }
 
 // Counts the words that begin with each prefix.
 pub fn Lexicon.totals(self, prefixes: [List<u8>], edit counted: Counted) -> List<Totals> {
-  different = Set.of(prefixes).keys()
+  new = Set.of(prefixes).keys().into_filtered(prefix => not counted.prefixes.has(prefix))
   answers = match @source {
-    :graph(_) => @totals_by_shares(different, edit counted)
-    :whole(whole) => parallel.map(different, prefix => whole.totals(prefix))
+    :graph(_) => @totals_by_shares(new, edit counted)
+    :whole(whole) => parallel.map(new, prefix => whole.totals(prefix))
   }
 
   var answer_for = Map<List<u8>, Totals>()
-  for index, prefix in take different { answer_for[prefix] = answers[index] }
-  prefixes.map(prefix => answer_for.get(prefix) else panic("each prefix was answered"))
+  for index, prefix in take new {
+    if @is_worth_keeping(answers[index]) { counted.prefixes[prefix] = answers[index] }
+    answer_for[prefix] = answers[index]
+  }
+
+  prefixes.map(prefix => {
+    answer_for.get(prefix) else counted.prefixes.get(prefix) else panic("each prefix was answered")
+  })
 }
 
 // A branch is divided into shares, each of which one core counts. Where it's divided doesn't depend
@@ -42,7 +51,7 @@ fn Lexicon.totals_by_shares(self, prefixes: [List<u8>], edit counted: Counted) -
   var new = List<read Branch>(), place_of = Map<List<u8>, Int>()
   for shares in shares_of {
     for share in shares {
-      if counted.totals.has(share.prefix) { continue }
+      if counted.shares.has(share.prefix) { continue }
       if place_of.get_or_insert(share.prefix, new.size) == new.size { new.push(share) }
     }
   }
@@ -53,9 +62,8 @@ fn Lexicon.totals_by_shares(self, prefixes: [List<u8>], edit counted: Counted) -
     totals
   })
 
-  // Small shares are quick to count again, and there's no limit to how many might be asked for.
   for place, share in new {
-    if @graph().paths(share) > @limits.job / 16 { counted.totals[share.prefix] = found[place] }
+    if @is_worth_keeping(found[place]) { counted.shares[share.prefix] = found[place] }
   }
 
   shares_of.map(shares => {
@@ -65,7 +73,7 @@ fn Lexicon.totals_by_shares(self, prefixes: [List<u8>], edit counted: Counted) -
         if place_of.get(share.prefix) is some(place) {
           found[place]
         } else {
-          counted.totals.get(share.prefix) else panic("a share that isn't new was counted before")
+          counted.shares.get(share.prefix) else panic("a share that isn't new was counted before")
         }
       )
     }
