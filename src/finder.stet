@@ -35,8 +35,8 @@ pub fn Finder.answer(edit self, prefixes: [Text]) {
 
 fn Finder.list(self, prefixes: [List<u8>]) {
   var pieces = List<Piece>()
-  for found in take parallel.map(prefixes, prefix => @words.pieces(prefix)) {
-    pieces.append(found)
+  for found in take parallel.map(prefixes, prefix => @words.piece(prefix)) {
+    pieces.push(found)
     if @ends_answers { pieces.push(:blank_line) }
   }
 

@@ -35,8 +35,8 @@ test "by branches or from a whole trie, it gives what sorting and tallying does"
     prefix = all[rng.below(all.size)].0.first_items(size) + List.filled(size % 2, u8(rng.below(5)))
     wanted = all.filter(entry => entry.0.starts_with(prefix))
     var written = List<u8>(), in_turns = List<u8>()
-    lexicon.write(lexicon.pieces(prefix), text => written.extend(text))
-    lexicon.write_in_turns(lexicon.pieces(prefix), text => in_turns.extend(text))
+    lexicon.write([lexicon.piece(prefix)], text => written.extend(text))
+    lexicon.write_in_turns([lexicon.piece(prefix)], text => in_turns.extend(text))
     expect written == text_of(language, wanted) and in_turns == written
     expect lexicon.totals([prefix], edit counted) == [totals_of(wanted)]
     prefixes.push(prefix)

@@ -3,23 +3,13 @@ part of lexicon
 
 const jobs_in_round = 16
 
-// A stretch of the listing that can be made without looking at the others.
-pub type Piece = branch(Branch) | section(Section) | blank_line
+// A stretch of the listing that can be made without looking at the others. A whole trie's words for
+// a prefix only become sections when their turn comes, since there may be very many.
+pub type Piece = branch(Branch) | prefix(List<u8>) | section(Section) | blank_line
 
-// Returns the pieces that have the words that begin with `prefix`, in order.
-pub fn Lexicon.pieces(self, prefix: [u8]) -> List<Piece> {
-  match @source {
-    :graph(forms) => [:branch(forms.branch(prefix))]
-    :whole(whole) => whole.sections(prefix).map(section => Piece.section(section))
-  }
-}
-
-fn Lexicon.size_of(self, piece: Piece) -> Int {
-  match piece {
-    :branch(branch) => @graph().paths(branch)
-    :section(section) => @whole().size_of(section)
-    :blank_line => 1
-  }
+// Returns the piece that has the words that begin with `prefix`.
+pub fn Lexicon.piece(self, prefix: [u8]) -> Piece {
+  if @source is :graph(forms) { :branch(forms.branch(prefix)) } else { :prefix(prefix) }
 }
 
 // Pieces that are still to be done, with the next one last.
@@ -30,17 +20,29 @@ fn Queue.new(take pieces: List<Piece>) -> Queue {
   Queue { pieces }
 }
 
+fn Queue.put_first(edit self, take pieces: List<Piece>) {
+  pieces.reverse()
+  @pieces.append(pieces)
+}
+
 // Takes enough of the queue to keep a core busy for a moment, or returns none if it's empty.
 fn Lexicon.next_job(self, edit queue: Queue) -> List<Piece>? {
   var job = List<Piece>(), total = 0
   while total < @limits.job and queue.pieces.pop() is some(piece) {
-    size = @size_of(piece)
-    if size > @limits.job and piece is :branch(branch) {
-      var parts = @graph().divide(branch)
-      while parts.pop() is some(part) { queue.pieces.push(:branch(part)) }
-    } else {
-      job.push(piece)
-      total += size
+    size = match piece {
+      :branch(branch) => @graph().paths(branch)
+      :section(section) => @whole().size_of(section)
+      :prefix(_) | :blank_line => 1
+    }
+
+    match piece {
+      :branch(branch) if size > @limits.job =>
+        queue.put_first(@graph().divide(branch).map(Piece.branch))
+      :prefix(prefix) => queue.put_first(@whole().sections(prefix).map(Piece.section))
+      else => {
+        job.push(piece)
+        total += size
+      }
     }
   }
 
@@ -56,6 +58,7 @@ fn Lexicon.fill(self, pieces: [Piece], edit page: Page) {
         for section in endings.sections([]) { @add_lines(prefix, endings, section, edit page) }
       })
       :section(section) => @add_lines([], @whole(), section, edit page)
+      :prefix(_) => panic("a job has the prefix's sections instead")
       :blank_line => page.add("\n")
     }
   }

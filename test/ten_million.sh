@@ -19,11 +19,16 @@ END
 timeout 60 "$PROGRAM" list digits -o listed
 seq -w 0 999999 | tac | awk '{ gsub(/0/, "o"); print $0 "\t10" }' | cmp - listed
 
-# The sample's listing has to account for every form, and stay within 30 bytes a word.
+# This change comes to the same, but has to see the whole of each form first. So there's no small
+# graph, and the forms go one by one into a whole trie.
+sed 's|-> 0$|-> 0 / _ <d> <d> <d> <d> <d> <d> #|' digits > far
+timeout 60 "$PROGRAM" list far | cmp - listed
+
+# The sample's listing has to account for every form, and stay within 3 bytes a word.
 timeout 60 "$PROGRAM" stats "$sample" | tr -d , > stats
 words=$(awk '$1 == "words" { print $2 }' stats)
 peak=$(awk '$1 == "process" { print $5 }' stats)
-[ "$peak" -lt $((30 * words)) ] || fail "$words words took $peak bytes"
+[ "$peak" -lt $((3 * words)) ] || fail "$words words took $peak bytes"
 
 totals=$(timeout 60 "$PROGRAM" list "$sample" | awk -F '\t' '{ forms += $2 } END { print NR, forms }')
 [ "$totals" = "$words 11492400" ] || fail "the listing's words and forms are $totals"
