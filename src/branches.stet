@@ -164,6 +164,10 @@ pub fn WordGraph.divide(self, branch: Branch) -> List<Branch> {
     parts.push(part)
   }
 
+  if parts.sum(part => @forms(part)) != @forms(branch) {
+    panic("dividing a branch changed the number of forms")
+  }
+
   parts
 }
 
@@ -250,13 +254,16 @@ pub fn WordGraph.path_count(self) -> Int { @nodes[@start].paths }
 // Returns how many additions it takes to fill a trie with the branch. That's at most its forms, and
 // at least its words.
 pub fn WordGraph.paths(self, branch: Branch) -> Int {
-  var paths = Int(branch.count > 0)
-  for strand in branch.strands {
-    last = @edges[strand.to - 1]
-    paths += last.paths_before - @edges[strand.from].paths_before + @nodes[last.target].paths
-  }
+  Int(branch.count > 0) + branch.strands.sum(strand => @paths_by(strand))
+}
 
-  paths
+fn WordGraph.forms(self, branch: Branch) -> Int {
+  branch.count + branch.strands.sum(strand => strand.ways * @paths_by(strand))
+}
+
+inline fn WordGraph.paths_by(self, strand: Strand) -> Int {
+  last = @edges[strand.to - 1]
+  last.paths_before - @edges[strand.from].paths_before + @nodes[last.target].paths
 }
 
 // Whether each form is sure to fit in an entry.

@@ -16,7 +16,8 @@ fn WordGraph.tally(self, branch: Branch, max_paths: Int) -> Tally {
   var words = Trie.new(@packing.letter_count, 20)
   @stream(branch, edit words)
   found = listing(words).map(((ending, count)) => (branch.prefix + ending, count))
-  expect found.size <= @paths(branch) <= found.sum(entry => entry.1)
+  expect found.size <= @paths(branch) <= @forms(branch)
+  expect @forms(branch) == found.sum(entry => entry.1)
   found
 }
 
@@ -50,4 +51,15 @@ test "a branch whose endings are too long to pack is divided until they fit" {
   expect forms.packing.capacity == 28
   expect not forms.is_small(forms.branch([]), 1024) and forms.is_small(forms.branch([0]), 1024)
   expect forms.tally(forms.branch([]), 1024).size == 1024
+}
+
+test "labels are searched past the letters that their keys hold" {
+  shared = "a".repeat(each(26, 27, 28, 29, 40))
+  choices = ["", "a", "ab", "b", "ba", "bb"].map(ending => shared + ending).join(" | ")
+  language = grammar.parse("letters a b\nwords {choices}")
+  forms = word_graph(language)
+  all = sort_and_tally(sorted_words(language))
+  for (prefix, _) in all {
+    expect forms.tally(forms.branch(prefix), 1) == all.filter(entry => entry.0.starts_with(prefix))
+  }
 }
