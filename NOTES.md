@@ -5,6 +5,10 @@
   suffix that begins with `h` look just like it. Here a word is its spelling: the two are counted
   as one word, which is filed under `sh`. A language that keeps them apart needs a change that puts
   a mark between them.
+- **May a leaf be split before it's filled?** The spec has a crowded leaf split. For speed, a branch
+  is split as soon as the grammar shows that it has more forms than a leaf holds by default, and
+  it's dropped once it's listed. Every form of a listing is still counted in an array hash leaf. But
+  a leaf that already has words only splits if `--split` is below 4,096, or the trie is built whole.
 
 ## Rules that must always hold
 1. Splitting a leaf never loses a word or changes a count, even for a word that ends exactly at the
@@ -30,4 +34,7 @@
 - Grammars and prefixes are UTF-8, and are put in Unicode's composed form (NFC). So an accent that
   composes with its vowel can't be a letter by itself: list `á` as well as `a`. Case matters.
 - A grammar is refused if one of its parts makes 2^63 forms or more.
-- No trie is saved, so every run builds it from the grammar.
+- No trie is saved, so every run builds what it needs from the grammar.
+- The nodes, leaves and bytes that `stats` reports depend on how the trie was built, and a `--split`
+  above 4,096 only changes them for a trie that's built whole. The forms and words are always the
+  same.

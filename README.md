@@ -10,10 +10,11 @@ order, each with the number of ways that it arises.
     tmp/main find samples/velani.grammar --count s sh
     tmp/main stats samples/velani.grammar         # how many words, and the memory that they take
 
-`find --count` prints each prefix, its words and its forms. Given no prefix, `find` builds the
-lexicon once and answers each line of standard input. `--split N` sets how many words a leaf may
-hold (2,048). The exit code is 1 for a mistake in the grammar, 2 for a bad option, prefix or input
-file, and 3 if output couldn't be written.
+`find --count` prints each prefix, its words and its forms. Given no prefix, `find` answers each
+line of standard input as it comes. `--split N` sets the most words that a leaf may hold (4,096).
+`stats` adds up all the branches of the trie, though only a few are in memory at a time, and its
+last line is what the run really took. The exit code is 1 for a mistake in the grammar, 2 for a bad
+option, prefix or input file, and 3 if output couldn't be written.
 
 ## Writing a grammar
 This is samples/small.grammar. samples/velani.grammar is a whole language, of 11 million forms.
@@ -46,28 +47,48 @@ two As that overlap it takes the left one. A seam has to be matched like a lette
 match `a+b` until `change + -> 0` has removed it. Any seams that are left are dropped at the end.
 
 ## How it works
+The trie is built a branch at a time. The grammar becomes a graph whose paths are its forms, and the
+spelling changes are made on that graph, so the forms that begin with any prefix can be found
+without making the others. A branch with over 4,096 forms is split by its next letter before it's
+filled. Each small branch then has its forms streamed into the trie on one core, and is sorted,
+written and dropped. `find` only builds the branches that it's asked about.
+
+A grammar may have no small graph, as when it's one long list of words, or a change looks far ahead.
+Then each form is changed by itself and added to one whole trie, whose leaves split as they fill.
+
 | File in src/ | What it has |
 |-|-|
 | tokens, grammar, alphabet | The notation, and letters as bytes that sort in the language's order |
-| expander, changes, words | The stream of forms, which is made on all cores |
-| trie | The burst trie, where a crowded leaf splits by its next letter |
-| leaf, varint | The array hash, whose buckets pack endings and counts into contiguous bytes |
-| endings | The sort that a leaf gets when it's listed |
-| lexicon, report, main | The output and the commands |
+| graph, rules, rewriting | The graph of forms, and the spelling changes on it |
+| branches | The forms that begin with a prefix |
+| expander, changes, words | The stream of forms for a whole trie |
+| trie, leaf | The burst trie, where a crowded leaf splits by its next letter |
+| packing, packed_table | The array hash for short endings, each in eight bytes with its count |
+| byte_table, varint, endings | The array hash for longer endings, and their sort |
+| lexicon, listing, counting, speller | The lines and the counts, which are made on all cores |
+| output, finder, report, main | The commands |
 
-| On four cores | Forms | `list` takes | Peak memory while building |
+| On four cores | Forms | Time | Peak memory |
 |-|-|-|-|
-| samples/velani.grammar | 11 million | 2 s | 220 MB |
-| The same with more particles, as in slow/hundred_million.sh | 103 million | 18 s | 1.6 GB |
+| `list --out` of samples/velani.grammar | 11 million | 0.1 s | 18 MB |
+| The same with seventeen particles, which writes 2 GB | 103 million | 1.2 s | 22 MB |
+| `list --out` of 20,000 stems with four suffixes | 45 million | 0.4 s | 19 MB |
+| `find` for 100,000 long prefixes of that | | 0.2 s | 23 MB |
+| `find --count` for 1,000 short ones | | 0.13 s | 19 MB |
+| `stats` for seventeen particles, as one whole trie | 103 million | 15 s | 1.8 GB |
+
+Just writing and syncing 2 GB takes about 1 s on that machine.
 
 ## What's proved, checked and tested
 - **Proved:** `list` only starts to write once the grammar has been accepted, and once the system has
-  said that `--out` isn't the grammar's own file. Nothing about the trie is proved.
-- **Checked as it runs:** every split has as many words after it as before. An index out of range
-  or a count that overflows stops the program.
+  said that `--out` isn't the grammar's own file. Nothing about the trie or the graph is proved.
+- **Checked as it runs:** splitting a leaf keeps its number of words, and splitting a branch before
+  it's filled keeps its number of forms. An index out of range or a count that overflows stops the
+  program.
 - **Tested:** that splits keep every word and count, and that listings and prefix queries match a
-  plain sort and tally, with leaves as small as one word. The expansion and the spelling changes are
-  each compared with a plain version, and the whole program with one in Python, on random grammars.
-  A simulated kill, power cut or failing disk leaves `--out` as the old file or the new one. Scripts
-  run ten million forms, and by hand a hundred million:
-  `PROGRAM=tmp/main slow/hundred_million.sh`.
+  plain sort and tally, both by branches and from a whole trie, with leaves as small as one word.
+  The graph's words are compared with those from changing each form, that expansion and those
+  changes with plain versions, and the whole program with one in Python, all on random grammars. A
+  simulated kill, power cut or failing disk leaves `--out` as the old file or the new one. Scripts
+  run ten million forms. Two more are run by hand, with `PROGRAM=tmp/main`: slow/hundred_million.sh,
+  and slow/time.sh, which times the middle four rows above and checks their output.

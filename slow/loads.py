@@ -59,8 +59,9 @@ lines.append("words <stem> " + " ".join(f"<{name}>?" for name in SUFFIXES))
 write("stems.grammar", "\n".join(lines) + CHANGES)
 
 suffixes = " ".join(SUFFIXES.values()).split()
-letters = VOWELS + CONSONANTS
-write("long.prefixes", "".join(f"{rng.choice(stems)}{rng.choice(suffixes)}\n" for _ in range(100_000)))
+write("long.prefixes", "".join(
+    rng.choice(stems) + rng.choice(suffixes) + "\n" for _ in range(100_000)
+))
 write("short.prefixes", "".join(
     rng.choice(CONSONANTS) + rng.choice(["", rng.choice(VOWELS)]) + "\n" for _ in range(1000)
 ))
