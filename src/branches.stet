@@ -257,7 +257,7 @@ pub fn WordGraph.paths(self, branch: Branch) -> Int {
   Int(branch.count > 0) + branch.strands.sum(strand => @paths_by(strand))
 }
 
-fn WordGraph.forms(self, branch: Branch) -> Int {
+pub fn WordGraph.forms(self, branch: Branch) -> Int {
   branch.count + branch.strands.sum(strand => strand.ways * @paths_by(strand))
 }
 

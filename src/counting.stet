@@ -17,7 +17,7 @@ pub fn Lexicon.totals(self, prefixes: [List<u8>], edit counted: Counted) -> List
   new = Set.of(prefixes).keys().into_filtered(prefix => not counted.prefixes.has(prefix))
   answers = match @source {
     :graph(_) => @totals_by_shares(new, edit counted)
-    :whole(whole) => parallel.map(new, prefix => whole.totals(prefix))
+    :whole(_) => parallel.map(new, prefix => @totals_of_whole(prefix))
   }
 
   var answer_for = Map<List<u8>, Totals>()
@@ -33,21 +33,19 @@ pub fn Lexicon.totals(self, prefixes: [List<u8>], edit counted: Counted) -> List
 
 // A branch is divided into shares, each of which one core counts. Where it's divided doesn't depend
 // on the prefix that was asked for, so a long prefix has some of the same shares as a short one.
-fn Lexicon.shares(self, prefix: [u8]) -> (List<Branch>, Int) {
+fn Lexicon.shares(self, branch: Branch) -> (List<Branch>, Int) {
   forms = @graph()
   max_paths = max(@limits.job, forms.path_count() / shares_in_language)
   var shares = List<Branch>()
-  divided = forms.each_part(
-    forms.branch(prefix),
-    part => forms.paths(part) <= max_paths,
-    share => { shares.push(share) },
-  )
+  divided =
+    forms.each_part(branch, part => forms.paths(part) <= max_paths, share => { shares.push(share) })
 
   (shares, divided)
 }
 
 fn Lexicon.totals_by_shares(self, prefixes: [List<u8>], edit counted: Counted) -> List<Totals> {
-  shares_of = parallel.map(prefixes, prefix => @shares(prefix).0)
+  asked = parallel.map(prefixes, prefix => @graph().branch(prefix))
+  shares_of = parallel.map(asked, branch => @shares(branch).0)
   var new = List<read Branch>(), place_of = Map<List<u8>, Int>()
   for shares in shares_of {
     for share in shares {
@@ -66,9 +64,9 @@ fn Lexicon.totals_by_shares(self, prefixes: [List<u8>], edit counted: Counted) -
     if @is_worth_keeping(found[place]) { counted.shares[share.prefix] = found[place] }
   }
 
-  shares_of.map(shares => {
+  List.filled_by(asked.size, index => {
     var totals = Totals {}
-    for share in shares {
+    for share in shares_of[index] {
       totals.add(
         if place_of.get(share.prefix) is some(place) {
           found[place]
@@ -78,21 +76,29 @@ fn Lexicon.totals_by_shares(self, prefixes: [List<u8>], edit counted: Counted) -
       )
     }
 
+    check_forms(totals.forms, @forms_in(asked[index]))
     totals
   })
 }
 
+fn Lexicon.totals_of_whole(self, prefix: [u8]) -> Totals {
+  totals = @whole().totals(prefix)
+  if prefix.is_empty() { check_forms(totals.forms, @form_count) }
+  totals
+}
+
 // Returns the words, and what the trie takes if its branches are added together.
 pub program_only fn Lexicon.stats(self) -> (Totals, Memory) {
-  if @source is :whole(whole) { return (whole.totals([]), whole.memory()) }
+  if @source is :whole(whole) { return (@totals_of_whole([]), whole.memory()) }
 
-  (shares, divided) = @shares([])
+  (shares, divided) = @shares(@graph().branch([]))
   var totals = Totals {}, memory = Memory { nodes: divided }
   for (more, bytes) in parallel.map(shares, share => @survey(share)) {
     totals.add(more)
     memory.add(bytes)
   }
 
+  check_forms(totals.forms, @form_count)
   (totals, memory)
 }
 

@@ -30,20 +30,46 @@ pub data Limits {
 
 type Source = graph(WordGraph) | whole(Trie)
 
-pub type Lexicon { alphabet: Alphabet, speller: Speller, limits: Limits, source: Source }
+pub type Lexicon {
+  alphabet: Alphabet,
+  speller: Speller,
+  limits: Limits,
+  source: Source,
+  form_count: Int,  // This comes from the grammar's own arithmetic, and not from the source.
+}
 
 pub fn Lexicon.new(grammar: Grammar, limits: Limits) -> Lexicon {
   letter_count = grammar.alphabet.size()
   max_work = limits.graph_work else max(grammar.form_count() / 2, min_graph_work)
   source: Source = if rewriting.graph_of_words(grammar, max_work) is some(graph) {
-    :graph(WordGraph.new(graph, letter_count))
+    forms = WordGraph.new(graph, letter_count)
+    check_forms(forms.path_count(), grammar.form_count())
+    :graph(forms)
   } else {
     var whole = Trie.new(letter_count, limits.leaf)
     words.each_word(grammar, forms_in_batch, word => whole.add(word))
     :whole(whole)
   }
 
-  Lexicon { alphabet: grammar.alphabet, speller: Speller.new(grammar.alphabet), limits, source }
+  Lexicon {
+    alphabet: grammar.alphabet,
+    speller: Speller.new(grammar.alphabet),
+    limits,
+    source,
+    form_count: grammar.form_count(),
+  }
+}
+
+// Stops the program if a form was lost or counted twice, which only a bug can cause.
+fn check_forms(counted: i128, made: i128) {
+  if counted != made {
+    panic("the counts add up to {counted} forms, but there are {made}")
+  }
+}
+
+// Returns how many forms a branch has to have, without building its trie.
+fn Lexicon.forms_in(self, branch: Branch) -> Int {
+  if branch.prefix.is_empty() { @form_count } else { @graph().forms(branch) }
 }
 
 // Returns none if the text isn't made of the language's letters.

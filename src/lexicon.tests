@@ -1,4 +1,6 @@
 import random
+import sim
+import tasks
 import ./helpers { Tally, random_grammar, sort_and_tally, sorted_words }
 
 fn text_of(language: Grammar, tally: Tally) -> List<u8> {
@@ -45,4 +47,33 @@ test "by branches or from a whole trie, it gives what sorting and tallying does"
 
   var fresh = Counted.new()
   expect lexicon.totals(prefixes, edit fresh) == totals
+}
+
+type Use = list | list_in_turns | count | stats
+
+fn go_through(lexicon: Lexicon, use: Use) {
+  var counted = Counted.new()
+  match use {
+    :list => lexicon.write([lexicon.piece([])], _ => {})
+    :list_in_turns => lexicon.write_in_turns([lexicon.piece([])], _ => {})
+    :count => _ = lexicon.totals([[]], edit counted)
+    :stats => _ = lexicon.stats()
+  }
+}
+
+test "counts that don't add up to the grammar's forms stop the program" {
+  sim.allow_panics(1)
+  (use, error) = (each(Use.all), each(-1, 0, 1))
+  language = grammar.parse("letters a b\n<x> = a | b | 0\nwords <x> <x> <x>")
+  var lexicon = Lexicon.new(language, Limits { leaf: 2, job: 3, graph_work: each(0, 100_000) })
+  lexicon.form_count += error
+  expect (tasks.isolated(() => go_through(lexicon, use)) succeeds) == (error == 0)
+}
+
+test "the counts of many answers may add up to more than an Int holds" {
+  language = grammar.parse("letters a\n<x> = 0 | +\nwords a" + " <x>".repeat(62))
+  lexicon = Lexicon.new(language, Limits { leaf: 1 })
+  var written = List<u8>()
+  lexicon.write(List.filled(5, lexicon.piece([0])), text => written.extend(text))
+  expect written == "a\t{1 << 62}\n".repeat(5).bytes
 }

@@ -12,12 +12,24 @@ pub fn Lexicon.piece(self, prefix: [u8]) -> Piece {
   if @source is :graph(forms) { :branch(forms.branch(prefix)) } else { :prefix(prefix) }
 }
 
-// Pieces that are still to be done, with the next one last.
-type Queue { pieces: List<Piece> }
+// Pieces that are still to be done, with the next one last. By the time that there are none, the
+// counts that were listed have to add up to the forms that were asked for.
+type Queue { pieces: List<Piece>, forms_asked: i128, forms_listed: i128 = 0 }
 
-fn Queue.new(take pieces: List<Piece>) -> Queue {
+fn Lexicon.queue(self, take pieces: List<Piece>) -> Queue {
+  var forms_asked: i128 = 0
+  for piece in pieces {
+    forms_asked += match piece {
+      :branch(branch) => @forms_in(branch)
+      :prefix([]) => @form_count
+      :prefix(prefix) => @whole().totals(prefix).forms
+      :section(_) => panic("only a queue makes sections")
+      :blank_line => 0
+    }
+  }
+
   pieces.reverse()
-  Queue { pieces }
+  Queue { pieces, forms_asked }
 }
 
 fn Queue.put_first(edit self, take pieces: List<Piece>) {
@@ -73,7 +85,7 @@ fn Lexicon.add_lines(self, prefix: [u8], endings: Trie, section: Section, edit p
 
 // Writes the lines of the pieces' words. Other cores fill the next round of pages meanwhile.
 pub inline fn Lexicon.write<E>(self, take pieces: List<Piece>, add: nonblocking fn([u8]) fails E) {
-  var queue = Queue.new(pieces), ready = Round {}, next = Round {}
+  var queue = @queue(pieces), ready = Round {}, next = Round {}
   @fill_round(edit queue, edit ready)
   while not queue.pieces.is_empty() {
     _ = parallel.both_complete(() => ready.each(add), () => @fill_round(edit queue, edit next))
@@ -85,7 +97,7 @@ pub inline fn Lexicon.write<E>(self, take pieces: List<Piece>, add: nonblocking 
 
 // Does the same for an `add` that can't be called while other cores work.
 pub fn Lexicon.write_in_turns<E>(self, take pieces: List<Piece>, add: fn([u8]) fails E) {
-  var queue = Queue.new(pieces), round = Round {}
+  var queue = @queue(pieces), round = Round {}
   while not queue.pieces.is_empty() {
     @fill_round(edit queue, edit round)
     round.each(add)
@@ -109,6 +121,10 @@ fn Lexicon.fill_round(self, edit queue: Queue, edit round: Round) {
     @fill(jobs[index], edit local)
     page = local
   })
+
+  // This comes before the last round is written, so a wrong lexicon never replaces an earlier one.
+  for page in round.pages[..round.size] { queue.forms_listed += page.forms }
+  if queue.pieces.is_empty() { check_forms(queue.forms_listed, queue.forms_asked) }
 }
 
 fn Lexicon.next_jobs(self, edit queue: Queue) -> List<List<Piece>> {

@@ -63,8 +63,9 @@ fn joined(first: u64, second: u64) -> u64 {
   first + size + ((second - size) << (8 * size_of(first)))
 }
 
-// Text that's being written. The bytes past `size` are room for more.
-pub type Page { bytes: List<u8>, size: Size = 0 }
+// Text that's being written. The bytes past `size` are room for more. `forms` adds up the counts on
+// its lines, which may be the answers to many prefixes.
+pub type Page { bytes: List<u8>, size: Size = 0, pub readonly forms: i128 = 0 }
 
 pub fn Page.new() -> Page { Page { bytes: [] } }
 
@@ -74,7 +75,7 @@ pub fn Page.add(edit self, text: [u8]) {
   @size += text.size
 }
 
-pub fn Page.clear(edit self) { @size = 0 }
+pub fn Page.clear(edit self) { (@size, @forms) = (0, 0) }
 
 pub fn Page.text(self) -> [u8] { @bytes[..@size] }
 
@@ -89,14 +90,20 @@ pub fn Speller.add_lines(self, stem: [u8], run: Run, edit page: Page) {
     page.bytes.push('\t')
     page.bytes.extend_number(count, 10)
     page.bytes.push('\n')
+    page.forms += count
   })
 
   page.size = page.bytes.size
 }
 
 simd fn Speller.add_packed(self, stem: [u8], entries: [u64], edit page: Page) {
-  var all_keys: u64 = 0
-  for entry in entries { all_keys |= key_of(entry) }
+  var all_keys: u64 = 0, forms = 0
+  for entry in entries {
+    all_keys |= key_of(entry)
+    forms += count_of(entry)
+  }
+
+  page.forms += forms
   group_count = (64 - all_keys.trailing_zeros()).ceil_div(@group_bits)
 
   longest_line = stem.size + (group_count + 1) * max_snippet_size
