@@ -1,5 +1,6 @@
 // Finds a language's forms by how their words begin, so that the trie can be built a branch at a
 // time. A small branch fits in a core's cache, and no other branch has any of its words.
+import ./fingerprint { Fingerprint, empty_form }
 import ./graph { Graph }
 import ./packing { Packing, large_count }
 import ./trie { Trie }
@@ -29,6 +30,8 @@ pub type WordGraph {
   edges: List<Edge> = [],
   nodes: List<Node> = [Node { from: 0, to: 0, paths: 1, longest: 0, tails_at: 0 }],
   tails: List<u64> = [0],
+  // Item n covers every path that begins with one of the first n edges. Only a check reads them.
+  fingerprints: List<Fingerprint> = [Fingerprint {}],
   start: u32,
 }
 
@@ -63,6 +66,7 @@ fn WordGraph.add_node(edit self, node: graph.Node) {
     edge.paths_before = paths
     paths += @nodes[edge.target].paths
     longest = max(longest, edge.size + @nodes[edge.target].longest)
+    @add_fingerprint(edge)
   }
 
   from = @edges.size
@@ -74,6 +78,22 @@ fn WordGraph.add_node(edit self, node: graph.Node) {
     @nodes[@nodes.size - 1].tails_at = u32(@tails.size)
     @tails.extend(keys)
   }
+}
+
+fn WordGraph.add_fingerprint(edit self, edge: Edge) {
+  target = @nodes[edge.target]
+  onward = if edge.target == graph.end {
+    empty_form
+  } else {
+    @fingerprint_by(target.from, target.to)
+  }
+
+  @fingerprints.push(@fingerprints[@fingerprints.size - 1].plus(onward.after(@label(edge))))
+}
+
+// That of the paths that begin with edges `from..to`.
+fn WordGraph.fingerprint_by(self, from: u32, to: u32) -> Fingerprint {
+  @fingerprints[to].minus(@fingerprints[from])
 }
 
 // An optional part has such an edge.
@@ -164,11 +184,37 @@ pub fn WordGraph.divide(self, branch: Branch) -> List<Branch> {
     parts.push(part)
   }
 
-  if parts.sum(part => @forms(part)) != @forms(branch) {
-    panic("dividing a branch changed the number of forms")
+  if not @is_division(branch, parts) { panic("dividing a branch changed its forms") }
+  parts
+}
+
+// Whether the parts are in order, and together have each of the branch's words as often as it does.
+// It goes by the edges' own labels, and so doesn't trust the search that made the strands.
+fn WordGraph.is_division(self, branch: Branch, parts: [Branch]) -> Bool {
+  var together = Fingerprint {}
+  for at, part in parts {
+    if at > 0 and parts[at - 1].prefix >= part.prefix { return false }
+    if not part.strands.all(strand => @follows_prefix(part, strand)) { return false }
+    together = together.plus(@fingerprint(part))
   }
 
-  parts
+  together == @fingerprint(branch)
+}
+
+// The labels are sorted, so if the first and the last begin with the prefix's end, they all do.
+fn WordGraph.follows_prefix(self, branch: Branch, strand: Strand) -> Bool {
+  passed = branch.prefix.last_items(Int(strand.offset))
+  [strand.from, strand.to - 1].all(edge => @label(@edges[edge]).starts_with(passed))
+}
+
+fn WordGraph.fingerprint(self, branch: Branch) -> Fingerprint {
+  var all = empty_form.times(branch.count).after(branch.prefix)
+  for strand in branch.strands {
+    before = branch.prefix[..branch.prefix.size - strand.offset]
+    all = all.plus(@fingerprint_by(strand.from, strand.to).times(strand.ways).after(before))
+  }
+
+  all
 }
 
 // Divides the branch until its parts are small, and visits those in order. Returns how many times

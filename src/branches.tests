@@ -63,3 +63,31 @@ test "labels are searched past the letters that their keys hold" {
     expect forms.tally(forms.branch(prefix), 1) == all.filter(entry => entry.0.starts_with(prefix))
   }
 }
+
+test "the check on a division sees a form that's moved, though the sum is the same" {
+  forms =
+    word_graph(grammar.parse("letters a b c\n<x> = aa | ab | ba | bb\nwords <x> <x> | aa | c"))
+  branch = forms.branch([0])
+  var parts = forms.divide(branch)
+  expect parts.map(part => (copy part.prefix, part.count)) == [([0, 0], 1), ([0, 1], 0)]
+  expect forms.is_division(branch, parts)
+
+  match each(0..4) {
+    0 => (parts[0].count, parts[1].count) = (0, 1)
+    1 => parts[1].prefix = [0, 2]
+    2 => parts[1] = forms.branch([1, 0])
+    else => parts.swap(0, 1)
+  }
+
+  expect parts.sum(part => forms.forms(part)) == forms.forms(branch)
+  expect not forms.is_division(branch, parts)
+}
+
+test "and an edge that's left with its neighbor" {
+  forms = word_graph(grammar.parse("letters a b\nwords aa | ab | ba | bb"))
+  branch = forms.branch([])
+  var parts = forms.divide(branch)
+  parts[0].strands[0].to += 1
+  parts[1].strands[0].from += 1
+  expect not forms.is_division(branch, parts)
+}
