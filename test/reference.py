@@ -23,6 +23,9 @@ class Language:
             head, body = statement.split(None, 1)
             if head == "letters":
                 self.letters = body.split()
+                self.by_first = collections.defaultdict(list)
+                for number, letter in sorted(enumerate(self.letters), key=lambda x: -len(x[1])):
+                    self.by_first[letter[0]].append((letter, chr(FIRST_LETTER + number)))
             elif head == "change":
                 self.changes.append(self.change(body))
             else:
@@ -31,10 +34,10 @@ class Language:
     def read(self, text):
         if not text:
             return ""
-        for letter in sorted(filter(text.startswith, self.letters), key=len, reverse=True):
-            rest = self.read(text[len(letter):])
+        for letter, character in self.by_first[text[0]]:
+            rest = self.read(text[len(letter):]) if text.startswith(letter) else None
             if rest is not None:
-                return chr(FIRST_LETTER + self.letters.index(letter)) + rest
+                return character + rest
         return None
 
     def spell(self, word):
@@ -94,31 +97,77 @@ def random_grammar(rng):
     return "\n".join(lines)
 
 
+def large_grammar(rng, number):
+    """Has 20,000 to 50,000 forms, so that branches are divided and leaves split by default.
+
+    Its number goes through the alphabet's sizes on each side of a step in a letter's bits. Some
+    words are too long to pack, some counts are about 255, and every fourth has no small graph.
+    """
+    size = [3, 4, 7, 8, 15, 16, 31, 32, 63, 64, 127, 128, 250][number]
+    letters = ["a", "b", "ab"] + [chr(0x4E00 + n) for n in range(size - 3)]
+    rng.shuffle(letters)
+    used = sorted({"a", "b", "ab", letters[0], letters[-1]})
+
+    def choices(count, longest):
+        sizes = (max(rng.randint(0, longest), rng.randint(0, longest)) for _ in range(count))
+        return " | ".join(" ".join(rng.choices(used, k=size)) or "0" for size in sizes)
+
+    lines = [
+        "letters " + " ".join(letters),
+        "<any> = + | " + " | ".join(used),
+        "<stem> = " + choices(rng.randint(100, 200), rng.choice([9, 14, 30])),
+        "<x> = " + choices(rng.randint(13, 15), 5),
+        "<often> = " + " | ".join(["0"] * rng.choice([127, 128, 254, 255, 256])),
+        "<rare> = " + choices(8, 12),
+        "words <stem> + <x>? + <x> | <rare>? <often>",
+    ]
+    for _ in range(rng.randint(0, 3)):
+        target, replacement, after = rng.choices(used, k=3)
+        lines.append(f"change {target} + -> {rng.choice([replacement, '0'])} / _ {after}")
+    if number % 4 == 0:
+        lines.append("change <any> -> 0 / # _" + " <any>" * 60)
+    return "\n".join(lines)
+
+
+def run(command, split, prefixes=()):
+    """A split of None leaves the option out, so that the program's own default is tried."""
+    return subprocess.run(
+        [os.environ["PROGRAM"], *command, "grammar", *(["--split", str(split)] if split else [])],
+        input="".join(prefix + "\n" for prefix in prefixes),
+        stdout=subprocess.PIPE,
+        encoding="utf-8",
+        check=True,
+    ).stdout
+
+
 def compare(source, splits, rng):
     language = Language(source)
     entries = language.tally()
     prefixes = [language.spell(rng.choice(entries)[0][: rng.randint(1, 5)]) for _ in range(8)]
     listing = "".join(line for _, line in entries)
-    answers = "".join(
-        "".join(line for word, line in entries if word.startswith(prefix)) + "\n"
-        for prefix in map(language.read, prefixes)
-    )
+    answers = counts = ""
+    for prefix in prefixes:
+        letters = language.read(prefix)
+        lines = [line for word, line in entries if word.startswith(letters)]
+        forms = sum(int(line.split("\t")[1]) for line in lines)
+        answers += "".join(lines) + "\n"
+        counts += f"{prefix}\t{len(lines)}\t{forms}\n"
+
     pathlib.Path("grammar").write_text(source, encoding="utf-8")
     for split in splits:
-        for command, expected in [("list", listing), ("find", answers)]:
-            printed = subprocess.run(
-                [os.environ["PROGRAM"], command, "grammar", "--split", str(split)],
-                input="\n".join(prefixes) + "\n",
-                stdout=subprocess.PIPE,
-                encoding="utf-8",
-                check=True,
-            ).stdout
+        for command, expected in [("list", listing), ("find", answers), ("find -c", counts)]:
+            printed = run(command.split(), split, prefixes)
             assert printed == expected, f"{command} --split {split} differs for:\n{source}"
 
 
 rng = random.Random(1)
 for _ in range(200):
-    compare(random_grammar(rng), [1, rng.randint(2, 40), 2048], rng)
+    compare(random_grammar(rng), [1, rng.randint(2, 40), 2048, None], rng)
+
+for number in range(13):
+    compare(large_grammar(rng, number), [rng.randint(1, 300), None], rng)
+    nodes = re.search(r"nodes +(\S+)", run(["stats"], None))[1]
+    assert nodes != "0", f"large grammar {number} is too small to divide a branch or split a leaf"
 
 # Without its compounds, the sample has about 190,000 forms.
-compare(SAMPLE.read_text(encoding="utf-8").replace("<modifier>?", ""), [3, 200, 2048], rng)
+compare(SAMPLE.read_text(encoding="utf-8").replace("<modifier>?", ""), [3, 200, 2048, None], rng)
