@@ -3,6 +3,7 @@
 // The letters fill it from the top, each as its number plus one, and the count is its low byte. So
 // entries sort as their endings do, with a shorter ending before any that it begins. An entry
 // without its count is a key.
+part proofs/packing
 
 const key_bits = 56
 
@@ -18,9 +19,71 @@ pub type Packing {
   pub readonly letter_bits: LetterBits,
   pub readonly capacity: Size,  // the most letters that an entry can hold
 }
+  claim 1 <= @letter_count <= 256, @letter_count < 1 << @letter_bits
+  claim 1 <= @capacity <= key_bits, @capacity * @letter_bits <= key_bits
+
+pub spec fn Packing.is_word(self, word: [u8]) -> Bool {
+  every letter in word { letter < @letter_count }
+}
+
+pub spec fn Packing.fits(self, ending: [u8]) -> Bool {
+  ending.size <= @capacity and @is_word(ending)
+}
+
+// What `pack` returns.
+pub spec fn Packing.key_for(self, ending: [u8]) -> u64 {
+  opaque
+
+  decreases ending.size
+
+  if ending.is_empty() { return 0 }
+  ((u64(ending[0]) + 1) <<% (64 - @letter_bits)) | (@key_for(ending[1..]) >> @letter_bits)
+}
+
+// What `unpack` returns.
+pub spec fn Packing.ending_of(self, entry: u64) -> [u8] {
+  opaque
+
+  @letters_in(key_of(entry), @capacity)
+}
+
+spec fn Packing.letters_in(self, key: u64, most: Int) -> [u8] {
+  decreases max(most, 0)
+
+  if most <= 0 or @first_code(key) == 0 { return [] }
+  [u8.wrap(@first_code(key) - 1)] + @letters_in(key <<% @letter_bits, most - 1)
+}
+
+// Whether some ending packs to this entry's key.
+pub spec fn Packing.is_entry(self, entry: u64) -> Bool {
+  @fits(@ending_of(entry)) and @key_for(@ending_of(entry)) == key_of(entry)
+}
+
+// An entry gives back the ending and the count that were packed in it.
+pub proof fn unpacks_what_was_packed(packing: Packing, ending: [u8], count: u8) {
+  require packing.fits(ending)
+  claim if packing.pack(ending) returns key and packing.unpack(key | u64(count)) returns back {
+    back == ending and count_of(key | u64(count)) == count
+  }
+
+  reads_back(packing, ending, packing.key_for(ending) | u64(count))
+}
+
+// Entries sort as their endings do, whatever their counts.
+pub proof fn sorts_as_endings_do(packing: Packing, a: [u8], b: [u8], a_count: u8, b_count: u8) {
+  require packing.fits(a), packing.fits(b), a != b
+  claim if packing.pack(a) returns a_key and packing.pack(b) returns b_key {
+    ((a_key | u64(a_count)) < (b_key | u64(b_count))) == (a < b)
+  }
+
+  keys_are_in_order(packing, a, b)
+  leaves_room(packing, a)
+  leaves_room(packing, b)
+}
 
 pub fn Packing.new(letter_count: Size) -> Packing {
   require 1 <= letter_count <= 256
+  claim result.letter_count == letter_count
 
   letter_bits = letter_count.bit_width()
   Packing { letter_count, letter_bits, capacity: key_bits / letter_bits }
@@ -31,18 +94,34 @@ pub inline fn count_of(entry: u64) -> Int { Int(entry & count_mask) }
 
 pub inline fn Packing.pack(self, ending: [u8]) -> u64 {
   require ending.size <= @capacity
+  claim if @is_word(ending) { result == @key_for(ending) }
 
   var key: u64 = 0
-  for at, letter in ending { key |= (u64(letter) + 1) << (64 - (at + 1) * @letter_bits) }
+  for at, letter in ending {
+    invariant if @is_word(ending) { key == @key_for(ending[..at]) }
+
+    proof if @is_word(ending) { adds_letter(self, ending, at) }
+    key |= (u64(letter) + 1) << (64 - (at + 1) * @letter_bits)
+  }
+
   key
 }
 
 pub fn Packing.unpack(self, entry: u64) -> List<u8> {
+  claim if @is_entry(entry) { result == @ending_of(entry) }
+
   var ending = List<u8>(), rest = entry
   while @first_letter(rest) is some(letter) {
+    invariant if @is_entry(entry) {
+      @is_entry(rest) and ending + @ending_of(rest) == @ending_of(entry)
+    }
+
+    proof takes_apart(self, rest)
     ending.push(u8(letter))
     rest = @without_first(rest)
   }
+
+  proof takes_apart(self, rest)
 
   ending
 }
@@ -68,11 +147,24 @@ pub inline fn Packing.bound(self, key: u64, size: Int, limit: Int) -> u64 {
 
 // Keeps the entries whose endings begin with `prefix`.
 pub fn Packing.retain_prefix(self, edit entries: List<u64>, prefix: [u8]) {
+  spec are_valid = @is_word(prefix) and every entry in old entries { @is_entry(entry) }
+  claim if are_valid {
+    entries == (old entries).filter(entry => @ending_of(entry).starts_with(prefix))
+  }
+
   if prefix.is_empty() { return }
   if prefix.size > @capacity { return entries.clear() }
 
   unused_bits = 64 - prefix.size * @letter_bits
   wanted = @pack(prefix) >> unused_bits
+  proof if are_valid {
+    prove every entry in entries {
+      (entry >> unused_bits == wanted) == @ending_of(entry).starts_with(prefix)
+    } by {
+      begins_alike(self, entry, prefix)
+    }
+  }
+
   entries.retain(entry => entry >> unused_bits == wanted)
 }
 
