@@ -92,6 +92,18 @@ pub fn Packing.new(letter_count: Size) -> Packing {
 pub inline fn key_of(entry: u64) -> u64 { entry & ~count_mask }
 pub inline fn count_of(entry: u64) -> Int { Int(entry & count_mask) }
 
+// Adds up the counts of the entries that have this key.
+pub spec fn counted(entries: [u64], key: u64) -> Int {
+  claim result >= 0
+
+  entries.sum(entry => if key_of(entry) == key { count_of(entry) } else { 0 })
+}
+
+// Whether each entry has its own count, and not the mark of a large one.
+pub spec fn are_small(entries: [u64]) -> Bool {
+  every entry in entries { 1 <= count_of(entry) < large_count }
+}
+
 pub inline fn Packing.pack(self, ending: [u8]) -> u64 {
   require ending.size <= @capacity
   claim if @is_word(ending) { result == @key_for(ending) }
