@@ -3,9 +3,7 @@ import random
 type Tally = List<(List<u8>, Int)>
 
 fn contents(table: ByteTable) -> Tally {
-  var found = Tally()
-  table.each((ending, count) => found.push((copy ending, count)))
-  found.sorted()
+  table.endings().map(ending => (copy ending.letters, Int(ending.count))).sorted()
 }
 
 // Makes the same additions to a table and to a Map, and compares them.
@@ -61,6 +59,6 @@ test "it lists the endings with a prefix in order" (all: List<List<u8>>, prefix:
   var table = ByteTable.new(), listed = Tally()
   for ending in all { table.add(ending, 1) }
   wanted: List<u8> = if prefix is some(letter) { [letter] } else { [] }
-  table.each_in_order(wanted, (ending, count) => listed.push((copy ending, count)))
+  for ending in table.sorted_endings(wanted) { listed.push((copy ending.letters, ending.count)) }
   expect listed == contents(table).filter(entry => entry.0.starts_with(wanted))
 }

@@ -3,23 +3,27 @@
 // Comparing endings where they lie would chase two pointers for each comparison. So the next few
 // letters of each are packed into a number, the numbers are sorted, and only the endings that tie
 // are read again.
+import ./tally { Line }
 
 const key_letters = 7
 
-// An ending whose letters are at `start..end` of some list of bytes.
-pub data Ending { start: Int, end: Int, count: Int, key: Int = 0 }
+pub type Count = Int where it >= 1
+
+// Only the sort uses `key`.
+pub data Ending { letters: [u8], count: Count, key: Int = 0 }
+
+pub spec fn Ending.line(self) -> Line { Line { word: @letters, count: @count } }
+pub spec fn lines_of(endings: [Ending]) -> [Line] { endings.map(ending => ending.line()) }
 
 // A run of endings that agree in their first `depth` letters, and are still to be sorted.
 type Tie { from: Int, to: Int, depth: Int }
 
 // The endings have to be different from each other.
-pub fn sort(edit endings: [Ending], letters: [u8]) {
+pub fn sort(edit endings: [Ending]) {
   var ties: List<Tie> = [Tie { from: 0, to: endings.size, depth: 0 }]
   while ties.pop() is some(tie) {
     edit run = endings[tie.from..tie.to]
-    for edit ending in run {
-      ending.key = key_of(letters[ending.start + tie.depth..ending.end])
-    }
+    for edit ending in run { ending.key = key_of(ending.letters[tie.depth..]) }
 
     run.sort_by_int(ending => ending.key)
 

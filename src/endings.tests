@@ -1,13 +1,9 @@
 fn expect_sorted(words: [List<u8>]) {
   different = Set.of(words).keys()
-  var letters = List<u8>(), endings = List<Ending>()
-  for word in different {
-    endings.push(Ending { start: letters.size, end: letters.size + word.size, count: 1 })
-    letters.extend(word)
-  }
-
-  sort(edit endings, letters)
-  expect endings.map(ending => copy letters[ending.start..ending.end]) == different.sorted()
+  var endings = List<Ending>()
+  for word in different { endings.push(Ending { letters: word, count: 1 }) }
+  sort(edit endings)
+  expect endings.map(ending => copy ending.letters) == different.sorted()
 }
 
 test "it agrees with the built-in sort" (words: List<List<u8>>) { expect_sorted(words) }

@@ -1,7 +1,8 @@
 // A leaf of the trie, which counts word endings in two array hashes. An ending that's short enough
 // to pack is always in the first, and any other is in the second.
 import sorted/numbers
-import ./byte_table { ByteTable, Count }
+import ./byte_table { ByteTable }
+import ./endings { Count }
 import ./packed_table { PackedTable }
 import ./packing { Packing, count_of, key_of, large_count }
 
@@ -49,11 +50,9 @@ pub fn Leaf.split(self, packing: Packing) -> Split {
 
   if @long is some(long) {
     // An ending that was one letter too long can be packed now.
-    tables = long.split(packing.letter_count, packing.capacity + 1, (ending, count) => {
-      split.add(packing, ending, count)
-    })
-
-    for letter, table in take tables { split.by_letter[letter].long = table }
+    var parts = long.split(packing.letter_count, packing.capacity + 1)
+    for ending in parts.short { split.add(packing, ending.letters, ending.count) }
+    for letter, table in take parts.by_letter { split.by_letter[letter].long = table }
   }
 
   split
@@ -83,13 +82,13 @@ pub inline fn Leaf.each_in_order(self, packing: Packing, prefix: [u8], visit: fn
   numbers.sort_u64s(edit entries)
 
   if @long is some(long) {
-    long.each_in_order(prefix, (ending, count) => {
-      start = packing.pack(ending[..packing.capacity])
+    for ending in long.sorted_endings(prefix) {
+      start = packing.pack(ending.letters[..packing.capacity])
       earlier = entries[done..].partition_point(entry => key_of(entry) <= start)
       @each_run(packing, entries[done..done + earlier], visit)
       done += earlier
-      visit(:single(ending, count))
-    })
+      visit(:single(ending.letters, ending.count))
+    }
   }
 
   @each_run(packing, entries[done..], visit)
@@ -125,9 +124,9 @@ pub fn Leaf.totals(self, packing: Packing, prefix: [u8]) -> Totals {
   }
 
   if @long is some(long) {
-    long.each((ending, count) => if ending.starts_with(prefix) {
-      totals.add(Totals { words: 1, forms: count })
-    })
+    for ending in long.endings() {
+      if ending.letters.starts_with(prefix) { totals.add(Totals { words: 1, forms: ending.count }) }
+    }
   }
 
   totals

@@ -1,7 +1,7 @@
 // A burst trie, which counts words. A word is a run of letters, and a letter is its number in the
 // alphabet. A word's first letters lead through the nodes, and the rest is its ending in a leaf.
 import bytes
-import ./byte_table { Count }
+import ./endings { Count }
 import ./leaf { Leaf, Run, Split, Totals }
 import ./packing { Packing }
 

@@ -2,7 +2,7 @@ fn expect_round_trip(number: Natural) {
   var bytes = [u8(0xff); 12], written = 1, read_to = 1
   write(edit bytes, edit written, number)
   expect written == 1 + size_of(number)
-  expect read(bytes, edit read_to) == number
+  expect read(bytes, edit read_to, proof_only(number)) == number
   expect read_to == written
 }
 
