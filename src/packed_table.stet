@@ -28,7 +28,7 @@ pub type PackedTable {
 
 // The count that the table has for a key, or 0.
 pub spec fn PackedTable.count_for(self, key: u64) -> Int {
-  claim result >= 0
+  claim result >= 0, result == 0 or @size > 0
 
   @large.get(key) else counted(@slots, key)
 }

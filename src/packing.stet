@@ -104,6 +104,16 @@ pub spec fn are_small(entries: [u64]) -> Bool {
   every entry in entries { 1 <= count_of(entry) < large_count }
 }
 
+// Whether these can be added to a trie as they are.
+pub spec fn Packing.are_ready(self, entries: [u64]) -> Bool {
+  are_small(entries) and every entry in entries { @is_entry(entry) }
+}
+
+// Adds up the counts of the entries that have this ending.
+pub spec fn Packing.tallied(self, entries: [u64], ending: [u8]) -> Int {
+  if @fits(ending) { counted(entries, @key_for(ending)) } else { 0 }
+}
+
 pub inline fn Packing.pack(self, ending: [u8]) -> u64 {
   require ending.size <= @capacity
   claim if @is_word(ending) { result == @key_for(ending) }
@@ -184,20 +194,72 @@ pub fn Packing.retain_prefix(self, edit entries: List<u64>, prefix: [u8]) {
 // at `ends[0]`, and those that began with letter n end at `ends[n + 1]`.
 pub type Groups { entries: List<u64>, ends: List<Int> }
 
+// What `after` returns for letter `code - 1`.
+pub spec fn Groups.with_code(self, code: Int) -> [u64] {
+  opaque
+
+  from = if code == 0 { 0 } else { @ends.get(code - 1) else 0 }
+  @entries.slice(from, @ends.get(code) else 0) else []
+}
+
+// The entries that have this first code, in the order that they came, and without it.
+pub spec fn Packing.group_of(self, entries: [u64], code: Int) -> [u64] {
+  entries.filter(entry => @first_code(entry) == code).map(entry => @without_first(entry))
+}
+
 pub fn Packing.group(self, entries: [u64]) -> Groups {
+  claim every code in 0..@letter_count + 1 { result.with_code(code) == @group_of(entries, code) }
+
   var next = List.filled(@letter_count + 1, 0), total = 0
-  for entry in entries { next[@first_code(entry)] += 1 }
-  for edit place in next { (place, total) = (total, total + place) }
+  for at, entry in entries {
+    invariant every code in 0..next.size { next[code] == @group_of(entries[..at], code).size }
+
+    proof adds_to_group(self, entries, at)
+    next[@first_code(entry)] += 1
+  }
+
+  for code, edit place in next {
+    invariant total == @group_start(entries, code)
+    invariant every i in 0..next.size {
+      next[i] == if i < code { @group_start(entries, i) } else { @group_of(entries, i).size }
+    }
+
+    (place, total) = (total, total + place)
+  }
 
   var grouped = List.filled(entries.size, u64(0))
-  for entry in entries {
+  proof groups_lie_apart(self, entries)
+  for at, entry in entries {
+    invariant grouped.size == entries.size, @are_grouped(entries, at, grouped, next)
+
+    proof if @first_code(entry) < next.size and 0 <= next[@first_code(entry)] < grouped.size {
+      places(self, entries, at, grouped, next)
+    }
+
     edit place = next[@first_code(entry)]
     grouped[place] = @without_first(entry)
     place += 1
   }
 
-  Groups { entries: grouped, ends: next }
+  groups = Groups { entries: grouped, ends: next }
+  prove every code in 0..@letter_count + 1 {
+    groups.with_code(code) == @group_of(entries, code)
+  } by {
+    unfold groups.with_code(code)
+    prove code == 0 or groups.ends[code - 1] == @group_start(entries, code)
+  }
+
+  groups
 }
 
-pub fn Groups.count_without_letters(self) -> Int { @entries[..@ends[0]].sum(count_of) }
-pub fn Groups.after(self, letter: Int) -> [u64] { @entries[@ends[letter]..@ends[letter + 1]] }
+pub fn Groups.count_without_letters(self) -> Int {
+  claim result == @with_code(0).sum(entry => count_of(entry)) by { unfold @with_code(0) }
+
+  @entries[..@ends[0]].sum(entry => count_of(entry))
+}
+
+pub fn Groups.after(self, letter: Int) -> [u64] {
+  claim result == @with_code(letter + 1) by { unfold @with_code(letter + 1) }
+
+  @entries[@ends[letter]..@ends[letter + 1]]
+}

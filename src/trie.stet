@@ -47,7 +47,7 @@ fn Trie.add_below(edit self, place: Int, entries: [u64]) {
     // The leaf takes as many as it can with at most one word too many.
     index = @leaf_at(place)
     taken = min(rest.size - 1, @leaf_limit - @leaves[index].size()) + 1
-    @leaves[index].add_packed(rest[..taken])
+    @leaves[index].add_packed(proof_only(@packing), rest[..taken])
     @split_crowded(place)
     rest = rest[taken..]
   }

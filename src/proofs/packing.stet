@@ -226,3 +226,155 @@ proof fn bits_alike(a: u64, b: u64, used: Int) {
   require 0 < used <= key_bits, a <<% used == 0, b <<% used == 0
   claim (a >> (64 - used) == b >> (64 - used)) == (a == b) by bits
 }
+
+spec fn Packing.group_start(self, entries: [u64], code: Int) -> Int {
+  decreases max(code, 0)
+  claim result >= 0
+
+  if code <= 0 {
+    0
+  } else {
+    @group_start(entries, code - 1) + @group_of(entries, code - 1).size
+  }
+}
+
+// Each group has its share of the first `done` entries, up to its place in `next`.
+spec fn Packing.are_grouped(self, entries: [u64], done: Int, grouped: [u64], next: [Int]) -> Bool {
+  0 <= done <= entries.size and next.size == @letter_count + 1 and every code in 0..next.size {
+    from = @group_start(entries, code)
+    from <= next[code] <= grouped.size
+      and grouped[from..next[code]] == @group_of(entries[..done], code)
+  }
+}
+
+proof fn adds_to_group(packing: Packing, entries: [u64], at: Int) {
+  require 0 <= at < entries.size
+  claim every code in 0..packing.letter_count + 1 {
+    packing.group_of(entries[..at + 1], code)
+      == packing.group_of(entries[..at], code)
+        + if code == packing.first_code(entries[at]) {
+          [packing.without_first(entries[at])]
+        } else {
+          []
+        }
+  }
+
+  prove entries[..at + 1] == entries[..at] + [entries[at]]
+}
+
+proof fn starts_after(packing: Packing, entries: [u64], code: Int) {
+  require code >= 0
+  decreases code
+  claim packing.group_start(entries, code)
+    == entries.count(entry => packing.first_code(entry) < code)
+
+  if code > 0 { starts_after(packing, entries, code - 1) }
+}
+
+proof fn groups_lie_apart(packing: Packing, entries: [u64]) {
+  claim every code in 0..packing.letter_count + 1 {
+    packing.group_start(entries, code) <= entries.size
+  } by {
+    starts_after(packing, entries, code)
+  }
+
+  claim every b in 0..packing.letter_count + 1 {
+    every a in 0..b {
+      packing.group_start(entries, a + 1) <= packing.group_start(entries, b)
+    }
+  } by {
+    starts_after(packing, entries, a + 1)
+    starts_after(packing, entries, b)
+  }
+}
+
+proof fn places(packing: Packing, entries: [u64], at: Int, grouped: [u64], next: [Int]) {
+  require packing.are_grouped(entries, at, grouped, next), at < entries.size
+
+  spec code = packing.first_code(entries[at])
+
+  require code < next.size, 0 <= next[code] < grouped.size
+
+  spec after = grouped.with_item_at(next[code], packing.without_first(entries[at]))
+  claim packing.are_grouped(entries, at + 1, after, next.with_item_at(code, next[code] + 1))
+
+  adds_to_group(packing, entries, at)
+  groups_lie_apart(packing, entries)
+  prove entries == entries[..at + 1] + entries[at + 1..]
+  prove every i in 0..next.size {
+    next[i] + Int(i == code) <= packing.group_start(entries, i + 1)
+  } by {
+    prove packing.group_of(entries[..at + 1], i).size <= packing.group_of(entries, i).size
+  }
+
+  prove every i in 0..next.size {
+    i == code or next[code] < packing.group_start(entries, i) or next[i] <= next[code]
+  }
+}
+
+// Grouping entries keeps each ending's count, under its first letter.
+pub proof fn groups_keep_counts(packing: Packing, entries: [u64]) {
+  require packing.are_ready(entries)
+  claim every code in 1..packing.letter_count + 1 {
+    packing.are_ready(packing.group_of(entries, code))
+  } by {
+    prove every entry in entries {
+      packing.first_code(entry) != code or packing.are_ready([packing.without_first(entry)])
+    } by {
+      takes_apart(packing, entry)
+    }
+  }
+
+  claim packing.group_of(entries, 0).sum(entry => count_of(entry))
+      == packing.tallied(entries, []) by {
+    prove every entry in entries {
+      (packing.first_code(entry) == 0) == (key_of(entry) == packing.key_for([]))
+        and count_of(packing.without_first(entry)) == count_of(entry)
+    } by {
+      takes_apart(packing, entry)
+      reads_back(packing, [], entry)
+    }
+  }
+
+  claim every ending: List<u8> {
+    if ending.size > 0 and ending[0] < packing.letter_count {
+      packing.tallied(packing.group_of(entries, Int(ending[0]) + 1), ending[1..])
+        == packing.tallied(entries, ending)
+    }
+  } by {
+    if ending.size > 0 and ending[0] < packing.letter_count {
+      group_keeps_count(packing, entries, ending)
+    }
+  }
+}
+
+proof fn group_keeps_count(packing: Packing, entries: [u64], ending: [u8]) {
+  require packing.are_ready(entries), ending.size > 0, ending[0] < packing.letter_count
+  decreases entries.size
+
+  spec code = Int(ending[0]) + 1
+  claim packing.tallied(packing.group_of(entries, code), ending[1..])
+    == packing.tallied(entries, ending)
+
+  if entries.size > 0 {
+    at = entries.size - 1
+    group_keeps_count(packing, entries[..at], ending)
+    adds_to_group(packing, entries, at)
+    prove entries[..at + 1] == entries
+    takes_apart(packing, entries[at])
+    prove ending == [ending[0]] + ending[1..]
+    if packing.fits(ending) { reads_back(packing, ending, entries[at]) }
+    if packing.fits(ending[1..]) {
+      reads_back(packing, ending[1..], packing.without_first(entries[at]))
+    }
+  }
+}
+
+// An entry's count has no part in its ending.
+pub proof fn ignores_count(packing: Packing, entry: u64) {
+  claim packing.ending_of(key_of(entry)) == packing.ending_of(entry)
+  claim packing.is_entry(key_of(entry)) == packing.is_entry(entry)
+
+  unfold packing.ending_of(entry)
+  unfold packing.ending_of(key_of(entry))
+}
