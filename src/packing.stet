@@ -26,6 +26,12 @@ pub spec fn Packing.is_word(self, word: [u8]) -> Bool {
   every letter in word { letter < @letter_count }
 }
 
+pub inline fn Packing.can_spell(self, word: [u8]) -> Bool {
+  claim result == @is_word(word)
+
+  word.all(letter => letter < @letter_count)
+}
+
 pub spec fn Packing.fits(self, ending: [u8]) -> Bool {
   ending.size <= @capacity and @is_word(ending)
 }

@@ -1,9 +1,11 @@
 // A burst trie, which counts words. A word is a run of letters, and a letter is its number in the
 // alphabet. A word's first letters lead through the nodes, and the rest is its ending in a leaf.
+part proofs/trie
+
 import bytes
 import ./endings { Count }
 import ./leaf { Leaf, Run, Split, Totals }
-import ./packing { Packing }
+import ./packing { Packing, groups_keep_counts }
 
 pub type LeafLimit = Int where it >= 1, "has to be at least 1"
 
@@ -18,63 +20,178 @@ pub type Trie {
   links: List<Link> = [:empty],    // The root, and then each node's links, one for each letter.
   ending_at_node: List<Int> = [],  // The count of the word that ends at each node, or 0.
   leaves: List<Leaf> = [],
+  places: ProofOnly<List<Place>> = proof_only([Place { stem: [], parent: root }]),
+}
+  claim is_tree(@links, @places, @packing.letter_count)
+  claim have_targets(@links, @ending_at_node.size, @leaves.size)
+  claim @links.size == 1 + @ending_at_node.size * @packing.letter_count
+  claim every count in @ending_at_node { count >= 0 }
+  claim every leaf in @leaves { leaf.suits(@packing) }
+
+// The count that the trie has for a word, or 0.
+pub spec fn Trie.count_for(self, word: [u8]) -> Int { @count_from(@links[root], word) }
+
+spec fn Trie.count_from(self, link: Link, rest: [u8]) -> Int {
+  decreases rest.size
+
+  match link {
+    :empty => 0
+    :leaf(index) => if @leaves.get(index) is some(leaf) {
+      leaf.count_for(@packing, rest)
+    } else {
+      0
+    }
+    :node(node) => {
+      letter = rest.first() else return @ending_at_node.get(node) else 0
+      if letter >= @packing.letter_count { return 0 }
+      @count_from(@links.get(child_of(node, letter, @packing.letter_count)) else :empty, rest[1..])
+    }
+  }
 }
 
 pub fn Trie.new(letter_count: Size, leaf_limit: LeafLimit) -> Trie {
+  claim every word: List<u8> { result.count_for(word) == 0 }
+
   Trie { packing: Packing.new(letter_count), leaf_limit }
 }
 
 // Adds to the word's count.
 pub fn Trie.add(edit self, word: [u8], count: Count = 1) {
+  require @packing.can_spell(word)
+  claim every other: List<u8> {
+    @count_for(other) == (old self).count_for(other) + if other == word { count } else { 0 }
+  }
+
   (place, depth) = @follow(word)
   if @links[place] is :node(node) {
-    @ending_at_node[node] += count
+    @add_at_node(proof_only(place), node, count)
   } else {
     index = @leaf_at(place)
+    spec before = self
     @leaves[index].add(@packing, word[depth..], count)
+    proof changes_at(before, self, place)
+    prove every other: List<u8> {
+      (other == word) == (other.starts_with(word[..depth]) and other[depth..] == word[depth..])
+    }
+
     @split_crowded(place)
   }
 }
 
 // Adds words that have been packed with their counts, none of which may be large.
-pub fn Trie.add_packed(edit self, entries: [u64]) { @add_below(root, entries) }
+pub fn Trie.add_packed(edit self, entries: [u64]) {
+  proved require @packing.are_ready(entries)
+  claim every word: List<u8> {
+    @count_for(word) == (old self).count_for(word) + @packing.tallied(entries, word)
+  }
+
+  @add_below(root, entries)
+}
+
+inline fn Trie.add_at_node(edit self, place: ProofOnly<Int>, node: u32, count: Int) {
+  proved require @links.get(place) == :node(node), count >= 0
+  claim @places == old @places, @links == old @links
+  claim every word: List<u8> {
+    @count_for(word)
+      == (old self).count_for(word) + if word == @places[place].stem { count } else { 0 }
+  }
+
+  @ending_at_node[node] += count
+  proof changes_at(old self, self, place)
+}
 
 fn Trie.add_below(edit self, place: Int, entries: [u64]) {
+  proved require @packing.are_ready(entries), 0 <= place < @places.size
+  spec stem = (old @places)[place].stem
+  claim @packing == old @packing, (old @places).is_prefix_of(@places)
+  claim every word: List<u8> {
+    @count_for(word) == (old self).count_for(word) + gain(@packing, stem, entries, word)
+  }
+
   var rest = entries
   while not rest.is_empty() {
-    if @links[place] is :node(node) { return @pass_down(node, rest) }
+    invariant @packing == old @packing,
+      (old @places).is_prefix_of(@places),
+      @packing.are_ready(rest)
+    invariant every word: List<u8> {
+      @count_for(word) + gain(@packing, stem, rest, word)
+        == (old self).count_for(word) + gain(@packing, stem, entries, word)
+    }
+
+    if @links[place] is :node(node) { return @pass_down(proof_only(place), node, rest) }
 
     // The leaf takes as many as it can with at most one word too many.
     index = @leaf_at(place)
     taken = min(rest.size - 1, @leaf_limit - @leaves[index].size()) + 1
+    spec before = self
     @leaves[index].add_packed(proof_only(@packing), rest[..taken])
+    proof changes_at(before, self, place)
+    prove every word: List<u8> {
+      @count_for(word) == before.count_for(word) + gain(@packing, stem, rest[..taken], word)
+    }
+
     @split_crowded(place)
     rest = rest[taken..]
   }
 }
 
-fn Trie.pass_down(edit self, node: u32, entries: [u64]) {
+fn Trie.pass_down(edit self, place: ProofOnly<Int>, node: u32, entries: [u64]) {
+  proved require @packing.are_ready(entries), @links.get(place) == :node(node)
+  spec stem = (old @places)[place].stem
+  claim @packing == old @packing, (old @places).is_prefix_of(@places)
+  claim every word: List<u8> {
+    @count_for(word) == (old self).count_for(word) + gain(@packing, stem, entries, word)
+  }
+
+  proof groups_keep_counts(@packing, entries)
   groups = @packing.group(entries)
-  @ending_at_node[node] += groups.count_without_letters()
+  @add_at_node(place, node, groups.count_without_letters())
   for letter in 0..@packing.letter_count {
+    invariant @packing == old @packing, (old @places).is_prefix_of(@places)
+    invariant every word: List<u8> {
+      @count_for(word)
+        == (old self).count_for(word)
+          + if word.size <= stem.size or word[stem.size] < letter {
+            gain(@packing, stem, entries, word)
+          } else {
+            0
+          }
+    }
+
+    proof has_child(old self, place, node, letter)
+    proof gains_below(@packing, stem, entries, u8(letter))
     @add_below(@place_of(node, letter), groups.after(letter))
   }
 }
 
 // Returns the index of the leaf at a place that has no node, and makes one if it's empty.
 inline fn Trie.leaf_at(edit self, place: Int) -> u32 {
+  proved require 0 <= place < @links.size, @links[place] is not :node(_)
+  claim @places == old @places, @links[place] == :leaf(result)
+  claim every word: List<u8> { @count_for(word) == (old self).count_for(word) }
+
   if @links[place] is :leaf(index) { return index }
   new_index = u32(@leaves.size)
   @links[place] = :leaf(new_index)
   @leaves.push(Leaf.new())
+  proof changes_at(old self, self, place)
   new_index
 }
 
 // Goes down through the nodes until they or the word end. Returns the place of the last link in
 // `links`, and how many letters led there.
 inline fn Trie.follow(self, word: [u8]) -> (Int, Int) {
+  claim 0 <= result.0 < @links.size, 0 <= result.1 <= word.size
+  claim @places[result.0].stem == word[..result.1]
+  claim result.1 == word.size or @links[result.0] is not :node(_)
+
   var place = root, depth = 0
   while depth < word.size and @links[place] is :node(node) {
+    invariant 0 <= place < @links.size,
+      0 <= depth <= word.size,
+      @places[place].stem == word[..depth]
+
+    proof if word[depth] < @packing.letter_count { has_child(self, place, node, Int(word[depth])) }
     place = @place_of(node, word[depth])
     depth += 1
   }
@@ -84,6 +201,9 @@ inline fn Trie.follow(self, word: [u8]) -> (Int, Int) {
 
 inline fn Trie.place_of(self, node: u32, letter: Int) -> Int {
   require 0 <= letter < @packing.letter_count
+  claim result == child_of(node, letter, @packing.letter_count) by {
+    unfold child_of(node, letter, @packing.letter_count)
+  }
 
   1 + Int(node) * @packing.letter_count + letter
 }
@@ -91,8 +211,14 @@ inline fn Trie.place_of(self, node: u32, letter: Int) -> Int {
 // Splits the leaf at this place if it has one ending too many. If all of them begin with one
 // letter, the new leaf is just as crowded.
 inline fn Trie.split_crowded(edit self, first: Int) {
+  claim (old @places).is_prefix_of(@places)
+  claim every word: List<u8> { @count_for(word) == (old self).count_for(word) }
+
   var place = first
   while @crowded_leaf(place) is some(index) {
+    invariant (old @places).is_prefix_of(@places)
+    invariant every word: List<u8> { @count_for(word) == (old self).count_for(word) }
+
     below = @links.size
     @split(place, index)
     letter = @links[below..].find_where(link => link is :leaf(_)) else return
@@ -106,7 +232,14 @@ inline fn Trie.crowded_leaf(self, place: Int) -> u32? {
 
 // Replaces a leaf with a node, and a leaf below that for each letter that an ending began with.
 fn Trie.split(edit self, place: Int, index: u32) {
+  proved require @links.get(place) == :leaf(index)
+  claim (old @places).is_prefix_of(@places)
+
+  // No word is lost or changes its count, even one that ends exactly here.
+  claim every word: List<u8> { @count_for(word) == (old self).count_for(word) }
+
   Split { empty_count, by_letter } = @leaves[index].split(@packing)
+  spec split = Split { empty_count, by_letter }
   kept = by_letter.sum(part => part.size()) + Int(empty_count > 0)
   if kept != @leaves[index].size() { panic("splitting a leaf changed the number of words") }
 
@@ -115,7 +248,18 @@ fn Trie.split(edit self, place: Int, index: u32) {
 
   // The first part takes the old leaf's index, so that `leaves` has no holes.
   var free_index: u32? = index
-  for part in take by_letter {
+  spec (links, leaves) = (@links, @leaves)
+  for letter, part in take by_letter {
+    invariant @links.size == links.size + letter, @links[..links.size] == links
+    invariant have_targets(@links, @ending_at_node.size, @leaves.size),
+      every leaf in @leaves { leaf.suits(@packing) }
+    invariant free_index is none or (free_index == index and not @links.has(:leaf(index)))
+    invariant @leaves.size >= leaves.size,
+      every i in 0..leaves.size { i == index or identical(@leaves[i], leaves[i]) }
+    invariant every i in 0..letter {
+      leads_to(@links[links.size + i], @leaves, split.by_letter[i])
+    }
+
     if part.size() == 0 {
       @links.push(:empty)
     } else if free_index.take() is some(free) {
@@ -126,6 +270,19 @@ fn Trie.split(edit self, place: Int, index: u32) {
       @leaves.push(part)
     }
   }
+
+  @places = proof_only(@places + children(@places, place, @packing.letter_count))
+  proof grows(old self, place, @links, @places)
+  prove every rest: List<u8> {
+    @count_from(@links[place], rest) == split.count_for(@packing, rest)
+  } by {
+    if rest.size > 0 and rest[0] < @packing.letter_count {
+      unfold child_of(u32((old @ending_at_node).size), rest[0], @packing.letter_count)
+      prove leads_to(@links[links.size + rest[0]], @leaves, split.by_letter[rest[0]])
+    }
+  }
+
+  proof changes_at(old self, self, place)
 }
 
 // A stretch of the listing that can be sorted and written without looking at the others. Its words
