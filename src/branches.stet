@@ -1,8 +1,10 @@
 // Finds a language's forms by how their words begin, so that the trie can be built a branch at a
 // time. A small branch fits in a core's cache, and no other branch has any of its words.
+part proofs/branches
+
 import ./fingerprint { Fingerprint, empty_form }
 import ./graph { Graph }
-import ./packing { Packing, large_count }
+import ./packing { Packing, count_of, joins_entries, large_count, reads_back }
 import ./trie { Trie }
 
 // A node with at most this many paths keeps them all packed, until the table for that is full.
@@ -34,17 +36,26 @@ pub type WordGraph {
   fingerprints: List<Fingerprint> = [Fingerprint {}],
   start: u32,
 }
+  claim @packing.is_word(@letters), every edge in @edges { edge.has_key(@packing, @letters) }
+  claim every node in @nodes {
+    node.sums_up(@edges, @nodes) and node.has_tails(@packing, @tails)
+  }
 
 pub fn WordGraph.new(words: Graph, letter_count: Size) -> WordGraph {
   var made = WordGraph { packing: Packing.new(letter_count), start: words.start }
+  proof reads_back(made.packing, [], 0)
+  proof unfold made.packing.key_for([])
   for node in words.nodes[1..] { made.add_node(node) }
   made
 }
 
 fn WordGraph.add_node(edit self, node: graph.Node) {
+  if not @packing.can_spell(node.symbols) { panic("a finished word has only letters") }
   merges = @should_merge(node)
   var edges = List<Edge>()
   for edge in node.edges {
+    invariant @packing == old @packing, every each in edges { each.has_key(@packing, @letters) }
+
     label = node.label(edge)
     if merges and is_skip(edge) {
       edges.extend(@edges_from(edge.target))
@@ -62,7 +73,12 @@ fn WordGraph.add_node(edit self, node: graph.Node) {
 
   edges.sort_by(edge => @label(edge))
   var paths = 0, longest = 0
-  for edit edge in edges {
+  for at, edit edge in edges {
+    invariant every each in edges { each.has_key(@packing, @letters) }
+    invariant longest >= 0,
+      are_within(edges[..at], @nodes, longest),
+      paths == paths_along(edges[..at], @nodes)
+
     edge.paths_before = paths
     paths += @nodes[edge.target].paths
     longest = max(longest, edge.size + @nodes[edge.target].longest)
@@ -70,14 +86,26 @@ fn WordGraph.add_node(edit self, node: graph.Node) {
   }
 
   from = @edges.size
+  spec (before, added) = (self, edges)
   @edges.append(edges)
   @nodes.push(Node { from: u32(from), to: u32(@edges.size), paths, longest, tails_at: none })
+  proof adds_node(before, added, @nodes[@nodes.size - 1])
   if paths <= max_tails_each and longest <= @packing.capacity and @tails.size < max_tails {
-    var keys = List<u64>()
-    @add_entries(u32(@nodes.size - 1), 0, 0, edit keys)
-    @nodes[@nodes.size - 1].tails_at = u32(@tails.size)
-    @tails.extend(keys)
+    @keep_tails(u32(@nodes.size - 1))
   }
+}
+
+fn WordGraph.keep_tails(edit self, number: u32) {
+  proved require number < @nodes.size, @nodes[number].longest <= @packing.capacity
+
+  var keys = List<u64>()
+  proof reads_back(@packing, [], 0)
+  proof unfold @packing.key_for([])
+  @add_entries(number, 0, 0, edit keys)
+  @nodes[number].tails_at = u32(@tails.size)
+  @tails.extend(keys)
+  proof keeps_sums(@edges, old @nodes, @nodes)
+  prove @tails[(old @tails).size..] == keys
 }
 
 fn WordGraph.add_fingerprint(edit self, edge: Edge) {
@@ -315,7 +343,7 @@ inline fn WordGraph.paths_by(self, strand: Strand) -> Int {
 // Whether each form is sure to fit in an entry.
 fn WordGraph.can_pack(self, branch: Branch) -> Bool {
   branch.strands.all(strand => {
-    strand.ways < large_count and @edges_of(strand).all(edge => {
+    1 <= strand.ways < large_count and @edges_of(strand).all(edge => {
       Int(edge.size - strand.offset) + @nodes[edge.target].longest <= @packing.capacity
     })
   })
@@ -329,11 +357,18 @@ pub fn WordGraph.is_small(self, branch: Branch, max_paths: Int) -> Bool {
 
 // Adds to a trie what follows the prefix in each of the branch's forms.
 pub fn WordGraph.stream(self, branch: Branch, edit words: Trie) {
+  require words.packing == @packing
+
   if @can_pack(branch) {
     var entries = List<u64>()
     entries.reserve(@paths(branch))
     @each_edge(branch, (letters, target, ways) => {
-      @add_entries(target, @packing.pack(letters) | u64(ways), letters.size, edit entries)
+      invariant @packing.are_ready(entries)
+
+      head = @packing.pack(letters) | u64(ways)
+      proof reads_back(@packing, letters, head)
+      prove count_of(head) == ways
+      @add_entries(target, head, letters.size, edit entries)
     })
 
     words.add_packed(entries)
@@ -359,12 +394,43 @@ inline fn WordGraph.each_edge(self, branch: Branch, visit: fn([u8], u32, Int)) {
 // Appends an entry for each path from the node: `head`, which has `size` letters, and then the
 // path.
 simd fn WordGraph.add_entries(self, number: u32, head: u64, size: Int, edit entries: List<u64>) {
+  proved require @packing.is_entry(head), @packing.ending_of(head).size == size
+  proved require number >= @nodes.size or size + @nodes[number].longest <= @packing.capacity
+  spec first = (old entries).size
+  spec most = size + @nodes[number].longest
+  claim number < @nodes.size,
+    entries.size == first + @nodes[number].paths,
+    entries[..first] == old entries
+  claim every i in first..entries.size { is_like(@packing, entries[i], count_of(head), most) }
+
   node = @nodes[number]
+  prove node.sums_up(@edges, @nodes), node.has_tails(@packing, @tails)
   shift = size * @packing.letter_bits
   if node.tails_at is some(at) {
-    for tail in @tails[Int(at)..at + node.paths] { entries.push(head | (tail >> shift)) }
+    for done, tail in @tails[Int(at)..at + node.paths] {
+      invariant entries.size == first + done, entries[..first] == old entries
+      invariant every i in first..entries.size {
+        is_like(@packing, entries[i], count_of(head), most)
+      }
+
+      proof joins_entries(@packing, head, tail)
+      entries.push(head | (tail >> shift))
+    }
   } else {
-    for edge in @edges_from(number) {
+    spec edges = @edges_from(number)
+    for done, edge in @edges_from(number) {
+      invariant entries.size == first + paths_along(edges[..done], @nodes),
+        first <= entries.size,
+        entries[..first] == old entries
+      invariant every i in first..entries.size {
+        is_like(@packing, entries[i], count_of(head), most)
+      }
+
+      prove edge.has_key(@packing, @letters),
+        edge.size + @nodes[edge.target].longest <= node.longest
+      prove @nodes[edge.target].sums_up(@edges, @nodes)
+      proof reads_back(@packing, @label(edge), edge.key)
+      proof joins_entries(@packing, head, edge.key)
       @add_entries(edge.target, head | (edge.key >> shift), size + edge.size, edit entries)
     }
   }

@@ -57,11 +57,11 @@ pub fn Trie.new(letter_count: Size, leaf_limit: LeafLimit) -> Trie {
 
 // Adds to the word's count.
 pub fn Trie.add(edit self, word: [u8], count: Count = 1) {
-  require @packing.can_spell(word)
   claim every other: List<u8> {
     @count_for(other) == (old self).count_for(other) + if other == word { count } else { 0 }
   }
 
+  if not @packing.can_spell(word) { panic("a word has a letter that isn't the language's") }
   (place, depth) = @follow(word)
   if @links[place] is :node(node) {
     @add_at_node(proof_only(place), node, count)

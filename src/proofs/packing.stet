@@ -378,3 +378,30 @@ pub proof fn ignores_count(packing: Packing, entry: u64) {
   unfold packing.ending_of(entry)
   unfold packing.ending_of(key_of(entry))
 }
+
+// A key can be put after an entry's ending, if there's room.
+pub proof fn joins_entries(packing: Packing, head: u64, tail: u64) {
+  require packing.is_entry(head), packing.is_entry(tail), count_of(tail) == 0
+
+  spec a = packing.ending_of(head)
+  spec b = packing.ending_of(tail)
+
+  require a.size + b.size <= packing.capacity
+
+  spec shift = a.size * packing.letter_bits
+  spec joined = head | (tail >> shift)
+  claim 0 <= shift <= key_bits
+  claim packing.is_entry(joined),
+    packing.ending_of(joined) == a + b,
+    count_of(joined) == count_of(head)
+
+  joins(packing, a, b)
+  prove tail == key_of(tail)
+  reads_back(packing, a + b, joined)
+  bits_beside_count(head, tail >> shift)
+}
+
+proof fn bits_beside_count(head: u64, rest: u64) {
+  require (key_of(head) | rest) & count_mask == 0
+  claim key_of(head | rest) == key_of(head) | rest, count_of(head | rest) == count_of(head) by bits
+}
