@@ -282,9 +282,19 @@ fn ByteTable.packed(entries: [Ending]) -> ByteTable {
 
 // Returns the endings that begin with `prefix`, in order. The table itself is never kept sorted.
 pub fn ByteTable.sorted_endings(self, prefix: [u8]) -> List<Ending> {
+  spec lines = lines_of(result)
+  claim tally.is_in_order(lines), every line in lines { @count_for(line.word) > 0 }
+  claim every ending: List<u8> {
+    total(lines, ending) == if ending.starts_with(prefix) { @count_for(ending) } else { 0 }
+  }
+
   var found = @endings()
+  spec all = lines_of(found)
+  prove every line in all { @count_for(line.word) > 0 }
   if not prefix.is_empty() { found.retain(ending => ending.letters.starts_with(prefix)) }
+  prove lines_of(found) == tally.starting_with(all, prefix)
   endings.sort(edit found)
+  proof tally.sorts_chosen(all, prefix, lines_of(found))
   found
 }
 

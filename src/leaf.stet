@@ -4,12 +4,13 @@ part proofs/leaf
 
 import sorted/numbers
 import ./byte_table { ByteTable, count_in }
-import ./endings { Count, lines_of }
+import ./endings { Count, Ending, lines_of }
 import ./packed_table { PackedTable }
 import ./packing {
-  Packing, count_of, counted, groups_keep_counts, ignores_count, reads_back, key_of, large_count,
+  Packing, count_of, counted, groups_keep_counts, ignores_count, keys_are_in_order, reads_back,
+  key_of, large_count,
 }
-import ./tally { total }
+import ./tally { Line, all_before, is_in_order, is_tally, total }
 
 pub type Leaf { short: PackedTable = PackedTable.new(), long: ByteTable? = none }
 
@@ -234,34 +235,165 @@ pub fn Run.each(self, packing: Packing, visit: fn([u8], Count)) {
   }
 }
 
-// Visits the endings that begin with `prefix`, in order. The leaf itself is never kept sorted.
-pub inline fn Leaf.each_in_order(self, packing: Packing, prefix: [u8], visit: fn(Run)) {
-  var entries = @short.entries(), done = 0
-  packing.retain_prefix(edit entries, prefix)
-  numbers.sort_u64s(edit entries)
+// Some of a leaf's endings, in order. `packed` is `from..to` of the entries.
+pub type Sorted { entries: List<u64>, stretches: List<Stretch> }
 
-  if @long is some(long) {
-    for ending in long.sorted_endings(prefix) {
-      start = packing.pack(ending.letters[..packing.capacity])
-      earlier = entries[done..].partition_point(entry => key_of(entry) <= start)
-      @each_run(packing, entries[done..done + earlier], visit)
-      done += earlier
-      visit(:single(ending.letters, ending.count))
-    }
-  }
+type Stretch = packed(from: Int, to: Int) | large(u64, Count) | single([u8], Count)
 
-  @each_run(packing, entries[done..], visit)
+// The endings and counts that `each_run` visits.
+pub spec fn Sorted.lines(self, packing: Packing) -> [Line] {
+  lines_in(@stretches, packing, @entries)
 }
 
-inline fn Leaf.each_run(self, packing: Packing, entries: [u64], visit: fn(Run)) {
-  var rest = entries
-  while @short.has_large_counts() and rest.find_where(e => count_of(e) == large_count) is some(at) {
-    if at > 0 { visit(:packed(rest[..at])) }
-    visit(:single(packing.unpack(rest[at]), @short.count(rest[at])))
-    rest = rest[at + 1..]
+spec fn lines_in(stretches: [Stretch], packing: Packing, entries: [u64]) -> [Line] {
+  stretches.flat_map(stretch => stretch.lines(packing, entries))
+}
+
+spec fn Stretch.lines(self, packing: Packing, entries: [u64]) -> [Line] {
+  match self {
+    :packed(from, to) => (entries.slice(from, to) else []).map(entry => Line {
+      word: packing.ending_of(entry),
+      count: count_of(entry),
+    })
+    :large(entry, count) => [Line { word: packing.ending_of(entry), count }]
+    :single(ending, count) => [Line { word: ending, count }]
+  }
+}
+
+// Has only the ending with no letters.
+pub fn Sorted.of_empty(count: Count) -> Sorted {
+  claim every packing: Packing { result.lines(packing) == [Line { word: [], count }] }
+
+  Sorted { entries: [], stretches: [:single([], count)] }
+}
+
+pub inline fn Sorted.each_run(self, packing: Packing, visit: fn(Run)) {
+  for stretch in @stretches {
+    match stretch {
+      :packed(from, to) => visit(:packed(@entries[from..to]))
+      :large(entry, count) => visit(:single(packing.unpack(entry), count))
+      :single(ending, count) => visit(:single(ending, count))
+    }
+  }
+}
+
+// Returns the endings that begin with `prefix`. The leaf itself is never kept sorted.
+pub fn Leaf.sorted(self, packing: Packing, prefix: [u8]) -> Sorted {
+  proved require @suits(packing), packing.is_word(prefix)
+  claim is_in_order(result.lines(packing))
+  claim every ending: List<u8> {
+    total(result.lines(packing), ending)
+      == if ending.starts_with(prefix) { @count_for(packing, ending) } else { 0 }
   }
 
-  if not rest.is_empty() { visit(:packed(rest)) }
+  entries = @sorted_entries(packing, prefix)
+  endings: List<Ending> = if @long is some(long) { long.sorted_endings(prefix) } else { [] }
+  spec (short, longer) = (@short_lines(packing, entries), lines_of(endings))
+  prove every line in longer {
+    line.word.size > packing.capacity and packing.is_word(line.word)
+  }
+
+  var stretches = List<Stretch>(), done = 0
+  stretches.reserve(endings.size + 1)
+  for at, ending in endings {
+    invariant 0 <= done <= entries.size
+    invariant is_merged(lines_in(stretches, packing, entries), short, done, longer, at)
+
+    spec merged = lines_in(stretches, packing, entries)
+    prove longer[at] == ending.line()
+    end = done + entries_before(packing, entries[done..], ending.letters)
+    @add_stretches(proof_only(packing), entries, done, end, edit stretches)
+    stretches.push(:single(ending.letters, ending.count))
+    prove every i in done..entries.size {
+      (short[i].word < longer[at].word) == (i < end) and short[i].word != longer[at].word
+    }
+
+    prove lines_in(stretches, packing, entries) == merged + short[done..end] + [longer[at]]
+    proof merges(merged, short, done, end, longer, at)
+    done = end
+  }
+
+  proof tally.joins_in_order(lines_in(stretches, packing, entries), short[done..])
+  @add_stretches(proof_only(packing), entries, done, entries.size, edit stretches)
+  prove every word: List<u8> {
+    total(lines_in(stretches, packing, entries), word) == total(short, word) + total(longer, word)
+  }
+
+  Sorted { entries, stretches }
+}
+
+inline fn Leaf.sorted_entries(self, packing: Packing, prefix: [u8]) -> List<u64> {
+  proved require @suits(packing), packing.is_word(prefix)
+  spec lines = @short_lines(packing, result)
+  claim every entry in result { packing.is_entry(entry) and @short.has_entry(entry) }
+  claim is_in_order(lines), result.sorted((a, b) => a < b)
+  claim every ending: List<u8> {
+    total(lines, ending)
+      == if packing.fits(ending) and ending.starts_with(prefix) {
+        @count_for(packing, ending)
+      } else {
+        0
+      }
+  }
+
+  var entries = @short.entries()
+  spec all = entries
+  proof are_entries(self, packing, all)
+  packing.retain_prefix(edit entries, prefix)
+  spec chosen = entries
+  numbers.sort_u64s(edit entries)
+  proof sorts_entries(self, packing, all, prefix, chosen, entries)
+  entries
+}
+
+// Returns how many of the sorted entries come before an ending that's too long to pack.
+inline fn entries_before(packing: Packing, entries: [u64], long: [u8]) -> Int {
+  proved require long.size > packing.capacity, packing.is_word(long)
+  proved require entries.sorted((a, b) => a < b), every entry in entries { packing.is_entry(entry) }
+  claim 0 <= result <= entries.size
+  claim every i in 0..entries.size { (packing.ending_of(entries[i]) < long) == (i < result) }
+
+  start = packing.pack(long[..packing.capacity])
+  prove every entry in entries {
+    (key_of(entry) <= start) == (packing.ending_of(entry) < long)
+  } by {
+    keys_are_in_order(packing, packing.ending_of(entry), long[..packing.capacity])
+    is_before_longer(packing.ending_of(entry), long, packing.capacity)
+  }
+
+  prove entries.is_partitioned(entry => key_of(entry) <= start)
+  entries.partition_point(entry => key_of(entry) <= start)
+}
+
+// Adds entries `from..to`, with a stretch of its own for each that has a large count.
+inline fn Leaf.add_stretches(
+  self,
+  packing: ProofOnly<Packing>,
+  entries: [u64],
+  from: Int,
+  to: Int,
+  edit stretches: List<Stretch>,
+) {
+  proved require 0 <= from <= to <= entries.size, every entry in entries { @short.has_entry(entry) }
+  spec short = @short_lines(packing, entries)
+  spec earlier = lines_in(old stretches, packing, entries)
+  claim lines_in(stretches, packing, entries) == earlier + short[from..to]
+
+  var done = from
+  while @short.has_large_counts()
+      and entries[done..to].find_where(e => count_of(e) == large_count) is some(small) {
+    invariant from <= done <= to,
+      lines_in(stretches, packing, entries) == earlier + short[from..done]
+
+    at = done + small
+    prove Stretch.packed(done, at).lines(packing, entries) == short[done..at]
+    if small > 0 { stretches.push(:packed(done, at)) }
+    stretches.push(:large(entries[at], @short.count(entries[at])))
+    done = at + 1
+  }
+
+  prove Stretch.packed(done, to).lines(packing, entries) == short[done..to]
+  if done < to { stretches.push(:packed(done, to)) }
 }
 
 // `forms` counts each word as often as it was added.

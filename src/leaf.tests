@@ -7,7 +7,7 @@ const wide = Packing.new(200)
 
 fn listing(leaf: Leaf, prefix: [u8] = []) -> Tally {
   var listed = Tally()
-  leaf.each_in_order(wide, prefix, run => {
+  leaf.sorted(wide, prefix).each_run(wide, run => {
     run.each(wide, (ending, count) => listed.push((copy ending, count)))
   })
 

@@ -12,6 +12,61 @@ pub spec fn is_tally(lines: [Line]) -> Bool {
   every line in lines { 1 <= line.count == total(lines, line.word) }
 }
 
+// The same, with the words in the language's order, which is that of their bytes.
+pub spec fn is_in_order(lines: [Line]) -> Bool {
+  every j in 0..lines.size {
+    lines[j].count >= 1 and every i in 0..j { lines[i].word < lines[j].word }
+  }
+}
+
+pub spec fn starting_with(lines: [Line], prefix: [u8]) -> [Line] {
+  lines.filter(line => line.word.starts_with(prefix))
+}
+
+// Choosing a tally's lines by a prefix and sorting them leaves each word's count as it was.
+pub proof fn sorts_chosen(all: [Line], prefix: [u8], lines: [Line]) {
+  require is_tally(all), is_permutation(lines, starting_with(all, prefix))
+  require every j in 0..lines.size {
+    every i in 0..j { lines[i].word <= lines[j].word }
+  }
+
+  claim is_in_order(lines), every line in lines { all.has(line) }
+  claim every word: List<u8> {
+    total(lines, word) == if word.starts_with(prefix) { total(all, word) } else { 0 }
+  } by {
+    totals_chosen(all, prefix, lines, word)
+  }
+
+  prove every line in lines { all.has(line) and line.word.starts_with(prefix) }
+  prove every line in lines { 1 <= line.count == total(lines, line.word) } by {
+    totals_chosen(all, prefix, lines, line.word)
+  }
+
+  prove every j in 0..lines.size {
+    every i in 0..j { lines[i].word != lines[j].word }
+  } by {
+    has_no_repeats(lines, i, j)
+  }
+}
+
+proof fn totals_chosen(all: [Line], prefix: [u8], lines: [Line], word: [u8]) {
+  require is_permutation(lines, starting_with(all, prefix))
+  claim total(lines, word) == if word.starts_with(prefix) { total(all, word) } else { 0 }
+
+  prove total(lines, word) == total(starting_with(all, prefix), word)
+}
+
+pub spec fn all_before(earlier: [Line], later: [Line]) -> Bool {
+  every a in earlier {
+    every b in later { a.word < b.word }
+  }
+}
+
+pub proof fn joins_in_order(earlier: [Line], later: [Line]) {
+  require is_in_order(earlier), is_in_order(later), all_before(earlier, later)
+  claim is_in_order(earlier + later)
+}
+
 pub proof fn has_no_repeats(lines: [Line], a: Int, b: Int) {
   require is_tally(lines), 0 <= a < b < lines.size
   claim lines[a].word != lines[b].word

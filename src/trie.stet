@@ -4,7 +4,7 @@ part proofs/trie
 
 import bytes
 import ./endings { Count }
-import ./leaf { Leaf, Run, Split, Totals }
+import ./leaf { Leaf, Run, Sorted, Split, Totals }
 import ./packing { Packing, groups_keep_counts }
 
 pub type LeafLimit = Int where it >= 1, "has to be at least 1"
@@ -323,9 +323,16 @@ pub fn Trie.size_of(self, section: Section) -> Int {
 
 // Visits what follows the stem in each of the section's words, in order.
 pub inline fn Trie.each_run(self, section: Section, visit: fn(Run)) {
+  @sorted(section).each_run(@packing, visit)
+}
+
+fn Trie.sorted(self, section: Section) -> Sorted {
   match section.content {
-    :word(count) => visit(:single([], count))
-    :endings(index, prefix) => @leaves[index].each_in_order(@packing, prefix, visit)
+    :word(count) => Sorted.of_empty(count)
+    :endings(index, prefix) => {
+      if not @packing.can_spell(prefix) { panic("a prefix has a letter that isn't the language's") }
+      @leaves[index].sorted(@packing, prefix)
+    }
   }
 }
 
