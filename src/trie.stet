@@ -1,11 +1,12 @@
 // A burst trie, which counts words. A word is a run of letters, and a letter is its number in the
 // alphabet. A word's first letters lead through the nodes, and the rest is its ending in a leaf.
-part proofs/trie
+part proofs/trie, proofs/trie_order
 
 import bytes
 import ./endings { Count }
 import ./leaf { Leaf, Run, Sorted, Split, Totals }
 import ./packing { Packing, groups_keep_counts }
+import ./tally { Line, is_in_order, total }
 
 pub type LeafLimit = Int where it >= 1, "has to be at least 1"
 
@@ -293,10 +294,32 @@ type Content = word(Count) | endings(leaf: u32, prefix: List<u8>)
 
 // Returns the sections that hold the words that begin with `prefix`, in order.
 pub fn Trie.sections(self, prefix: [u8]) -> List<Section> {
+  claim are_in_order(result)
+  claim every word: List<u8> {
+    @count_in_all(result, word) == if word.starts_with(prefix) { @count_for(word) } else { 0 }
+  }
+
   (top, depth) = @follow(prefix)
-  var found = List<Section>(), to_visit: List<(Link, List<u8>)> = []
-  to_visit.push((@links[top], copy prefix[..depth]))
-  while to_visit.pop() is some((link, stem)) {
+  spec rest = prefix[depth..]
+  var found = List<Section>()
+  var to_visit: List<Visit> = [Visit { link: @links[top], stem: prefix[..depth] }]
+  proof begins_at(self, top, prefix, depth)
+  loop {
+    invariant are_in_order(found),
+      are_stacked(to_visit),
+      every visit in to_visit { all_precede(found, visit.stem) }
+    invariant rest.is_empty() or every visit in to_visit { visit.link is not :node(_) }
+    invariant every word: List<u8> {
+      @count_in_all(found, word) + @count_to_visit(to_visit, rest, word)
+        == if word.starts_with(prefix) { @count_for(word) } else { 0 }
+    }
+
+    spec stack = to_visit
+    Visit { link, stem } = to_visit.pop() else break
+    prove stack == to_visit + [Visit { link, stem }],
+      all_follow(stem, to_visit),
+      all_precede(found, stem)
+    prove every visit in to_visit { stem < visit.stem } by { stay_apart(stem, visit.stem, []) }
     match link {
       :empty => {}
       :leaf(index) => found.push(Section { stem, content: :endings(index, copy prefix[depth..]) })
@@ -305,15 +328,57 @@ pub fn Trie.sections(self, prefix: [u8]) -> List<Section> {
           found.push(Section { stem, content: :word(count) })
         }
 
-        for letter in reverse 0..@packing.letter_count {
-          child = @links[@place_of(node, letter)]
-          if child is not :empty { to_visit.push((child, stem + [u8(letter)])) }
-        }
+        @push_children(node, stem, edit to_visit, proof_only(found))
       }
     }
   }
 
   found
+}
+
+type Visit { link: Link, stem: List<u8> }
+
+// Pushes the node's links, with the first letter's on top.
+inline fn Trie.push_children(
+  self,
+  node: u32,
+  stem: [u8],
+  edit to_visit: List<Visit>,
+  found: ProofOnly<List<Section>>,
+) {
+  proved require are_stacked(to_visit),
+    all_follow(stem, to_visit),
+    every visit in to_visit { all_precede(found, visit.stem) }
+  proved require every section in found {
+    section.precedes(stem) or (section.stem == stem and section.content is :word(_))
+  }
+
+  claim are_stacked(to_visit), every visit in to_visit { all_precede(found, visit.stem) }
+  claim every word: List<u8> {
+    @count_to_visit(to_visit, [], word)
+      == @count_to_visit(old to_visit, [], word) + @count_below(node, stem, 0, word)
+  }
+
+  prove every letter in 0..@packing.letter_count {
+    all_follow(stem + [u8(letter)], to_visit) and all_precede(found, stem + [u8(letter)])
+  } by {
+    goes_between(found, stem, u8(letter), to_visit)
+  }
+
+  for letter in reverse 0..@packing.letter_count {
+    invariant are_stacked(to_visit), every visit in to_visit { all_precede(found, visit.stem) }
+    invariant every next in 0..letter { all_follow(stem + [u8(next)], to_visit) }
+    invariant every word: List<u8> {
+      @count_to_visit(to_visit, [], word)
+        == @count_to_visit(old to_visit, [], word) + @count_below(node, stem, letter, word)
+    }
+
+    child = @links[@place_of(node, letter)]
+    proof visits_child(self, node, stem, u8(letter))
+    if child is not :empty {
+      to_visit.push(Visit { link: child, stem: stem + [u8(letter)] })
+    }
+  }
 }
 
 // Returns how many words have to be looked at to list the section.
@@ -327,6 +392,11 @@ pub inline fn Trie.each_run(self, section: Section, visit: fn(Run)) {
 }
 
 fn Trie.sorted(self, section: Section) -> Sorted {
+  spec lines = result.lines(@packing)
+  claim is_in_order(lines),
+    section.content is :endings(_, _) or every line in lines { line.word.is_empty() }
+  claim every rest: List<u8> { total(lines, rest) == @count_in(section.content, rest) }
+
   match section.content {
     :word(count) => Sorted.of_empty(count)
     :endings(index, prefix) => {
@@ -334,6 +404,63 @@ fn Trie.sorted(self, section: Section) -> Sorted {
       @leaves[index].sorted(@packing, prefix)
     }
   }
+}
+
+// The lines that come from listing each of the prefix's sections in turn, as a lexicon does. This
+// is only here for its claims.
+pub fn Trie.listing(self, prefix: [u8]) -> ProofOnly<List<Line>> {
+  // The words are in the language's order, and none is there twice.
+  claim is_in_order(result)
+
+  // Each word with the prefix has its count in the trie, and no other word is listed.
+  claim every word: List<u8> {
+    total(result, word) == if word.starts_with(prefix) { @count_for(word) } else { 0 }
+  }
+
+  sections = @sections(prefix)
+  spec var listed: [Line] = []
+  for at, section in sections {
+    invariant is_in_order(listed),
+      every word: List<u8> { total(listed, word) == @count_in_all(sections[..at], word) }
+    invariant every later in at..sections.size {
+      every line in listed { line.word < sections[later].stem }
+    }
+
+    _sorted = @sorted(section)
+    spec lines = _sorted.lines(@packing)
+    proof lists_section(listed, section, lines)
+    prove every later in at + 1..sections.size {
+      every line in after_stem(section.stem, lines) { line.word < sections[later].stem }
+    } by {
+      comes_before(section, lines, sections[later].stem)
+    }
+
+    spec listed = listed + after_stem(section.stem, lines)
+  }
+
+  proof_only(listed)
+}
+
+// The spec's rule, for a trie that's given these forms and splits at any limit. It's never run.
+pub fn list_forms(
+  forms: [List<u8>],
+  letter_count: Size,
+  limit: LeafLimit,
+) -> ProofOnly<List<Line>> {
+  // The listing is what sorting and tallying the forms would give.
+  claim is_in_order(result),
+    every word: List<u8> { total(result, word) == forms.count(form => form == word) }
+
+  var trie = Trie.new(letter_count, limit)
+  for at, form in forms {
+    invariant every word: List<u8> {
+      trie.count_for(word) == forms[..at].count(each => each == word)
+    }
+
+    trie.add(form)
+  }
+
+  trie.listing([])
 }
 
 // Counts the words that begin with `prefix`, which needs no sorting.
