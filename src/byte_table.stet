@@ -388,7 +388,7 @@ fn ByteTable.repack(edit self, wanted: Int) {
   @free_from = at
 }
 
-inline fn room_for(size: Int) -> Int { size.round_up(block_size) }
+inline fn room_for(size: Size) -> Int { size.round_up(block_size) }
 
 inline fn Bucket.start(self) -> Int { Int(@block) * block_size }
 inline fn Bucket.end(self) -> Int { @start() + @size }
@@ -441,7 +441,11 @@ inline fn hash_of(ending: [u8]) -> u64 {
 }
 
 // The slot comes from the hash's low bits, and the filter's bits from its high ones.
-inline fn slot_of(hash: u64, bucket_count: Int) -> Int { Int(hash & u64(bucket_count - 1)) }
+inline fn slot_of(hash: u64, bucket_count: Int) -> Int {
+  require bucket_count >= 1
+
+  Int(hash & u64(bucket_count - 1))
+}
 
 inline fn filter_bits(hash: u64) -> u64 {
   (u64(1) << (hash >> 58)) | (u64(1) << ((hash >> 52) & 63))

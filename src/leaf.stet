@@ -16,7 +16,7 @@ pub type Leaf { short: PackedTable = PackedTable.new(), long: ByteTable? = none 
 
 // The count that the leaf has for an ending, or 0.
 pub spec fn Leaf.count_for(self, packing: Packing, ending: [u8]) -> Int {
-  claim result >= 0, result == 0 or @short.size > 0 or (@long is some(long) and long.size > 0)
+  claim result >= 0, result == 0 or not @is_empty()
 
   if packing.fits(ending) {
     @short.count_for(packing.key_for(ending))
@@ -33,8 +33,10 @@ pub spec fn Leaf.suits(self, packing: Packing) -> Bool {
     }
 }
 
+pub spec fn Leaf.is_empty(self) -> Bool { @short.size == 0 and (@long?.size else 0) == 0 }
+
 pub fn Leaf.new() -> Leaf {
-  claim result.size() == 0, every packing: Packing { result.suits(packing) }
+  claim result.is_empty(), every packing: Packing { result.suits(packing) }
 
   Leaf {}
 }

@@ -53,7 +53,7 @@ spec fn have_targets(links: [Link], node_count: Int, leaf_count: Int) -> Bool {
 
 spec fn leads_to(link: Link, leaves: [Leaf], part: Leaf) -> Bool {
   match link {
-    :empty => part.size() == 0
+    :empty => part.is_empty()
     :leaf(index) => index < leaves.size and identical(leaves[index], part)
     :node(_) => false
   }
