@@ -26,9 +26,15 @@ ln -s target link
 "$PROGRAM" list grammar --out link
 diff expected target
 
+for command in "list grammar" "find grammar a" "find grammar" "find grammar -c" "stats grammar"; do
+  code=0
+  echo a | "$PROGRAM" $command > /dev/full 2> err || code=$?
+  [ "$code" = 3 ] || { echo "$command gave exit code $code for lost output: $(cat err)"; exit 1; }
+done
+
 code=0
-"$PROGRAM" list grammar > /dev/full 2> err || code=$?
-[ "$code" = 3 ] || { echo "lost output gave exit code $code: $(cat err)"; exit 1; }
+"$PROGRAM" find grammar < . 2> err || code=$?
+[ "$code" = 2 ] || { echo "input that can't be read gave exit code $code: $(cat err)"; exit 1; }
 
 # Each answer has to arrive while the input is still open, or the reads here would never end.
 mkfifo questions answers
