@@ -43,8 +43,6 @@ pub type WordGraph {
 
 pub fn WordGraph.new(words: Graph, letter_count: Size) -> WordGraph {
   var made = WordGraph { packing: Packing.new(letter_count), start: words.start }
-  proof reads_back(made.packing, [], 0)
-  proof unfold made.packing.key_for([])
   for node in words.nodes[1..] { made.add_node(node) }
   made
 }
@@ -74,7 +72,6 @@ fn WordGraph.add_node(edit self, node: graph.Node) {
   edges.sort_by(edge => @label(edge))
   var paths = 0, longest = 0
   for at, edit edge in edges {
-    invariant every each in edges { each.has_key(@packing, @letters) }
     invariant longest >= 0,
       are_within(edges[..at], @nodes, longest),
       paths == paths_along(edges[..at], @nodes)
@@ -99,13 +96,9 @@ fn WordGraph.keep_tails(edit self, number: u32) {
   proved require number < @nodes.size, @nodes[number].longest <= @packing.capacity
 
   var keys = List<u64>()
-  proof reads_back(@packing, [], 0)
-  proof unfold @packing.key_for([])
   @add_entries(number, 0, 0, edit keys)
   @nodes[number].tails_at = u32(@tails.size)
   @tails.extend(keys)
-  proof keeps_sums(@edges, old @nodes, @nodes)
-  prove @tails[(old @tails).size..] == keys
 }
 
 fn WordGraph.add_fingerprint(edit self, edge: Edge) {
@@ -363,8 +356,6 @@ pub fn WordGraph.stream(self, branch: Branch, edit words: Trie) {
     var entries = List<u64>()
     entries.reserve(@paths(branch))
     @each_edge(branch, (letters, target, ways) => {
-      invariant @packing.are_ready(entries)
-
       head = @packing.pack(letters) | u64(ways)
       proof reads_back(@packing, letters, head)
       prove count_of(head) == ways
@@ -404,15 +395,9 @@ simd fn WordGraph.add_entries(self, number: u32, head: u64, size: Int, edit entr
   claim every i in first..entries.size { is_like(@packing, entries[i], count_of(head), most) }
 
   node = @nodes[number]
-  prove node.sums_up(@edges, @nodes), node.has_tails(@packing, @tails)
   shift = size * @packing.letter_bits
   if node.tails_at is some(at) {
-    for done, tail in @tails[Int(at)..at + node.paths] {
-      invariant entries.size == first + done, entries[..first] == old entries
-      invariant every i in first..entries.size {
-        is_like(@packing, entries[i], count_of(head), most)
-      }
-
+    for tail in @tails[Int(at)..at + node.paths] {
       proof joins_entries(@packing, head, tail)
       entries.push(head | (tail >> shift))
     }
@@ -422,9 +407,6 @@ simd fn WordGraph.add_entries(self, number: u32, head: u64, size: Int, edit entr
       invariant entries.size == first + paths_along(edges[..done], @nodes),
         first <= entries.size,
         entries[..first] == old entries
-      invariant every i in first..entries.size {
-        is_like(@packing, entries[i], count_of(head), most)
-      }
 
       prove edge.has_key(@packing, @letters),
         edge.size + @nodes[edge.target].longest <= node.longest

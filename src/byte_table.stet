@@ -83,10 +83,8 @@ fn ByteTable.add_if_present(edit self, slot: Int, ending: [u8], count: Count) ->
   spec var done = 0
   var at = bucket.start()
   while at < bucket.end() {
-    invariant identical(self, old self), 0 <= done <= row.size
     invariant at == bucket.start() + encoded(row[..done]).size, total(row[..done], ending) == 0
 
-    proof comes_next(bucket, @arena, row, done)
     entry_at = at
     entry = read_entry(@arena, edit at, proof_only(row[done]))
     spec done += 1
@@ -122,13 +120,11 @@ inline fn ByteTable.remove(edit self, slot: Int, from: Int, to: Int, index: Proo
   proved require to == from + bytes_of(@rows[slot][index]).size
   claim @rows == (old @rows).with_item_at(slot, (old @rows)[slot].without(index))
 
-  proof comes_next(@buckets[slot], @arena, @rows[slot], index)
   proof tally.takes_new_count(@rows[slot], index, 1)
   @arena.copy_items(to, from, @buckets[slot].end() - to)
   @buckets[slot].size -= u32(to - from)
   @size -= 1
   @rows = proof_only(@rows.with_item_at(slot, @rows[slot].without(index)))
-  proof removes(old self, slot, index, @buckets, @arena)
 }
 
 // `by_letter[n]` has what follows the first letter, for the endings that begin with letter n.
@@ -162,7 +158,6 @@ pub fn ByteTable.split(self, letter_count: Size, short_size: Size) -> Parts {
   all = @endings()
   spec lines = lines_of(all)
   for at, ending in all {
-    invariant groups.size == letter_count
     invariant every word: List<u8> {
       total(lines_of(short), word)
         == if word.size <= short_size { total(lines[..at], word) } else { 0 }
@@ -306,8 +301,6 @@ pub fn ByteTable.endings(self) -> List<Ending> {
   var found = List<Ending>()
   found.reserve(@size)
   for slot, bucket in @buckets {
-    invariant lines_of(found) == joined(@rows[..slot])
-
     spec row = @rows[slot]
     spec var done = 0
     var at = bucket.start()
@@ -335,12 +328,9 @@ fn ByteTable.append(edit self, slot: Int, ending: [u8], count: Count, bits: u64)
   claim @rows == (old @rows).with_item_at(slot, (old @rows)[slot] + [line])
 
   @buckets[slot].filter |= bits
-  prove are_hashed(@buckets, @rows), hold(@buckets, @arena, @rows), lie_apart(@buckets, @free_from)
-  prove passes(@buckets[slot].filter, ending)
   old_size = Int(@buckets[slot].size)
   new_size = old_size + entry_size(ending, count)
   if new_size > room_for(old_size) { @move_bucket(slot, room_for(new_size)) }
-  prove has_room(@buckets, slot, room_for(new_size), @free_from)
   spec before = self
   @buckets[slot].write_entry(edit @arena, ending, count)
   @size += 1
@@ -356,12 +346,10 @@ fn ByteTable.move_bucket(edit self, slot: Int, room: Int) {
     has_room(@buckets, slot, room, @free_from)
 
   if @free_from + room > @arena.size { @repack(room) }
-  spec before = self
   edit bucket = @buckets[slot]
   @arena.copy_items(bucket.start(), @free_from, Int(bucket.size))
   bucket.block = u32(@free_from / block_size)
   @free_from += room
-  proof changes_one(before.buckets, before.arena, @rows, slot, @rows[slot], @buckets, @arena)
 }
 
 // Packs the buckets into a new arena that has at least `wanted` bytes free, and half as much again
@@ -414,7 +402,6 @@ inline fn read_entry(arena: [u8], edit at: Int, line: ProofOnly<Line>) -> Ending
   proved require is_storable(line), appears_at(arena, bytes_of(line), at)
   claim result.line() == line, at == old at + bytes_of(line).size
 
-  proof has_parts(arena, line, at)
   length = varint.read(arena, edit at, proof_only(line.word.size))
   letters = arena[at..at + length]
   at += length

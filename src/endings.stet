@@ -28,7 +28,6 @@ pub fn sort(edit endings: [Ending]) {
   }
 
   var ties: List<Tie> = [Tie { from: 0, to: endings.size, depth: 0 }]
-  prove is_sorted_but_for(lines_of(endings), ties) by { prove ties[0].has(0, endings.size - 1) }
   loop {
     invariant is_permutation(lines_of(endings), lines_of(old endings))
     invariant are_ties(lines_of(endings), ties), is_sorted_but_for(lines_of(endings), ties)
@@ -49,15 +48,8 @@ inline fn sort_by_keys(edit run: [Ending], depth: Int) {
   claim every ending in run { ending.has_key(depth) }
   claim run.sorted((a, b) => a.key < b.key)
 
-  for at, edit ending in run {
-    invariant lines_of(run) == lines_of(old run), every i in 0..at { run[i].has_key(depth) }
-
-    ending.key = key_of(ending.letters[depth..])
-  }
-
-  spec keyed = run
+  for edit ending in run { ending.key = key_of(ending.letters[depth..]) }
   run.sort_by_int(ending => ending.key)
-  proof permutation_map(run, keyed, ending => ending.line())
 }
 
 // Adds a tie for each run of the same key, in a tie that has just been sorted by its keys.
@@ -81,16 +73,7 @@ inline fn add_ties(endings: [Ending], tie: Tie, edit ties: List<Tie>) {
     }
 
     if to < tie.to and endings[to].key == endings[from].key { continue }
-    prove every i in from..to {
-      every j in to..tie.to { endings[i].key < endings[j].key }
-    }
-
-    if to - from > 1 {
-      next = Tie { from, to, depth: tie.depth + key_letters }
-      proof adds_tie(ties, next)
-      ties.push(next)
-    }
-
+    if to - from > 1 { ties.push(Tie { from, to, depth: tie.depth + key_letters }) }
     from = to
   }
 }

@@ -147,7 +147,6 @@ fn Split.add_packed(edit self, packing: Packing, entries: [u64]) {
   groups = packing.group(entries)
   @empty_count += groups.count_without_letters()
   for letter, edit part in @by_letter {
-    invariant @suits(packing)
     invariant every ending: List<u8> {
       @count_for(packing, ending)
         == (old self).count_for(packing, ending)
@@ -299,6 +298,8 @@ pub fn Leaf.sorted(self, packing: Packing, prefix: [u8]) -> Sorted {
   stretches.reserve(endings.size + 1)
   for at, ending in endings {
     invariant 0 <= done <= entries.size
+
+    // What's been taken from both lists is in order, and comes before all that's left.
     invariant is_merged(lines_in(stretches, packing, entries), short, done, longer, at)
 
     spec merged = lines_in(stretches, packing, entries)
@@ -310,12 +311,10 @@ pub fn Leaf.sorted(self, packing: Packing, prefix: [u8]) -> Sorted {
       (short[i].word < longer[at].word) == (i < end) and short[i].word != longer[at].word
     }
 
-    prove lines_in(stretches, packing, entries) == merged + short[done..end] + [longer[at]]
     proof merges(merged, short, done, end, longer, at)
     done = end
   }
 
-  proof tally.joins_in_order(lines_in(stretches, packing, entries), short[done..])
   @add_stretches(proof_only(packing), entries, done, entries.size, edit stretches)
   prove every word: List<u8> {
     total(lines_in(stretches, packing, entries), word) == total(short, word) + total(longer, word)
@@ -363,7 +362,6 @@ inline fn entries_before(packing: Packing, entries: [u64], long: [u8]) -> Int {
     is_before_longer(packing.ending_of(entry), long, packing.capacity)
   }
 
-  prove entries.is_partitioned(entry => key_of(entry) <= start)
   entries.partition_point(entry => key_of(entry) <= start)
 }
 

@@ -133,12 +133,6 @@ simd fn add_while_small(edit slots: [u64], edit sizes: [u8], entries: [u64]) -> 
       counted(slots, key) == counted(old slots, key) + counted(entries[..done], key)
     }
 
-    invariant if are_small(entries) {
-      every key: u64 {
-        (counted(slots, key) == large_count) == (counted(old slots, key) == large_count)
-      }
-    }
-
     (place, is_new) = put_if_new(edit slots, edit sizes, entry)
     if is_new {
       new += 1
@@ -173,9 +167,8 @@ inline fn put_if_new(edit slots: [u64], edit sizes: [u8], entry: u64) -> (Int, B
   var index = home_of(key_of(entry), sizes.size)
   spec home = index
   loop {
-    invariant slots == old slots, sizes == old sizes
-    invariant if sizes.size > 0 { 0 <= index < sizes.size }
-    invariant has_passed(slots, sizes, key_of(entry), home, index)
+    // So the first bucket that has room is the last that could have the key.
+    invariant has_passed(old slots, old sizes, key_of(entry), home, index)
 
     at = index * bucket_size
     edit bucket = slots[at..at + bucket_size]
@@ -183,10 +176,7 @@ inline fn put_if_new(edit slots: [u64], edit sizes: [u8], entry: u64) -> (Int, B
 
     // An empty slot looks like the key of the ending that has no letters.
     size = Int(sizes[index])
-    if first < size {
-      proof only_one(slots, sizes, at + first)
-      return (at + first, false)
-    }
+    if first < size { return (at + first, false) }
 
     if size < bucket_size {
       proof stores(slots, sizes, index, entry)
@@ -238,19 +228,11 @@ fn PackedTable.grow(edit self, size: Int) {
   entries = @entries()
   @sizes = List.filled(size.ceil_div(min_load), 0)
   @slots = List.filled(@sizes.size * bucket_size, 0)
-  prove every key: u64 { counted(@slots, key) == 0 }
   (_added, new) = add_while_small(edit @slots, edit @sizes, entries)
   @size = new
 
   // They're all new, so it doesn't stop.
-  prove _added == entries.size by {
-    if _added < entries.size {
-      key = key_of(entries[_added])
-      prove counted(entries, key)
-        == counted(entries[.._added], key) + counted(entries[_added..], key)
-      prove counted(entries[_added..], key) >= count_of(entries[_added])
-    }
-  }
+  prove _added == entries.size
 
   prove every key: u64 { counted(@slots, key) == counted(old @slots, key) } by {
     at_most_one(old @slots, old @sizes, key)
@@ -266,7 +248,6 @@ pub simd fn PackedTable.entries(self) -> List<u64> {
   var found = List.filled(@size + bucket_size, u64(0)), end = 0
   for index, size in @sizes {
     invariant end == @sizes[..index].sum(size => Int(size)), end <= found.size
-    invariant found[..end] == @slots[..index * bucket_size].filter(slot => count_of(slot) >= 1)
 
     proof fills_from_front(self, index)
     found[end..end + bucket_size].copy_from(@slots.chunk(index, bucket_size))
@@ -280,10 +261,6 @@ pub simd fn PackedTable.entries(self) -> List<u64> {
 
 pub fn PackedTable.has_large_counts(self) -> Bool {
   claim result or every key: u64 { @count_for(key) < large_count }
-
-  prove every key: u64 { counted(@slots, key) <= large_count } by {
-    at_most_one(@slots, @sizes, key)
-  }
 
   @large.size > 0
 }

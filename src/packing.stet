@@ -126,8 +126,6 @@ pub inline fn Packing.pack(self, ending: [u8]) -> u64 {
 
   var key: u64 = 0
   for at, letter in ending {
-    invariant if @is_word(ending) { key == @key_for(ending[..at]) }
-
     proof if @is_word(ending) { adds_letter(self, ending, at) }
     key |= (u64(letter) + 1) << (64 - (at + 1) * @letter_bits)
   }
@@ -220,7 +218,6 @@ pub fn Packing.group(self, entries: [u64]) -> Groups {
   for at, entry in entries {
     invariant every code in 0..next.size { next[code] == @group_of(entries[..at], code).size }
 
-    proof adds_to_group(self, entries, at)
     next[@first_code(entry)] += 1
   }
 
@@ -236,6 +233,7 @@ pub fn Packing.group(self, entries: [u64]) -> Groups {
   var grouped = List.filled(entries.size, u64(0))
   proof groups_lie_apart(self, entries)
   for at, entry in entries {
+    // Each group fills its own stretch from the front.
     invariant grouped.size == entries.size, @are_grouped(entries, at, grouped, next)
 
     proof if @first_code(entry) < next.size and 0 <= next[@first_code(entry)] < grouped.size {
@@ -259,13 +257,13 @@ pub fn Packing.group(self, entries: [u64]) -> Groups {
 }
 
 pub fn Groups.count_without_letters(self) -> Int {
-  claim result == @with_code(0).sum(entry => count_of(entry)) by { unfold @with_code(0) }
+  claim result == @with_code(0).sum(entry => count_of(entry))
 
   @entries[..@ends[0]].sum(entry => count_of(entry))
 }
 
 pub fn Groups.after(self, letter: Int) -> [u64] {
-  claim result == @with_code(letter + 1) by { unfold @with_code(letter + 1) }
+  claim result == @with_code(letter + 1)
 
   @entries[@ends[letter]..@ends[letter + 1]]
 }

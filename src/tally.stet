@@ -33,27 +33,9 @@ pub proof fn sorts_chosen(all: [Line], prefix: [u8], lines: [Line]) {
   claim is_in_order(lines), every line in lines { all.has(line) }
   claim every word: List<u8> {
     total(lines, word) == if word.starts_with(prefix) { total(all, word) } else { 0 }
-  } by {
-    totals_chosen(all, prefix, lines, word)
   }
 
-  prove every line in lines { all.has(line) and line.word.starts_with(prefix) }
-  prove every line in lines { 1 <= line.count == total(lines, line.word) } by {
-    totals_chosen(all, prefix, lines, line.word)
-  }
-
-  prove every j in 0..lines.size {
-    every i in 0..j { lines[i].word != lines[j].word }
-  } by {
-    has_no_repeats(lines, i, j)
-  }
-}
-
-proof fn totals_chosen(all: [Line], prefix: [u8], lines: [Line], word: [u8]) {
-  require is_permutation(lines, starting_with(all, prefix))
-  claim total(lines, word) == if word.starts_with(prefix) { total(all, word) } else { 0 }
-
-  prove total(lines, word) == total(starting_with(all, prefix), word)
+  prove every line in lines { 1 <= line.count == total(lines, line.word) }
 }
 
 pub spec fn all_before(earlier: [Line], later: [Line]) -> Bool {
@@ -70,11 +52,6 @@ pub proof fn joins_in_order(earlier: [Line], later: [Line]) {
 pub proof fn has_no_repeats(lines: [Line], a: Int, b: Int) {
   require is_tally(lines), 0 <= a < b < lines.size
   claim lines[a].word != lines[b].word
-
-  word = lines[a].word
-  prove total(lines, word) == total(lines[..b], word) + total(lines[b..], word)
-  prove total(lines[..b], word) >= lines[a].count
-  prove lines[b].word != word or total(lines[b..], word) >= 1
 }
 
 pub proof fn takes_new_word(lines: [Line], line: Line) {
@@ -86,15 +63,9 @@ pub proof fn takes_new_count(lines: [Line], at: Int, count: Int) {
   require is_tally(lines), 0 <= at < lines.size, count >= 1
   claim is_tally(lines.with_item_at(at, Line { word: lines[at].word, count }))
   claim is_tally(lines.without(at)), total(lines.without(at), lines[at].word) == 0
-
-  prove every i in 0..lines.size { i == at or lines[i].word != lines[at].word } by {
-    if i != at { has_no_repeats(lines, min(i, at), max(i, at)) }
-  }
 }
 
 pub proof fn is_first(lines: [Line], at: Int) {
   require is_tally(lines), 0 <= at < lines.size
   claim total(lines[..at], lines[at].word) == 0
-
-  prove every i in 0..at { lines[i].word != lines[at].word } by { has_no_repeats(lines, i, at) }
 }

@@ -71,10 +71,6 @@ pub fn Trie.add(edit self, word: [u8], count: Count = 1) {
     spec before = self
     @leaves[index].add(@packing, word[depth..], count)
     proof changes_at(before, self, place)
-    prove every other: List<u8> {
-      (other == word) == (other.starts_with(word[..depth]) and other[depth..] == word[depth..])
-    }
-
     @split_crowded(place)
   }
 }
@@ -188,11 +184,6 @@ inline fn Trie.follow(self, word: [u8]) -> (Int, Int) {
 
   var place = root, depth = 0
   while depth < word.size and @links[place] is :node(node) {
-    invariant 0 <= place < @links.size,
-      0 <= depth <= word.size,
-      @places[place].stem == word[..depth]
-
-    proof if word[depth] < @packing.letter_count { has_child(self, place, node, Int(word[depth])) }
     place = @place_of(node, word[depth])
     depth += 1
   }
@@ -202,9 +193,7 @@ inline fn Trie.follow(self, word: [u8]) -> (Int, Int) {
 
 inline fn Trie.place_of(self, node: u32, letter: Int) -> Int {
   require 0 <= letter < @packing.letter_count
-  claim result == child_of(node, letter, @packing.letter_count) by {
-    unfold child_of(node, letter, @packing.letter_count)
-  }
+  claim result == child_of(node, letter, @packing.letter_count)
 
   1 + Int(node) * @packing.letter_count + letter
 }
@@ -217,9 +206,6 @@ inline fn Trie.split_crowded(edit self, first: Int) {
 
   var place = first
   while @crowded_leaf(place) is some(index) {
-    invariant (old @places).is_prefix_of(@places)
-    invariant every word: List<u8> { @count_for(word) == (old self).count_for(word) }
-
     below = @links.size
     @split(place, index)
     letter = @links[below..].find_where(link => link is :leaf(_)) else return
@@ -374,7 +360,6 @@ inline fn Trie.push_children(
     }
 
     child = @links[@place_of(node, letter)]
-    proof visits_child(self, node, stem, u8(letter))
     if child is not :empty {
       to_visit.push(Visit { link: child, stem: stem + [u8(letter)] })
     }

@@ -18,7 +18,7 @@ pub spec fn bytes_of(number: Int) -> [u8] {
 
 // Returns how many bytes `write` takes for the number.
 pub inline fn size_of(number: Natural) -> Int {
-  claim result == bytes_of(number).size by { unfold bytes_of(number) 10 }
+  claim result == bytes_of(number).size
 
   if number < more { 1 } else { (number.bit_width() + 6) / 7 }
 }
@@ -32,11 +32,6 @@ pub inline fn write(edit bytes: [u8], edit at: Int, number: Natural) {
   var rest = number
   while rest >= more {
     invariant from <= at, at == from or (0 <= from and at <= bytes.size), rest >= 0
-    invariant if 0 <= from <= bytes.size {
-      bytes[..from] == (old bytes)[..from]
-        and bytes[at..] == (old bytes)[at..]
-        and bytes[from..at] + bytes_of(rest) == bytes_of(number)
-    }
 
     bytes[at] = u8(rest % more + more)
     at += 1
@@ -68,7 +63,6 @@ pub inline fn read(bytes: [u8], edit at: Int, written: ProofOnly<Natural>) -> Na
     at += 1
     number += (byte % more) << shift
     if byte < more { return number }
-    prove 1 << (shift + 7) == more * (1 << shift)
     shift += 7
     spec rest = rest / more
   }

@@ -44,16 +44,9 @@ spec fn keep_measures(before: [Node], nodes: [Node]) -> Bool {
   }
 }
 
-proof fn measures_alike(edges: [Edge], before: [Node], nodes: [Node], longest: Int) {
-  require keep_measures(before, nodes), are_within(edges, before, longest)
-  claim are_within(edges, nodes, longest), paths_along(edges, nodes) == paths_along(edges, before)
-}
-
 proof fn keeps_sums(edges: [Edge], before: [Node], nodes: [Node]) {
   require keep_measures(before, nodes), every node in before { node.sums_up(edges, before) }
-  claim every node in before { node.sums_up(edges, nodes) } by {
-    measures_alike(edges[Int(node.from)..Int(node.to)], before, nodes, node.longest)
-  }
+  claim every node in before { node.sums_up(edges, nodes) }
 }
 
 proof fn adds_node(before: WordGraph, added: [Edge], node: Node) {
@@ -66,12 +59,5 @@ proof fn adds_node(before: WordGraph, added: [Edge], node: Node) {
 
   claim every each in nodes { each.sums_up(edges, nodes) }
 
-  prove every each in before.nodes { each.sums_up(edges, before.nodes) } by {
-    prove each.sums_up(before.edges, before.nodes)
-    prove edges[Int(each.from)..Int(each.to)] == before.edges[Int(each.from)..Int(each.to)]
-  }
-
   keeps_sums(edges, before.nodes, nodes)
-  measures_alike(added, before.nodes, nodes, node.longest)
-  prove edges[Int(node.from)..Int(node.to)] == added
 }

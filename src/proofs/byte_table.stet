@@ -118,20 +118,6 @@ proof fn hashes(ending: [u8], bucket_count: Size) {
   require ending.size <= max_list_size, bucket_count >= 1
   claim home(ending, bucket_count) == slot_of(hash_of(ending), bucket_count)
   claim bits_for(ending) == filter_bits(hash_of(ending))
-
-  unfold home(ending, bucket_count)
-  unfold bits_for(ending)
-}
-
-proof fn has_parts(arena: [u8], line: Line, at: Int) {
-  require appears_at(arena, bytes_of(line), at)
-
-  spec length = varint.bytes_of(line.word.size)
-  claim appears_at(arena, length, at)
-  claim arena[at + length.size..at + length.size + line.word.size] == line.word
-  claim appears_at(arena, varint.bytes_of(line.count), at + length.size + line.word.size)
-
-  prove arena[at..at + bytes_of(line).size] == bytes_of(line)
 }
 
 // After some of a bucket's entries comes the next, or else the bucket's end.
@@ -145,53 +131,12 @@ proof fn comes_next(bucket: Bucket, arena: [u8], row: [Line], done: Int) {
       and at + bytes_of(row[done]).size <= bucket.end()
       and encoded(row[..done + 1]).size == encoded(row[..done]).size + bytes_of(row[done]).size
   }
-
-  if done < row.size { lies_between(row, done) }
 }
 
 proof fn lies_between(row: [Line], at: Int) {
   require 0 <= at < row.size
   claim encoded(row) == encoded(row[..at]) + bytes_of(row[at]) + encoded(row[at + 1..])
   claim encoded(row[..at + 1]) == encoded(row[..at]) + bytes_of(row[at])
-
-  prove row == row[..at] + [row[at]] + row[at + 1..]
-  prove row[..at + 1] == row[..at] + [row[at]]
-}
-
-// One bucket can change, if the bytes of the others don't.
-proof fn changes_one(
-  buckets: [Bucket],
-  arena: [u8],
-  rows: [[Line]],
-  slot: Int,
-  row: [Line],
-  new_buckets: [Bucket],
-  new_arena: [u8],
-) {
-  require hold(buckets, arena, rows), 0 <= slot < rows.size == new_buckets.size
-
-  spec changed = new_buckets[slot]
-
-  require new_buckets == buckets.with_item_at(slot, changed), holds(changed, new_arena, row)
-  require new_arena.size == arena.size
-  require new_arena[..changed.start()] == arena[..changed.start()],
-    new_arena[changed.end()..] == arena[changed.end()..]
-  require every other in 0..buckets.size {
-    other == slot
-      or buckets[other].end() <= changed.start()
-      or changed.end() <= buckets[other].start()
-  }
-
-  claim hold(new_buckets, new_arena, rows.with_item_at(slot, row))
-
-  prove every other in 0..rows.size {
-    other == slot or holds(buckets[other], new_arena, rows[other])
-  } by {
-    bucket = buckets[other]
-    prove holds(bucket, arena, rows[other])
-    prove other == slot
-      or new_arena[bucket.start()..bucket.end()] == arena[bucket.start()..bucket.end()]
-  }
 }
 
 proof fn writes(
@@ -224,11 +169,6 @@ proof fn writes(
 
   spec new_rows = rows.with_item_at(slot, rows[slot] + [line])
   claim hold(new_buckets, new_arena, new_rows), are_hashed(new_buckets, new_rows)
-
-  prove holds(was, arena, rows[slot])
-  prove encoded(rows[slot] + [line]) == encoded(rows[slot]) + bytes_of(line)
-  changes_one(buckets, arena, rows, slot, rows[slot] + [line], new_buckets, new_arena)
-  tally.takes_new_word(rows[slot], line)
 }
 
 proof fn fills(buckets: [Bucket], full: [Bucket], end: Int, rest: [Line], new_buckets: [Bucket]) {
@@ -250,9 +190,6 @@ proof fn fills(buckets: [Bucket], full: [Bucket], end: Int, rest: [Line], new_bu
   claim every other in 0..buckets.size {
     other == slot or buckets[other].end() <= now.start() or now.end() <= buckets[other].start()
   }
-
-  prove is_filling(new_buckets, full, rest[1..])
-  prove every i in 0..full.size { new_buckets[i].end() <= full[i].limit() }
 }
 
 proof fn recounts(table: ByteTable, slot: Int, index: Int, count: Count, arena: [u8]) {
@@ -271,41 +208,10 @@ proof fn recounts(table: ByteTable, slot: Int, index: Int, count: Count, arena: 
   claim hold(table.buckets, arena, rows), are_hashed(table.buckets, rows)
 
   new_row = row.with_item_at(index, line)
-  prove holds(table.buckets[slot], table.arena, row)
   lies_between(row, index)
   lies_between(new_row, index)
-  prove new_row[..index] == row[..index], new_row[index + 1..] == row[index + 1..]
   prove holds(table.buckets[slot], arena, new_row)
-  changes_one(table.buckets, table.arena, table.rows, slot, new_row, table.buckets, arena)
   tally.takes_new_count(row, index, count)
-}
-
-proof fn removes(table: ByteTable, slot: Int, index: Int, buckets: [Bucket], arena: [u8]) {
-  require 0 <= slot < table.rows.size == buckets.size, 0 <= index < table.rows[slot].size
-
-  spec row = table.rows[slot]
-  spec was = table.buckets[slot]
-  spec now = buckets[slot]
-  spec from = was.start() + encoded(row[..index]).size
-  spec to = from + bytes_of(row[index]).size
-
-  require buckets == table.buckets.with_item_at(slot, now),
-    now.block == was.block,
-    now.filter == was.filter
-  require now.size == was.size - (to - from), to <= was.end() <= table.arena.size
-  require arena == table.arena[..from] + table.arena[to..was.end()] + table.arena[now.end()..]
-
-  spec rows = table.rows.with_item_at(slot, row.without(index))
-  claim hold(buckets, arena, rows), are_hashed(buckets, rows), lie_apart(buckets, table.free_from)
-
-  prove holds(was, table.arena, row)
-  lies_between(row, index)
-  prove row.without(index) == row[..index] + row[index + 1..]
-  prove encoded(row.without(index)) == encoded(row[..index]) + encoded(row[index + 1..])
-  prove holds(now, arena, row.without(index))
-  changes_one(table.buckets, table.arena, table.rows, slot, row.without(index), buckets, arena)
-  tally.takes_new_count(row, index, 1)
-  prove now.limit() <= was.limit()
 }
 
 // Only an ending's own bucket counts toward it.
@@ -315,11 +221,7 @@ proof fn counts_at_home(table: ByteTable, end: Int, ending: [u8]) {
   claim total(joined(table.rows[..end]), ending)
     == if home(ending, table.rows.size) < end { table.count_for(ending) } else { 0 }
 
-  if end > 0 {
-    counts_at_home(table, end - 1, ending)
-    prove joined(table.rows[..end]) == joined(table.rows[..end - 1]) + table.rows[end - 1]
-    prove home(ending, table.rows.size) == end - 1 or total(table.rows[end - 1], ending) == 0
-  }
+  if end > 0 { counts_at_home(table, end - 1, ending) }
 }
 
 proof fn rows_join(table: ByteTable) {

@@ -45,14 +45,6 @@ spec fn is_sorted_but_for(lines: [Line], ties: [Tie]) -> Bool {
   }
 }
 
-proof fn adds_tie(ties: [Tie], tie: Tie) {
-  claim every i: Int {
-    every j: Int {
-      is_tied(ties + [tie], i, j) == (is_tied(ties, i, j) or tie.has(i, j))
-    }
-  }
-}
-
 // The last tie's endings can be put in any order.
 proof fn reorders_last(before: [Line], lines: [Line], ties: [Tie], tie: Tie) {
   require are_ties(before, ties + [tie]), is_sorted_but_for(before, ties + [tie])
@@ -63,32 +55,17 @@ proof fn reorders_last(before: [Line], lines: [Line], ties: [Tie], tie: Tie) {
   claim are_ties(lines, ties + [tie]), is_sorted_but_for(lines, ties + [tie])
 
   (was, now) = (before[tie.from..tie.to], lines[tie.from..tie.to])
-  prove before == before[..tie.from] + was + before[tie.to..]
-  prove lines == before[..tie.from] + now + before[tie.to..]
-  adds_tie(ties, tie)
-  prove (ties + [tie])[ties.size] == tie, is_tie(before, tie)
-  prove every a in 0..ties.size { (ties + [tie])[a] == ties[a] and ties[a].to <= tie.from }
   prove every line in was {
     line.word.first_items(tie.depth) == before[tie.from].word.first_items(tie.depth)
       and (every i in 0..tie.from { before[i].word <= line.word })
       and every j in tie.to..before.size { line.word <= before[j].word }
   }
-
-  prove every line in now {
-    line.word.first_items(tie.depth) == before[tie.from].word.first_items(tie.depth)
-      and (every i in 0..tie.from { before[i].word <= line.word })
-      and every j in tie.to..before.size { line.word <= before[j].word }
-  }
-
-  prove is_tie(lines, tie), every each in ties { is_tie(lines, each) }
 }
 
 proof fn keys_compare(a: [u8], b: [u8]) {
   claim if key_for(a) < key_for(b) { a < b }
   claim if key_for(a) == key_for(b) { a.first_items(key_letters) == b.first_items(key_letters) }
 
-  unfold key_for(a)
-  unfold key_for(b)
   numbers_compare(a, b, 0)
 }
 
@@ -101,14 +78,10 @@ proof fn numbers_compare(a: [u8], b: [u8], at: Int) {
   claim if a_key < b_key { a < b }
   claim if a_key == b_key { a.first_items(key_letters) == b.first_items(key_letters) }
 
-  less_past(a, b, at)
-  number_fits(a, at)
-  number_fits(b, at)
   if at < key_letters {
     number_fits(a, at + 1)
     number_fits(b, at + 1)
     if at < a.size and at < b.size and a[at] == b[at] { numbers_compare(a, b, at + 1) }
-    cases at
   }
 }
 
@@ -119,7 +92,6 @@ proof fn number_fits(ending: [u8], at: Int) {
   claim if at >= ending.size { number_from(ending, at) == 0 }
 
   if at < key_letters { number_fits(ending, at + 1) }
-  cases at
 }
 
 // Within a tie, the keys either give the order or show that the next letters tie too.
@@ -139,10 +111,7 @@ proof fn compares_keys(endings: [Ending], tie: Tie) {
     }
   } by {
     (a, b) = (lines[i].word, lines[j].word)
-    prove endings[i].has_key(tie.depth), endings[j].has_key(tie.depth)
     keys_compare(a[tie.depth..], b[tie.depth..])
     less_past(a, b, tie.depth)
-    prove a.first_items(deeper) == a[..tie.depth] + a[tie.depth..].first_items(key_letters)
-    prove b.first_items(deeper) == b[..tie.depth] + b[tie.depth..].first_items(key_letters)
   }
 }

@@ -9,7 +9,6 @@ proof fn has_own_key(packing: Packing, ending: [u8]) {
   claim every other: List<u8> {
     if packing.fits(other) and packing.key_for(other) == key { other == ending }
   } by {
-    reads_back(packing, ending, key)
     if packing.fits(other) { reads_back(packing, other, key) }
   }
 
@@ -58,7 +57,6 @@ proof fn is_large_or_small(leaf: Leaf, entries: [u64], key: u64) {
   claim leaf.large_total(entries, key) + counted(small, key) == leaf.short.count_for(key)
 
   if entries.find_where(entry => key_of(entry) == key) is some(at) {
-    prove entries == entries[..at] + [entries[at]] + entries[at + 1..]
     prove counted(entries[at + 1..], key) == 0
     prove every entry in entries[at + 1..] { key_of(entry) != key }
     prove leaf.large_total(entries[..at], key) == 0, leaf.large_total(entries[at + 1..], key) == 0
@@ -91,7 +89,6 @@ proof fn entries_tally(leaf: Leaf, packing: Packing, entries: [u64], ending: [u8
     }
 
     if entries.find_where(entry => key_of(entry) == key) is some(at) {
-      prove entries == entries[..at] + [entries[at]] + entries[at + 1..]
       prove counted(entries[at + 1..], key) == 0
       prove every entry in entries[at + 1..] { key_of(entry) != key }
       prove total(lines[..at], ending) == 0, total(lines[at + 1..], ending) == 0
@@ -138,7 +135,6 @@ proof fn sorts_entries(
 
   prove every entry in sorted { leaf.short.has_entry(entry) and packing.is_entry(entry) }
   prove leaf.short_lines(packing, chosen) == tally.starting_with(every_line, prefix)
-  permutation_map(sorted, chosen, entry => leaf.short_line(packing, entry))
   prove every j in 0..sorted.size {
     every i in 0..j { lines[i].word <= lines[j].word }
   } by {
@@ -154,14 +150,7 @@ proof fn is_before_longer(short: [u8], long: [u8], size: Int) {
   decreases short.size
   claim (short < long) == (short <= long[..size])
 
-  less_past(short, long, 0)
-  less_past(short, long[..size], 0)
-  if short.size > 0 and short[0] == long[0] {
-    is_before_longer(short[1..], long[1..], size - 1)
-    less_past(short, long, 1)
-    less_past(short, long[..size], 1)
-    prove long[..size][1..] == long[1..][..size - 1]
-  }
+  if short.size > 0 and short[0] == long[0] { is_before_longer(short[1..], long[1..], size - 1) }
 }
 
 // `merged` has the first `done` short lines and `at` long ones, in order and before all the rest.
@@ -184,9 +173,4 @@ proof fn merges(merged: [Line], short: [Line], done: Int, end: Int, long: [Line]
   }
 
   claim is_merged(merged + short[done..end] + [long[at]], short, end, long, at + 1)
-
-  tally.joins_in_order(merged, short[done..end])
-  tally.joins_in_order(merged + short[done..end], [long[at]])
-  prove all_before(merged + short[done..end] + [long[at]], short[end..])
-  prove all_before(merged + short[done..end] + [long[at]], long[at + 1..])
 }

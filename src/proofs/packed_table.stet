@@ -56,20 +56,11 @@ spec fn has_passed(slots: [u64], sizes: [u8], key: u64, from: Int, to: Int) -> B
 proof fn only_one(slots: [u64], sizes: [u8], at: Int) {
   require is_laid_out(slots, sizes), is_filled(sizes, at)
   claim counted(slots, key_of(slots[at])) == count_of(slots[at])
-
-  key = key_of(slots[at])
-  prove every slot in slots[..at] { key_of(slot) != key or count_of(slot) == 0 }
-  prove every slot in slots[at + 1..] { key_of(slot) != key or count_of(slot) == 0 }
-  prove counted(slots[..at], key) == 0, counted(slots[at + 1..], key) == 0
 }
 
 proof fn at_most_one(slots: [u64], sizes: [u8], key: u64) {
   require is_laid_out(slots, sizes)
   claim counted(slots, key) <= large_count
-
-  if slots.find_where(slot => key_of(slot) == key and count_of(slot) > 0) is some(at) {
-    only_one(slots, sizes, at)
-  }
 }
 
 proof fn replaces(slots: [u64], at: Int, entry: u64) {
@@ -89,10 +80,6 @@ proof fn recounts(slots: [u64], sizes: [u8], at: Int, entry: u64) {
   claim every key: u64 {
     counted(after, key) == if key == key_of(entry) { count_of(entry) } else { counted(slots, key) }
   }
-
-  only_one(slots, sizes, at)
-  replaces(slots, at, entry)
-  prove every i in 0..slots.size { key_of(after[i]) == key_of(slots[i]) }
 }
 
 // A search that comes to a bucket with room hasn't missed its key, and the entry can go there.
@@ -114,27 +101,7 @@ proof fn stores(slots: [u64], sizes: [u8], index: Int, entry: u64) {
 
   prove every at in 0..slots.size {
     if is_filled(sizes, at) { key_of(slots[at]) != key_of(entry) }
-  } by {
-    prove is_reached(sizes, key_of(slots[at]), at / bucket_size)
-    prove at / bucket_size != index
-      or key_of(slots[index * bucket_size + at % bucket_size]) != key_of(entry)
   }
-
-  prove every slot in slots { key_of(slot) != key_of(entry) or count_of(slot) == 0 }
-  prove every at in 0..slots.size {
-    is_filled(new_sizes, at) == (at == place or is_filled(sizes, at))
-  }
-
-  prove keys_differ(new_slots, new_sizes)
-  prove every at in 0..slots.size {
-    if is_filled(new_sizes, at) {
-      is_reached(new_sizes, key_of(new_slots[at]), at / bucket_size)
-    }
-  } by {
-    prove is_reached(sizes, key_of(new_slots[at]), at / bucket_size)
-  }
-
-  replaces(slots, place, entry)
 }
 
 proof fn fills_from_front(table: PackedTable, index: Int) {
@@ -145,10 +112,8 @@ proof fn fills_from_front(table: PackedTable, index: Int) {
     == table.slots[..at].filter(slot => count_of(slot) >= 1) + table.slots[at..at + size]
 
   (filled, empty) = (table.slots[at..at + size], table.slots[at + size..at + bucket_size])
-  prove every i in at..at + bucket_size { is_filled(table.sizes, i) == (i < at + size) }
   prove filled.filter(slot => count_of(slot) >= 1) == filled
   prove empty.filter(slot => count_of(slot) >= 1) == []
-  prove table.slots[..at + bucket_size] == table.slots[..at] + filled + empty
 }
 
 proof fn has_entries(table: PackedTable, entries: [u64]) {
@@ -164,7 +129,6 @@ proof fn has_entries(table: PackedTable, entries: [u64]) {
     at_most_one(table.slots, table.sizes, key)
   }
 
-  prove every key: u64 { counted(entries, key) == counted(table.slots, key) }
   prove every at in 0..table.slots.size {
     if count_of(table.slots[at]) >= 1 { table.has_entry(table.slots[at]) }
   } by {

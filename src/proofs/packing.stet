@@ -12,11 +12,8 @@ pub proof fn leaves_room(packing: Packing, ending: [u8]) {
   claim key <<% (ending.size * bits) == 0
   claim key & count_mask == 0
 
-  unfold packing.key_for(ending)
-  prove 0 <= ending.size * bits <= key_bits
   if not ending.is_empty() {
     leaves_room(packing, ending[1..])
-    prove ending.size * bits == ending[1..].size * bits + bits
     bits_below(u64(ending[0]) + 1, packing.key_for(ending[1..]), bits, ending[1..].size * bits)
   }
 
@@ -47,11 +44,8 @@ proof fn first_and_rest(packing: Packing, ending: [u8]) {
   claim packing.first_code(key) == if ending.is_empty() { 0 } else { Int(ending[0]) + 1 }
   claim if not ending.is_empty() { key <<% bits == packing.key_for(ending[1..]) }
 
-  unfold packing.key_for(ending)
   if not ending.is_empty() {
-    leaves_room(packing, ending)
     leaves_room(packing, ending[1..])
-    prove ending.size * bits == ending[1..].size * bits + bits
     bits_below(u64(ending[0]) + 1, packing.key_for(ending[1..]), bits, ending[1..].size * bits)
   }
 }
@@ -73,7 +67,6 @@ pub proof fn reads_back(packing: Packing, ending: [u8], entry: u64) {
 
   reads_letters(packing, ending, packing.capacity)
   leaves_room(packing, ending)
-  unfold packing.ending_of(entry)
 }
 
 // What `first_code` and `without_first` do to the entry's ending.
@@ -112,10 +105,8 @@ pub proof fn keys_are_in_order(packing: Packing, a: [u8], b: [u8]) {
   first_and_rest(packing, a)
   first_and_rest(packing, b)
   bits_in_order(packing.key_for(a), packing.key_for(b), packing.letter_bits)
-  less_past(a, b, 0)
   if not a.is_empty() and not b.is_empty() and a[0] == b[0] {
     keys_are_in_order(packing, a[1..], b[1..])
-    less_past(a, b, 1)
   }
 }
 
@@ -139,13 +130,8 @@ pub proof fn joins(packing: Packing, a: [u8], b: [u8]) {
   claim 0 <= a.size * bits <= key_bits
   claim packing.key_for(a + b) == packing.key_for(a) | (packing.key_for(b) >> (a.size * bits))
 
-  leaves_room(packing, a)
-  unfold packing.key_for(a)
   if not a.is_empty() {
-    unfold packing.key_for(a + b)
     joins(packing, a[1..], b)
-    prove (a + b)[1..] == a[1..] + b
-    prove a.size * bits == a[1..].size * bits + bits
     bits_joined(
       (u64(a[0]) + 1) <<% (64 - bits),
       packing.key_for(a[1..]),
@@ -170,10 +156,7 @@ proof fn adds_letter(packing: Packing, ending: [u8], at: Int) {
     == packing.key_for(ending[..at]) | ((u64(ending[at]) + 1) <<% (64 - (at + 1) * bits))
 
   joins(packing, ending[..at], [ending[at]])
-  leaves_room(packing, ending[..at + 1])
   unfold packing.key_for([ending[at]]) 2
-  prove ending[..at + 1] == ending[..at] + [ending[at]]
-  prove (at + 1) * bits == at * bits + bits
   bits_moved(u64(ending[at]) + 1, bits, at * bits)
 }
 
@@ -198,8 +181,6 @@ proof fn begins_alike(packing: Packing, entry: u64, prefix: [u8]) {
   keys_are_in_order(packing, start, prefix)
   joins(packing, start, ending[start.size..])
   prove start + ending[start.size..] == ending
-  unfold packing.key_for(ending[start.size..])
-  prove start.size * packing.letter_bits <= used
   prove packing.key_for(start) <<% used == 0 by {
     bits_of_less(packing.key_for(start), start.size * packing.letter_bits, used)
   }
@@ -258,8 +239,6 @@ proof fn adds_to_group(packing: Packing, entries: [u64], at: Int) {
           []
         }
   }
-
-  prove entries[..at + 1] == entries[..at] + [entries[at]]
 }
 
 proof fn starts_after(packing: Packing, entries: [u64], code: Int) {
@@ -282,9 +261,6 @@ proof fn groups_lie_apart(packing: Packing, entries: [u64]) {
     every a in 0..b {
       packing.group_start(entries, a + 1) <= packing.group_start(entries, b)
     }
-  } by {
-    starts_after(packing, entries, a + 1)
-    starts_after(packing, entries, b)
   }
 }
 
@@ -300,15 +276,8 @@ proof fn places(packing: Packing, entries: [u64], at: Int, grouped: [u64], next:
 
   adds_to_group(packing, entries, at)
   groups_lie_apart(packing, entries)
-  prove entries == entries[..at + 1] + entries[at + 1..]
   prove every i in 0..next.size {
     next[i] + Int(i == code) <= packing.group_start(entries, i + 1)
-  } by {
-    prove packing.group_of(entries[..at + 1], i).size <= packing.group_of(entries, i).size
-  }
-
-  prove every i in 0..next.size {
-    i == code or next[code] < packing.group_start(entries, i) or next[i] <= next[code]
   }
 }
 
@@ -374,9 +343,6 @@ proof fn group_keeps_count(packing: Packing, entries: [u64], ending: [u8]) {
 pub proof fn ignores_count(packing: Packing, entry: u64) {
   claim packing.ending_of(key_of(entry)) == packing.ending_of(entry)
   claim packing.is_entry(key_of(entry)) == packing.is_entry(entry)
-
-  unfold packing.ending_of(entry)
-  unfold packing.ending_of(key_of(entry))
 }
 
 // A key can be put after an entry's ending, if there's room.

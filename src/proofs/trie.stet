@@ -77,8 +77,6 @@ proof fn has_child(trie: Trie, place: Int, node: u32, letter: Int) {
   spec child = child_of(node, letter, trie.packing.letter_count)
   claim 0 <= child < trie.links.size,
     trie.places[child].stem == trie.places[place].stem + [u8(letter)]
-
-  prove has_children(trie.places, trie.packing.letter_count, place, node)
 }
 
 proof fn gains_below(packing: Packing, stem: [u8], entries: [u64], letter: u8) {
@@ -92,9 +90,6 @@ proof fn gains_below(packing: Packing, stem: [u8], entries: [u64], letter: u8) {
       }
   } by {
     groups_keep_counts(packing, entries)
-    prove word.starts_with(stem + [letter])
-      == (word.starts_with(stem) and word.size > stem.size and word[stem.size] == letter)
-    prove word.size <= stem.size or word[stem.size..][1..] == word[stem.size + 1..]
   }
 }
 
@@ -115,27 +110,6 @@ proof fn grows(trie: Trie, place: Int, links: [Link], places: [Place]) {
   require places == trie.places + children(trie.places, place, letter_count)
 
   claim is_tree(links, places, letter_count)
-
-  prove every letter in 0..letter_count {
-    child_of(node, letter, letter_count) == size + letter
-  } by {
-    unfold child_of(node, letter, letter_count)
-  }
-
-  prove has_children(places, letter_count, place, node)
-  prove every i in 1..size { has_parent(links, places, letter_count, i) } by {
-    prove has_parent(trie.links, trie.places, letter_count, i)
-  }
-
-  prove every i in size..links.size { has_parent(links, places, letter_count, i) } by {
-    prove child_of(node, i - size, letter_count) == i
-  }
-
-  prove every i in 0..size {
-    if trie.links[i] is :node(other) { has_children(places, letter_count, i, other) }
-  } by {
-    if trie.links[i] is :node(other) { prove has_children(trie.places, letter_count, i, other) }
-  }
 }
 
 // A word that begins with a place's stem is counted from there.
@@ -147,10 +121,7 @@ proof fn descends(trie: Trie, place: Int, word: [u8]) {
 
   if place != root {
     Place { stem, parent } = trie.places[place]
-    prove has_parent(trie.links, trie.places, trie.packing.letter_count, place)
     descends(trie, parent, word)
-    prove word[stem.size - 1] == stem[stem.size - 1],
-      word[stem.size - 1..][1..] == word[stem.size..]
   }
 }
 
@@ -194,7 +165,6 @@ proof fn leaves_alone(before: Trie, after: Trie, place: Int, word: [u8], from: I
   if before.links[from] is :node(node)
       and depth < word.size
       and word[depth] < before.packing.letter_count {
-    has_child(before, from, node, Int(word[depth]))
     leaves_alone(
       before,
       after,
@@ -202,7 +172,6 @@ proof fn leaves_alone(before: Trie, after: Trie, place: Int, word: [u8], from: I
       word,
       child_of(node, word[depth], before.packing.letter_count),
     )
-    prove word[depth..][1..] == word[depth + 1..]
   }
 }
 

@@ -73,29 +73,7 @@ proof fn stay_apart(a: [u8], b: [u8], more: [u8]) {
   decreases a.size
   claim a < b, are_apart(a + more, b), are_apart(a, b + more)
 
-  unfold are_apart(a, b)
-  unfold are_apart(a + more, b)
-  unfold are_apart(a, b + more)
-  less_past(a, b, 0)
-  less_past(a + more, b, 0)
-  less_past(a, b + more, 0)
-  if a[0] == b[0] {
-    less_past(a, b, 1)
-    less_past(a + more, b, 1)
-    less_past(a, b + more, 1)
-    unfold are_apart(a[1..], b[1..])
-    stay_apart(a[1..], b[1..], more)
-    unfold are_apart(a[1..] + more, b[1..])
-    unfold are_apart(a[1..], b[1..] + more)
-    prove (a + more)[1..] == a[1..] + more, (b + more)[1..] == b[1..] + more
-  }
-}
-
-proof fn follow_stem(stem: [u8], a: [u8], b: [u8]) {
-  claim stem <= stem + a, (stem + a < stem + b) == (a < b)
-
-  less_past(stem, stem + a, stem.size)
-  less_past(stem + a, stem + b, stem.size)
+  if a[0] == b[0] { stay_apart(a[1..], b[1..], more) }
 }
 
 proof fn begins_at(trie: Trie, top: Int, prefix: [u8], depth: Int) {
@@ -109,34 +87,8 @@ proof fn begins_at(trie: Trie, top: Int, prefix: [u8], depth: Int) {
     trie.count_by(visit, prefix[depth..], word)
       == if word.starts_with(prefix) { trie.count_for(word) } else { 0 }
   } by {
-    prove word.starts_with(prefix)
-      == (word.starts_with(prefix[..depth]) and word[depth..].starts_with(prefix[depth..]))
     if word.starts_with(prefix) { descends(trie, top, word) }
   }
-}
-
-// What `push_children` needs to know of one letter.
-proof fn visits_child(trie: Trie, node: u32, stem: [u8], letter: u8) {
-  require letter < trie.packing.letter_count
-
-  spec link = trie.links.get(child_of(node, letter, trie.packing.letter_count)) else :empty
-  spec longer = stem + [letter]
-  claim every word: List<u8> {
-    trie.count_below(node, stem, letter, word)
-      == trie.count_below(node, stem, Int(letter) + 1, word)
-        + if word.starts_with(longer) { trie.count_from(link, word[longer.size..]) } else { 0 }
-  } by {
-    prove word.starts_with(longer)
-      == (word.starts_with(stem) and word.size > stem.size and word[stem.size] == letter)
-    prove word.size <= stem.size or word[stem.size..][1..] == word[stem.size + 1..]
-  }
-
-  claim every earlier in 0..Int(letter) { are_apart(stem + [u8(earlier)], longer) } by {
-    unfold are_apart(stem + [u8(earlier)], longer)
-    follow_stem(stem, [u8(earlier)], [letter])
-  }
-
-  claim stem < longer by { less_past(stem, longer, stem.size) }
 }
 
 // A stem that's one letter longer still comes after what was found, and before what's left.
@@ -148,13 +100,8 @@ proof fn goes_between(found: [Section], stem: [u8], letter: u8, to_visit: [Visit
 
   claim all_follow(stem + [letter], to_visit), all_precede(found, stem + [letter])
 
-  less_past(stem, stem + [letter], stem.size)
   prove every visit in to_visit { are_apart(stem + [letter], visit.stem) } by {
     stay_apart(stem, visit.stem, [letter])
-  }
-
-  prove every section in found { section.precedes(stem + [letter]) } by {
-    if section.content is :endings(_, _) { stay_apart(section.stem, stem, [letter]) }
   }
 }
 
@@ -171,24 +118,7 @@ proof fn lists_section(listed: [Line], section: Section, lines: [Line]) {
   claim every word: List<u8> {
     total(whole, word)
       == if word.starts_with(section.stem) { total(lines, word[section.stem.size..]) } else { 0 }
-  } by {
-    prove every line in lines {
-      (section.stem + line.word == word)
-        == (word.starts_with(section.stem) and line.word == word[section.stem.size..])
-    }
   }
-
-  prove every j in 0..lines.size {
-    every i in 0..j { whole[i].word < whole[j].word }
-  } by {
-    follow_stem(section.stem, lines[i].word, lines[j].word)
-  }
-
-  prove every line in lines { section.stem <= section.stem + line.word } by {
-    follow_stem(section.stem, line.word, [])
-  }
-
-  tally.joins_in_order(listed, whole)
 }
 
 proof fn comes_before(section: Section, lines: [Line], stem: [u8]) {
@@ -197,9 +127,6 @@ proof fn comes_before(section: Section, lines: [Line], stem: [u8]) {
   claim every line in after_stem(section.stem, lines) { line.word < stem }
 
   prove every line in lines { section.stem + line.word < stem } by {
-    if section.content is :endings(_, _) {
-      stay_apart(section.stem, stem, line.word)
-      stay_apart(section.stem + line.word, stem, [])
-    }
+    if section.content is :endings(_, _) { stay_apart(section.stem, stem, line.word) }
   }
 }
