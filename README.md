@@ -60,13 +60,14 @@ Then each form is changed by itself and added to one whole trie, whose leaves sp
 |-|-|
 | tokens, grammar, alphabet | The notation, and letters as bytes that sort in the language's order |
 | graph, rules, rewriting | The graph of forms, and the spelling changes on it |
-| branches | The forms that begin with a prefix |
+| branches, fingerprint | The forms that begin with a prefix, and the check on dividing them |
 | expander, changes, words | The stream of forms for a whole trie |
 | trie, leaf | The burst trie, where a crowded leaf splits by its next letter |
 | packing, packed_table | The array hash for short endings, each in eight bytes with its count |
 | byte_table, varint, endings | The array hash for longer endings, and their sort |
 | lexicon, listing, counting, speller | The lines and the counts, which are made on all cores |
 | output, finder, report, main | The commands |
+| tally, proofs/ | The terms that the claims use, and their lemmas |
 
 | On four cores | Forms | Time | Peak memory |
 |-|-|-|-|
@@ -80,15 +81,45 @@ Then each form is changed by itself and added to one whole trie, whose leaves sp
 Just writing and syncing 2 GB takes about 1 s on that machine.
 
 ## What's proved, checked and tested
-- **Proved:** `list` only starts to write once the grammar has been accepted, and once the system has
-  said that `--out` isn't the grammar's own file. Nothing about the trie or the graph is proved.
-- **Checked as it runs:** splitting a leaf keeps its number of words, and splitting a branch before
-  it's filled keeps its number of forms. An index out of range or a count that overflows stops the
-  program.
-- **Tested:** that splits keep every word and count, and that listings and prefix queries match a
-  plain sort and tally, both by branches and from a whole trie, with leaves as small as one word.
-  The graph's words are compared with those from changing each form, that expansion and those
-  changes with plain versions, and the whole program with one in Python, all on random grammars. A
-  simulated kill, power cut or failing disk leaves `--out` as the old file or the new one. Scripts
-  run ten million forms. Two more are run by hand, with `PROGRAM=tmp/main`: slow/hundred_million.sh,
-  and slow/time.sh, which times the middle four rows above and checks their output.
+**Proved,** for any alphabet, words and `--split`:
+- Splitting a leaf leaves every word's count as it was, even for a word that ends exactly at the
+  split (`Trie.split` and `Leaf.split`).
+- Adding a word to a trie raises its count by what was added, and changes no other. That holds in
+  both array hashes, and as a count reaches 255 or outgrows its bytes.
+- A trie's sections, sorted in turn, give each of its words once, in the language's order and with
+  its count. So they're what sorting and tallying its forms would give (`list_forms`). For a prefix,
+  they give just the words that begin with it (`Trie.listing`).
+- A packed entry unpacks to the ending and count that went in, and entries sort as their endings do.
+  Each one that the graph gives a trie is a well-formed ending with a count from 1 to 254.
+- `list` only starts to write once the grammar has been accepted, and once the system has said that
+  `--out` isn't the grammar's own file.
+
+The proofs about counts begin where words go into a trie, and end where its sorted endings come out.
+That the words are the grammar's isn't proved, and nor is turning the endings into lines, putting
+the branches' lines together, or the totals of `find --count` and `stats`. Nor is it proved that a
+run finishes, or never stops at a check.
+
+**Checked on every run.** A check that fails stops the program with exit code 101. `--out` is then
+left as it was, but lines may already have gone to standard output or a pipe.
+- The counts that `list` writes, and those of `stats`, add up to the number of forms that the
+  grammar makes. For `find`, they add up to the forms that the graph has for the prefixes, or for a
+  listing from a whole trie, to that trie's totals.
+- Dividing a branch gives parts that are in order, and that together have the branch's words, each
+  as often. This compares fingerprints, so it could miss a rare mistake. It doesn't cover finding
+  the branch for a prefix.
+- A trie is only given the language's letters, and splitting a leaf keeps its number of words. No
+  index is out of range, and no count overflows.
+
+**Only tested:**
+- The graph's words are compared with those from changing each form, and that expansion and those
+  changes with plain versions. Listings, prefix queries and totals are compared with a plain sort
+  and tally, by branches and from a whole trie, with leaves as small as one word. All of these use
+  random grammars.
+- The whole program is compared with one in Python, at the default `--split` and others. Thirteen of
+  those grammars have tens of thousands of forms, so that the default limits divide a branch or
+  split a leaf.
+- A grammar with a mistake is refused with its line. A simulated kill, power cut or failing disk
+  leaves `--out` as the old file or the new one.
+- Scripts run ten million forms. Two more are run by hand, with `PROGRAM=tmp/main`:
+  slow/hundred_million.sh, and slow/time.sh, which times the middle four rows above and checks their
+  output.
