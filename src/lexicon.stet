@@ -62,9 +62,7 @@ pub fn Lexicon.new(grammar: Grammar, limits: Limits) -> Lexicon {
 
 // Stops the program if a form was lost or counted twice, which only a bug can cause.
 fn check_forms(counted: i128, made: i128) {
-  if counted != made {
-    panic("the counts don't add up to the grammar's forms")
-  }
+  if counted != made { panic("the counts don't add up to the grammar's forms") }
 }
 
 // Returns how many forms a branch has to have, without building its trie.
