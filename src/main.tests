@@ -109,6 +109,15 @@ test "a prefix's accents may be typed either way" with scenarios {
   })
 }
 
+test "a grammar that joins an accent to a vowel that it composes with is refused" with scenarios {
+  with_grammar("letters m a á\n  \u{301}\nwords má | ma+\u{301}", () => {
+    expect run_command(each("list g", "find g má", "stats g")) == refused(
+      1,
+      "line 2: a word has \"\u{301}\" after \"a\", which Unicode writes as \"á\"; use one letter for both",
+    )
+  })
+}
+
 test "a misspelled prefix is reported, and the others are still answered" with scenarios {
   with_grammar(small, () => {
     expect run_command("find g -c", input: "tax\nŋ\n") == CommandResult {
