@@ -77,3 +77,50 @@ test "the counts of many answers may add up to more than an Int holds" {
   lexicon.write(List.filled(5, lexicon.piece([0])), text => written.extend(text))
   expect written == "a\t{1 << 62}\n".repeat(5).bytes
 }
+
+// In each, some letters compose or change places when they meet, and some don't: Latin with tones,
+// marks on top of marks, Hangul's parts, Tamil's vowels in two halves, and Arabic's vowel signs.
+const alphabets = [
+  "m a á ɛ \u{301} \u{301}ɛ",
+  "a é ɛ\u{301} \u{301} \u{323} \u{330} \u{310}",
+  "\u{1100} \u{1161} \u{11a8} 가 a",
+  "க ம \u{bc6} \u{bbe} \u{bcd}",
+  "ك ا \u{64e} \u{650} \u{654}",
+]
+
+fn has_stacked_marks(word: Str) -> Bool {
+  marks = word.char_list().map(char => unicode.category(char).label.starts_with("M"))
+  marks.chunks_by(is_mark => is_mark).any(run => run[0] and run.size > 1)
+}
+
+test "every word of a grammar that's accepted is composed, and can be found" (seed: u16) {
+  var rng = random.new(seed)
+  letters = alphabets[rng.below(alphabets.size)]
+  all = letters.words().map(letter => "{letter}")
+  pieces = List.filled_by(3, _ => {
+    List.filled_by(1 + rng.below(2), _ => copy all[rng.below(all.size)])
+  })
+
+  // The pieces only meet once a change has removed the x. Many seams leave no small graph.
+  var source = "letters {letters} x\n<seam> = +\nchange x -> 0\n"
+  for at, choices in pieces { source += "<p{at}> = {choices.join(" | ")}\n" }
+  source += "words <p0> x <p1>? x <p2>" + " <seam>".repeat([1, 1100][rng.below(2)])
+  spellings = pieces[0].flat_map(first => {
+    (pieces[1] + [""]).flat_map(second => pieces[2].map(third => first + second + third))
+  })
+
+  language = grammar.parse(source) catch e {
+    expect e.line == 1 and e.message.starts_with("a word has")
+    expect spellings.any(word => unicode.nfc(word) != word or has_stacked_marks(word))
+    return
+  }
+
+  lexicon = Lexicon.new(language, Limits { leaf: 2 })
+  for word in spellings {
+    expect unicode.nfc(word) == word
+    prefix = lexicon.letters_of(word) else panic("a word is made of letters")
+    var counted = Counted.new()
+    expect lexicon.totals([prefix], edit counted)[0].forms
+      >= spellings.count(other => other == word)
+  }
+}
