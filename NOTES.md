@@ -31,8 +31,10 @@
   still answered, and the exit code is 2.
 - When `find` reads standard input, a blank line ends each list of words.
 - A form with no letters is a word too, and is listed first.
-- Grammars and prefixes are UTF-8, and are put in Unicode's composed form (NFC). So an accent that
-  composes with its vowel can't be a letter by itself: list `á` as well as `a`. Case matters.
+- Grammars and prefixes are UTF-8, and are put in Unicode's composed form (NFC). Case matters.
+- A grammar is refused if a finished word has two letters that Unicode would compose or reorder,
+  with nothing but combining marks between them. So an accent that's a letter by itself can't be left
+  on `a`: list `á` too, and write that, or have a change make it.
 - A grammar is refused if one of its parts makes 2^63 forms or more.
 - No trie is saved, so every run builds what it needs from the grammar.
 - The nodes, leaves and bytes that `stats` reports depend on how the trie was built, and a `--split`

@@ -59,6 +59,7 @@ Then each form is changed by itself and added to one whole trie, whose leaves sp
 | File in src/ | What it has |
 |-|-|
 | tokens, grammar, alphabet | The notation, and letters as bytes that sort in the language's order |
+| accents | The search for letters that Unicode would compose, which are refused |
 | graph, rules, rewriting | The graph of forms, and the spelling changes on it |
 | branches, fingerprint | The forms that begin with a prefix, and the check on dividing them |
 | expander, changes, words | The stream of forms for a whole trie |

@@ -1,4 +1,6 @@
 // Reads a grammar. README.md describes the notation.
+import unicode
+import ./accents
 import ./alphabet { Alphabet, max_letters }
 import ./tokens { Mistake, Sign, Statement, Token }
 
@@ -43,7 +45,25 @@ pub fn parse(source: Str) -> Grammar {
   words = parser.words
     else fail statements[statements.size - 1].head.mistake("the grammar has no \"words\" statement")
 
-  Grammar { alphabet: parser.alphabet, parts: parser.parts, words, changes: parser.changes }
+  language = Grammar {
+    alphabet: parser.alphabet,
+    parts: parser.parts,
+    words,
+    changes: parser.changes,
+  }
+
+  check_accents(language, first)
+  language
+}
+
+fn check_accents(language: Grammar, letters: Statement) {
+  clash = accents.find_clash(language) else return
+  earlier = language.alphabet.spellings[clash.earlier]
+  later = language.alphabet.spellings[clash.later]
+  fail letters.body[clash.later].mistake(
+    "a word has \"{later}\" after \"{earlier}\", which Unicode writes as "
+      + "\"{unicode.nfc(earlier + later)}\"; use one letter for both"
+  )
 }
 
 fn parse_letters(statement: Statement) -> Alphabet {

@@ -15,17 +15,12 @@ import ./speller { Page, Speller }
 import ./trie { LeafLimit, Memory, Section, Trie }
 import ./words
 
-const forms_in_batch = 4096
-
-// A graph may always take this much work, however few forms it has.
-const min_graph_work = 100_000
-
 // These only change how the work is done. Tests make them small.
 pub data Limits {
   leaf: LeafLimit,
   branch: Int = 4096,       // the paths that go into one trie
   job: Int = 8192,          // the paths that a core takes at a time
-  graph_work: Int? = none,  // By default, it's far less than building a whole trie would take.
+  graph_work: Int? = none,  // By default, it's `rewriting.usual_work`.
 }
 
 type Source = graph(WordGraph) | whole(Trie)
@@ -40,14 +35,14 @@ pub type Lexicon {
 
 pub fn Lexicon.new(grammar: Grammar, limits: Limits) -> Lexicon {
   letter_count = grammar.alphabet.size()
-  max_work = limits.graph_work else max(grammar.form_count() / 2, min_graph_work)
+  max_work = limits.graph_work else rewriting.usual_work(grammar)
   source: Source = if rewriting.graph_of_words(grammar, max_work) is some(graph) {
     forms = WordGraph.new(graph, letter_count)
     check_forms(forms.path_count(), grammar.form_count())
     :graph(forms)
   } else {
     var whole = Trie.new(letter_count, limits.leaf)
-    words.each_word(grammar, forms_in_batch, word => whole.add(word))
+    words.each_word(grammar, words.forms_in_batch, word => whole.add(word))
     :whole(whole)
   }
 

@@ -5,6 +5,7 @@ import ./changes { Changes }
 import ./expander { Expander }
 import ./grammar { Grammar }
 
+pub const forms_in_batch = 4096
 const batches_in_round = 24
 
 // Words back to back. Each ends at its item of `ends`.
