@@ -124,3 +124,22 @@ test "every word of a grammar that's accepted is composed, and can be found" (se
       >= spellings.count(other => other == word)
   }
 }
+
+test "a prefix with a short answer takes little memory, however the stems are written" {
+  way = each("STEM", "<STEM>", "<x>? STEM", "a <x> STEM", "<x> <STEM> <x>?")
+  stems = List.filled_by(2000, n => "{10_000 + 7 * n}".replace("0", "o"))
+  language = grammar.parse(
+    "letters a b o 1 2 3 4 5 6 7 8 9\n<x> = a | b\n"
+      + stems.map(stem => "<{stem}> = {stem}\n").join("")
+      + "words "
+      + stems.map(stem => way.replace("STEM", stem)).join(" | ")
+  )
+  lexicon = Lexicon.new(language, Limits { leaf: 4096, graph_work: 1_000_000 })
+  expect lexicon.source is :graph(_)
+
+  var prefixes = sorted_words(language), rng = random.new(1), counted = Counted.new()
+  rng.shuffle(edit prefixes)
+  most = 8000 * prefixes.size
+  expect sim.bytes_allocated(() => _ = lexicon.totals(prefixes, edit counted)) < most
+  expect sim.bytes_allocated(() => _ = prefixes.map(prefix => lexicon.piece(prefix))) < most
+}
