@@ -17,6 +17,9 @@ const max_merged_edges = 64
 // A branch with more forms than this is divided until its endings are short enough to pack.
 const max_unpacked_paths = 256
 
+// The prefixes that one core searches for at a time.
+const prefixes_on_trail = 256
+
 // Its label is `size` letters from `letters_at`. `key` has as many of them as fit. `paths_before`
 // counts the paths by its node's earlier edges.
 type Edge { letters_at: u32, size: u32, target: u32, key: u64, paths_before: Int = 0 }
@@ -153,31 +156,63 @@ pub type Branch { pub readonly prefix: List<u8>, count: Int = 0, strands: List<S
 // Nodes that a branch's prefix leads exactly to, each with the number of ways that it does.
 type Arrivals = Heap<(u32, Int)>
 
+// The way to the last prefix that was searched for. Item n of `steps` has the count and the strands
+// after n of its letters.
+type Trail { letters: List<u8> = [], steps: List<Branch> }
+
 // Returns the branch for a prefix, which has no forms if no word begins with that.
 pub fn WordGraph.branch(self, prefix: [u8]) -> Branch {
-  var branch = Branch { prefix }, arrivals = Arrivals(), before = List<Strand>()
-  arrive(edit arrivals, @start, 1)
-  @go_on(edit arrivals, edit branch)
-  for letter in prefix {
-    swap(edit before, edit branch.strands)
-    branch.strands.clear()
-    branch.count = 0
-    for strand in before {
-      from = @end_of_letters(strand, Int(letter))
-      rest = Strand { ..strand, from }
-      if from == strand.to or @next_letter(rest) != letter { continue }
-      to = @end_of_letters(rest, Int(letter) + 1)
-      @add_strand(
-        Strand { ..strand, from, to, offset: strand.offset + 1 },
-        edit arrivals,
-        edit branch,
-      )
-    }
+  var trail = @new_trail()
+  @search(edit trail, prefix)
+}
 
-    @go_on(edit arrivals, edit branch)
+// Does the same for many, on all cores. The first letters may have a strand for every stem, so the
+// prefixes are taken in sorted order, where each can go on from the one before.
+pub fn WordGraph.branches(self, prefixes: [List<u8>]) -> List<Branch> {
+  order = prefixes.sorted_indexes((a, b) => a < b)
+  var sorted = List.filled(prefixes.size, Branch { prefix: [] }), found = copy sorted
+  sorted.parallel_chunks(prefixes_on_trail, (first, edit chunk) => {
+    var trail = @new_trail()
+    for at, edit branch in chunk { branch = @search(edit trail, prefixes[order[first + at]]) }
+  })
+
+  for at, branch in take sorted { found[order[at]] = branch }
+  found
+}
+
+fn WordGraph.new_trail(self) -> Trail {
+  var root = Branch { prefix: [] }, arrivals = Arrivals()
+  arrive(edit arrivals, @start, 1)
+  @go_on(edit arrivals, edit root)
+  Trail { steps: [root] }
+}
+
+fn WordGraph.search(self, edit trail: Trail, prefix: [u8]) -> Branch {
+  shared = trail.letters.common_prefix(prefix).size
+  trail.letters.truncate(shared)
+  trail.steps.truncate(shared + 1)
+  for at in shared..prefix.size {
+    if trail.steps[at].strands.is_empty() { return Branch { prefix } }
+    trail.steps.push(@step(trail.steps[at].strands, prefix[at]))
+    trail.letters.push(prefix[at])
   }
 
-  branch
+  Branch { ..trail.steps[prefix.size], prefix }
+}
+
+// Returns the count and the strands after one more letter.
+fn WordGraph.step(self, strands: [Strand], letter: u8) -> Branch {
+  var next = Branch { prefix: [] }, arrivals = Arrivals()
+  for strand in strands {
+    from = @end_of_letters(strand, Int(letter))
+    rest = Strand { ..strand, from }
+    if from == strand.to or @next_letter(rest) != letter { continue }
+    to = @end_of_letters(rest, Int(letter) + 1)
+    @add_strand(Strand { ..strand, from, to, offset: strand.offset + 1 }, edit arrivals, edit next)
+  }
+
+  @go_on(edit arrivals, edit next)
+  next
 }
 
 // Splits a branch by its next letter, and returns the parts in order. If its prefix is a word, the

@@ -36,6 +36,20 @@ test "a branch has the words with its prefix, however far it's divided" (seed: u
   }
 }
 
+test "so has each of many that are found together, in any order and with repeats" (seed: u16) {
+  var rng = random.new(seed)
+  language = random_grammar(edit rng)
+  forms = word_graph(language)
+  all = sort_and_tally(sorted_words(language))
+  prefixes = List.filled_by([0, 1, 20, prefixes_on_trail + 20][rng.below(4)], _ => {
+    start = all[rng.below(all.size)].0.first_items(rng.below(16))
+    start + List.filled_by(rng.below(3), _ => u8(rng.below(5)))
+  })
+
+  expect forms.branches(prefixes).map(branch => forms.tally(branch, 1000))
+    == prefixes.map(prefix => all.filter(entry => entry.0.starts_with(prefix)))
+}
+
 test "many ways to the same place are one path" {
   source =
     "letters a b c\n<x> = a | b\nwords" + " <x>".repeat(60) + " c <x>\nchange <x> -> 0 / _ <x>"

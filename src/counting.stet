@@ -44,7 +44,7 @@ fn Lexicon.shares(self, branch: Branch) -> (List<Branch>, Int) {
 }
 
 fn Lexicon.totals_by_shares(self, prefixes: [List<u8>], edit counted: Counted) -> List<Totals> {
-  asked = parallel.map(prefixes, prefix => @graph().branch(prefix))
+  asked = @graph().branches(prefixes)
   shares_of = parallel.map(asked, branch => @shares(branch).0)
   var new = List<read Branch>(), place_of = Map<List<u8>, Int>()
   for shares in shares_of {

@@ -35,7 +35,7 @@ pub fn Finder.answer(edit self, prefixes: [Text]) {
 
 fn Finder.list(self, prefixes: [List<u8>]) {
   var pieces = List<Piece>()
-  for found in take parallel.map(prefixes, prefix => @words.piece(prefix)) {
+  for found in take @words.pieces(prefixes) {
     pieces.push(found)
     if @ends_answers { pieces.push(:blank_line) }
   }

@@ -7,9 +7,12 @@ const jobs_in_round = 16
 // a prefix only become sections when their turn comes, since there may be very many.
 pub type Piece = branch(Branch) | prefix(List<u8>) | section(Section) | blank_line
 
-// Returns the piece that has the words that begin with `prefix`.
-pub fn Lexicon.piece(self, prefix: [u8]) -> Piece {
-  if @source is :graph(forms) { :branch(forms.branch(prefix)) } else { :prefix(prefix) }
+// Returns a piece for each prefix, which has the words that begin with it.
+pub fn Lexicon.pieces(self, prefixes: [List<u8>]) -> List<Piece> {
+  :graph(forms) = @source else return prefixes.map(Piece.prefix)
+  var pieces = List<Piece>()
+  for branch in take forms.branches(prefixes) { pieces.push(:branch(branch)) }
+  pieces
 }
 
 // Pieces that are still to be done, with the next one last. By the time that there are none, the

@@ -9,7 +9,7 @@ import ./lexicon { Lexicon, Limits, Piece }
 pub fn save(language: Grammar, limits: Limits, out: Path?) {
   path = out else {
     words = Lexicon.new(language, limits)
-    return print(words, [words.piece([])])
+    return print(words, words.pieces([[]]))
   }
 
   // Only a Writer can write while other cores work. It's only tried on a plain file, since a named
@@ -20,7 +20,7 @@ pub fn save(language: Grammar, limits: Limits, out: Path?) {
       return file_changes.save_by_writer(path, (edit writer) => {
         has_begun = true
         words = Lexicon.new(language, limits)
-        words.write([words.piece([])], text => writer.add(text))
+        words.write(words.pieces([[]]), text => writer.add(text))
       })
     }
   } catch e {
@@ -30,7 +30,7 @@ pub fn save(language: Grammar, limits: Limits, out: Path?) {
   // This takes links, pipes and devices, and reports what's wrong with any other path.
   io.save_or_print(path, add => {
     words = Lexicon.new(language, limits)
-    words.write_in_turns([words.piece([])], add)
+    words.write_in_turns(words.pieces([[]]), add)
   })
 }
 
