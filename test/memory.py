@@ -3,6 +3,7 @@
 import itertools
 import os
 import pathlib
+import re
 import resource
 import subprocess
 
@@ -30,3 +31,9 @@ assert run("find", "grammar", lines=stems) == "".join(f"{s}\t1\n{s}a\t1\n\n" for
 assert run("find", "grammar", "-c", lines=stems) == "".join(f"{s}\t2\t2\n" for s in stems)
 kilobytes = resource.getrusage(resource.RUSAGE_CHILDREN).ru_maxrss
 assert kilobytes < 200_000, f"finding 40,000 words took {kilobytes:,} KB"
+
+# Linux starts a child's resource usage at the memory of the program that started it, so this has to
+# come after the check above.
+ballast = b"x" * 300_000_000
+peak = int(re.search(r"peak +(\S+)", run("stats", "grammar"))[1].replace(",", ""))
+assert 5_000_000 < peak < 200_000_000, f"stats says that it took {peak:,} bytes"
