@@ -40,3 +40,4 @@
 - The nodes, leaves and bytes that `stats` reports depend on how the trie was built, and a `--split`
   above 4,096 only changes them for a trie that's built whole. The forms and words are always the
   same.
+- `stats` leaves out the process's peak if the system won't give it, as on Linux without /proc.
