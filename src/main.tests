@@ -128,6 +128,13 @@ test "a misspelled prefix is reported, and the others are still answered" with s
   })
 }
 
+test "a misspelled prefix can't add a column or a line to the counts" with scenarios {
+  with_grammar(small, () => {
+    control = each("\t", "\n", "\r", "\u{1b}")
+    expect run_command("find g -c 'ta{control}7' ŋ").stdout == "ta\u{fffd}7\t0\t0\nŋ\t4\t4\n"
+  })
+}
+
 test "misspelled prefixes keep their places among the others" with scenarios {
   with_grammar(small, () => {
     answered = run_command("find g", input: "x\nsaa\nx\ny\ntaa\nŋaa\nz")
