@@ -1,6 +1,7 @@
 // Answers prefix queries on standard output. It takes many at a time, so that all cores can help.
 import io
 import parallel
+import printf
 import ./leaf { Totals }
 import ./lexicon { Counted, Lexicon, Piece }
 import ./output
@@ -52,7 +53,8 @@ fn Finder.refuse(edit self, prefix: Str) {
   @misspelled += 1
   io.print_error("lexicon: \"{prefix}\" can't be spelled with the letters")
   if @counts {
-    io.with_stdout(add => add(count_line(prefix, Totals {})))
+    // A tab or a line break in the prefix would pass for the answer's own.
+    io.with_stdout(add => add(count_line(printf.replace_control_chars(prefix), Totals {})))
   } else if @ends_answers {
     io.with_stdout(add => add("\n"))
   }
