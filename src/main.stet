@@ -57,6 +57,8 @@ fn report_error(exit_code: u8, message: Str) -> u8 {
 }
 
 fn run(options: Options) {
+  claim never uses files except [files.read, list]
+
   limits = Limits { leaf: options.split }
   match options.command {
     :list(file, listing) => list(file.path(), listing.out?.path(), limits)
@@ -77,6 +79,14 @@ fn list(path: Path, out: Path?, limits: Limits) {
   claim before io.save_or_print(saved, _) {
     if saved is some(target) { io.is_same_file(path, target) returned false }
   }
+
+  // Those two saves are its only ways to change a file.
+  claim never uses files except [
+    files.read,
+    file_changes.save_by_writer,
+    file_changes.Writer.add,
+    io.save_or_print,
+  ]
 
   language = read_grammar(path)
   if out is some(target) {
@@ -138,6 +148,8 @@ fn print(text: Str) {
 }
 
 fn read_grammar(path: Path) -> Grammar {
+  claim if succeeds { grammar.parse returned _ }
+
   source = io.read_text(path) catch e { fail Failure.bad_input("{e}") }
   grammar.parse(source) catch e { fail Failure.bad_grammar("line {e.line}: {e.message}") }
 }
