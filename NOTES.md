@@ -9,6 +9,9 @@
   is split as soon as the grammar shows that it has more forms than a leaf holds by default, and
   it's dropped once it's listed. Every form of a listing is still counted in an array hash leaf. But
   a leaf that already has words only splits if `--split` is below 4,096, or the trie is built whole.
+- **Should Ctrl-C tidy up?** A signal ends `list --out` at once. The earlier lexicon is kept, but the
+  part that was written stays beside it in a hidden file, until the next save to that name. To remove
+  it, the program would have to catch the signal, and so would be slower to stop.
 
 ## Rules that must always hold
 1. Splitting a leaf never loses a word or changes a count, even for a word that ends exactly at the
@@ -28,7 +31,8 @@
 - A prefix is matched by letters, so if `sh` is a letter, `s` doesn't find the words that begin with
   it. An empty prefix finds every word.
 - A prefix that isn't made of letters is reported and gets an empty answer. The other prefixes are
-  still answered, and the exit code is 2.
+  still answered, and the exit code is 2. In its line of counts, a tab or any other control
+  character is shown as U+FFFD.
 - When `find` reads standard input, a blank line ends each list of words.
 - A form with no letters is a word too, and is listed first.
 - Grammars and prefixes are UTF-8, and are put in Unicode's composed form (NFC). Case matters.

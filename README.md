@@ -14,7 +14,8 @@ order, each with the number of ways that it arises.
 line of standard input as it comes. `--split N` sets the most words that a leaf may hold (4,096).
 `stats` adds up all the branches of the trie, though only a few are in memory at a time, and its
 last line is what the run really took. The exit code is 1 for a mistake in the grammar, 2 for a bad
-option, prefix or input file, and 3 if output couldn't be written.
+option, prefix or input file, and 3 if output couldn't be written. A reader that goes away, as `head`
+does, ends the run quietly with 141.
 
 ## Writing a grammar
 This is samples/small.grammar. samples/velani.grammar is a whole language, of 11 million forms.
@@ -79,7 +80,9 @@ Then each form is changed by itself and added to one whole trie, whose leaves sp
 | `find --count` for 1,000 short ones | | 0.13 s | 19 MB |
 | `stats` for seventeen particles, as one whole trie | 103 million | 15 s | 1.8 GB |
 
-Just writing and syncing 2 GB takes about 1 s on that machine.
+Just writing and syncing 2 GB takes about 1 s on that machine. With long compounds or 250 letters, a
+whole trie of a hundred million words takes about 3.5 GB. Reading a grammar takes about 230 bytes for
+each word that it spells out.
 
 ## What's proved, checked and tested
 **Proved,** for any alphabet, words and `--split`:
@@ -93,7 +96,7 @@ Just writing and syncing 2 GB takes about 1 s on that machine.
 - A packed entry unpacks to the ending and count that went in, and entries sort as their endings do.
   Each one that the graph gives a trie is a well-formed ending with a count from 1 to 254.
 - `list` only starts to write once the grammar has been accepted, and once the system has said that
-  `--out` isn't the grammar's own file.
+  `--out` isn't the grammar's own file. Nothing but that save changes a file, in any command.
 
 The proofs about counts begin where words go into a trie, and end where its sorted endings come out.
 That the words are the grammar's isn't proved, and nor is turning the endings into lines, putting
@@ -119,6 +122,9 @@ left as it was, but lines may already have gone to standard output or a pipe.
 - The whole program is compared with one in Python, at the default `--split` and others. Thirteen of
   those grammars have tens of thousands of forms, so that the default limits divide a branch or
   split a leaf.
+- A crowded leaf does split. The proofs would also allow a trie that never did.
+- Each word of a grammar that's accepted is in Unicode's composed form, and its spelling finds it.
+- `find` takes little memory however the stems are written, and the peak in `stats` is the run's own.
 - A grammar with a mistake is refused with its line. A simulated kill, power cut or failing disk
   leaves `--out` as the old file or the new one.
 - Scripts run ten million forms. Two more are run by hand, with `PROGRAM=tmp/main`:
