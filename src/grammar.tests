@@ -78,8 +78,8 @@ test change_refusal {
 }
 
 test "an accent reaches its vowel across other marks, but not across a letter" {
-  start = "letters m a á \u{330} \u{301}\n<x> = + | 0\nwords a" + " <x>".repeat(each(0, 2))
+  start = "letters t a á \u{330} \u{301}\n<x> = + | 0\nwords a" + " <x>".repeat(each(0, 2))
   expect refusal("{start} \u{330} <x> \u{301}").starts_with("1: a word has \"\u{301}\" after \"a\"")
-  expect refusal("{start} m <x> \u{301}") == "accepted"
+  expect refusal("{start} t <x> \u{301}") == "accepted"
   expect refusal("{start} \u{301}\nchange + -> 0\nchange a \u{301} -> á") == "accepted"
 }
