@@ -1,17 +1,9 @@
 # Notes
 
 ## Open questions
-- **Is a word its spelling, or its letters?** If `sh` is a letter, a stem that ends in `s` and a
-  suffix that begins with `h` look just like it. Here a word is its spelling: the two are counted
-  as one word, which is filed under `sh`. A language that keeps them apart needs a change that puts
-  a mark between them.
-- **May a leaf be split before it's filled?** The spec has a crowded leaf split. For speed, a branch
-  is split as soon as the grammar shows that it has more forms than a leaf holds by default, and
-  it's dropped once it's listed. Every form of a listing is still counted in an array hash leaf. But
-  a leaf that already has words only splits if `--split` is below 4,096, or the trie is built whole.
-- **Should Ctrl-C tidy up?** A signal ends `list --out` at once. The earlier lexicon is kept, but the
-  part that was written stays beside it in a hidden file, until the next save to that name. To remove
-  it, the program would have to catch the signal, and so would be slower to stop.
+- **May a gloss stand between a name and its `?`?** A gloss may be anywhere in a choice, but
+  `<case> #OBJ ?` looks like an optional gloss, and `?` can only follow a name. So it's refused, with
+  its line. `<case>? #OBJ` is accepted.
 
 ## Rules that must always hold
 1. Splitting a leaf never loses a word or changes a count, even for a word that ends exactly at the
@@ -23,8 +15,17 @@
 5. A grammar with a mistake is refused, with the line of the mistake, and a run that fails leaves
    the earlier lexicon and the grammar as they were.
 6. Ten million forms take seconds, and a hundred million fit in a few gigabytes.
+7. `explain` gives a word exactly as many ways as its count in `list`, with the same selection, and
+   each really makes that word.
+8. Adding glosses to a grammar never changes its listing.
+9. For any gloss, each word's counts with it and without it add up to its whole count.
+10. Wherever `find` answers without making every form, so do `explain`, `--with` and `--without`.
 
 ## Other rules
+- A word is its spelling. If `sh` is a letter, a stem's `s` and a suffix's `h` are counted and filed
+  as `sh`.
+- A branch may be split before it's filled, so a leaf that already has words only splits if `--split`
+  is below 4,096, or the trie is built whole.
 - Text is cut into letters by taking the longest one that leaves the rest readable. In a grammar, a
   space or a seam keeps two letters apart for the spelling changes, and the finished word is cut
   afresh from its spelling.
@@ -35,7 +36,8 @@
   character is shown as U+FFFD.
 - When `find` reads standard input, a blank line ends each list of words.
 - A form with no letters is a word too, and is listed first.
-- Grammars and prefixes are UTF-8, and are put in Unicode's composed form (NFC). Case matters.
+- Grammars, prefixes, words and glosses are UTF-8, and are put in Unicode's composed form (NFC). Case
+  matters.
 - A grammar is refused if a finished word has two letters that Unicode would compose or reorder,
   with nothing but combining marks between them. So an accent that's a letter by itself can't be left
   on `a`: list `á` too, and write that, or have a change make it.
@@ -45,3 +47,8 @@
   above 4,096 only changes them for a trie that's built whole. The forms and words are always the
   same.
 - `stats` leaves out the process's peak if the system won't give it, as on Linux without /proc.
+- A gloss keeps two letters apart for the spelling changes, as a space does. `#0` is a mistake, since
+  `0` can't be a letter.
+- A gloss in a part that no word uses is still in the grammar, so it isn't a bad option.
+- A part that stands in a change gives no glosses to the ways that the change is made in.
+- `--steps` compares spellings, so it has no line for a change that only joins `s` and `h` into `sh`.
