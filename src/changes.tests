@@ -79,7 +79,7 @@ fn random_change(edit rng: random.Rng) -> Change {
   }
 
   replacement = random_symbols(edit rng, rng.below(target_size + 2))
-  Change { pattern, target_at, target_size, replacement }
+  Change { pattern, target_at, target_size, replacement, line: 1 }
 }
 
 test "it agrees with the plain version, over several banks" (seed: u16) {

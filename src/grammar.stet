@@ -12,15 +12,27 @@ pub const word_end: u8 = max_letters + 2
 // A part is named by its index in `Grammar.parts`.
 pub type Item = symbols(List<u8>) | part(Int)
 
+// It stands in one of a part's choices, after that many of the choice's items. Glosses aren't items
+// themselves, so that a grammar has the very same choices with them as without them.
+pub data Gloss { choice: Int, items_before: Int, name: Text }
+
 // Its forms are those of each of its choices, and a choice's are those of its items, joined in
-// every way. `form_count` counts a form once for each way that it's made.
-pub data Part { choices: List<List<Item>>, form_count: Int }
+// every way. `form_count` counts a form once for each way that it's made. The glosses are in the
+// order that they were written.
+pub data Part { choices: List<List<Item>>, form_count: Int, glosses: List<Gloss> }
 
 // The symbols that one place in a pattern accepts.
 pub type Class = Set<u8>
 
 // Wherever the whole pattern matches, the `target_size` symbols from `target_at` on are replaced.
-pub data Change { pattern: List<Class>, target_at: Int, target_size: Int, replacement: List<u8> }
+// Its statement begins on `line`.
+pub data Change {
+  pattern: List<Class>,
+  target_at: Int,
+  target_size: Int,
+  replacement: List<u8>,
+  line: Int,
+}
 
 // A part only names parts before it, so every grammar is finite.
 pub data Grammar { alphabet: Alphabet, parts: List<Part>, words: Int, changes: List<Change> }
@@ -105,7 +117,7 @@ fn Parser.add(edit self, statement: Statement) {
 
 // Adds a part with the choices that follow `opening`, and returns its index.
 fn Parser.add_choices(edit self, opening: Token, body: [Token]) -> Int {
-  var choices = List<List<Item>>(), from = 0
+  var choices = List<List<Item>>(), glosses = List<Gloss>(), from = 0
   for to in 0..=body.size {
     if to < body.size and body[to].kind != :sign(:bar) { continue }
     if from == to {
@@ -113,25 +125,32 @@ fn Parser.add_choices(edit self, opening: Token, body: [Token]) -> Int {
       fail before.mistake("a choice is missing; write 0 for one that adds nothing")
     }
 
-    choices.push(@parse_choice(body[from..to]))
+    choices.push(@parse_choice(body[from..to], choices.size, edit glosses))
     from = to + 1
   }
 
-  @add_part(opening, choices)
+  @add_part(opening, choices, glosses)
 }
 
-fn Parser.parse_choice(edit self, choice: [Token]) -> List<Item> {
+// Returns the items of the part's choice with this number, and appends its glosses.
+fn Parser.parse_choice(
+  edit self,
+  choice: [Token],
+  number: Int,
+  edit glosses: List<Gloss>,
+) -> List<Item> {
   var items = List<Item>()
   for at, token in choice {
     match token.kind {
       :name(name) => items.push(:part(@find_part(token, name)))
+      :gloss(name) => glosses.push(Gloss { choice: number, items_before: items.size, name })
       :sign(:optional) => {
         if at == 0 or choice[at - 1].kind is not :name(_) {
           fail token.mistake("? can only follow a <name>")
         }
 
         edit named = items[items.size - 1]
-        named = :part(@add_part(token, [[], [copy named]]))
+        named = :part(@add_part(token, [[], [copy named]], []))
       }
       else => {
         symbols = @symbols_of(token, "letters, + or a <name>")
@@ -147,12 +166,17 @@ fn Parser.parse_choice(edit self, choice: [Token]) -> List<Item> {
   items
 }
 
-fn Parser.add_part(edit self, token: Token, take choices: List<List<Item>>) -> Int {
+fn Parser.add_part(
+  edit self,
+  token: Token,
+  take choices: List<List<Item>>,
+  take glosses: List<Gloss>,
+) -> Int {
   form_count = count_forms(choices, @parts)
     else fail token.mistake("this makes more than {Int.max_value().with_commas()} forms")
 
   @classes.push(class_of(choices, @classes))
-  @parts.push(Part { choices, form_count })
+  @parts.push(Part { choices, form_count, glosses })
   @parts.size - 1
 }
 
@@ -215,7 +239,7 @@ fn Parser.parse_change(self, statement: Statement) -> Change {
   }
 
   replacement = replacing.flat_map(token => @symbols_of(token, "letters, + or 0"))
-  Change { pattern, target_at, target_size, replacement }
+  Change { pattern, target_at, target_size, replacement, line: head.line }
 }
 
 fn Parser.parse_pattern(self, written: [Token]) -> List<Class> {

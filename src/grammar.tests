@@ -1,3 +1,6 @@
+import random
+import ./helpers { random_source, with_glosses }
+
 fn refusal(source: Str) -> Text {
   _ = parse(source) catch e { return "{e.line}: {e.message}" }
   "accepted"
@@ -56,6 +59,7 @@ test "a change becomes one pattern, with its target marked" {
       target_at: 2,
       target_size: 2,
       replacement: [2, 2],
+      line: 5,
     },
   ]
 }
@@ -82,4 +86,40 @@ test "an accent reaches its vowel across other marks, but not across a letter" {
   expect refusal("{start} \u{330} <x> \u{301}").starts_with("1: a word has \"\u{301}\" after \"a\"")
   expect refusal("{start} t <x> \u{301}") == "accepted"
   expect refusal("{start} \u{301}\nchange + -> 0\nchange a \u{301} -> á") == "accepted"
+}
+
+test "a gloss is kept with its place in its choice" {
+  grammar = parse("letters a\n<x> = a\nwords a | #A <x>? #B #A a | #C")
+  expect grammar.parts[grammar.words].glosses == [
+    Gloss { choice: 1, items_before: 0, name: "A" },
+    Gloss { choice: 1, items_before: 1, name: "B" },
+    Gloss { choice: 1, items_before: 1, name: "A" },
+    Gloss { choice: 2, items_before: 0, name: "C" },
+  ]
+  expect grammar.form_count() == 1 + 2 + 1
+}
+
+test "any other # in a choice is refused" {
+  stray = each("#", "# a", "#0", "##A", "#A#", "#<x>", "#+", "#//A", "#\n  A")
+  expect refusal("letters a\n<x> = a\nwords a\n  | a {stray}")
+    == `4: expected letters, + or a <name>, but found "#"`
+}
+
+test "a gloss can't be optional" {
+  expect refusal("letters a\n<x> = a\nwords <x> #A?") == "3: ? can only follow a <name>"
+}
+
+test "a part of glossed letters serves in a change, but not if a choice is only a gloss" {
+  start = "letters a b\n<v> = #A a #B\n<w> = #C <v> #D | b#E\n<x> = a | #F\nwords a\nchange"
+  expect parse("{start} <w> -> 0").changes[0].pattern == [Set.of([u8(0), 1])]
+  expect refusal("{start} <x> -> 0").starts_with("6: <x> can't be in a change")
+}
+
+test "adding glosses changes nothing else in a grammar" (seed: u16) {
+  var rng = random.new(seed)
+  source = random_source(edit rng)
+  plain = parse(source)
+  glossed = parse(with_glosses(edit rng, source))
+  expect glossed.parts.map(part => Part { ..part, glosses: [] }) == plain.parts
+  expect glossed.words == plain.words and glossed.changes == plain.changes
 }

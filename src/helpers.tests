@@ -16,7 +16,7 @@ fn some_of(edit rng: random.Rng, items: [Text], low: Int, high: Int) -> Text {
 
 // It has at most a few hundred forms. Half of the time, unused letters make the alphabet so large
 // that an entry holds only seven.
-pub fn random_grammar(edit rng: random.Rng) -> Grammar {
+pub fn random_source(edit rng: random.Rng) -> Text {
   var letters = spellings.map(spelling => "{spelling}")
   rng.shuffle(edit letters)
   letters.truncate(5)
@@ -41,6 +41,33 @@ pub fn random_grammar(edit rng: random.Rng) -> Grammar {
     source += "\nchange {target} -> {some_of(edit rng, symbols, 0, 2)} / {before} _ {after}"
   }
 
+  source
+}
+
+const gloss_names: List<Text> = ["A", "B", "C", "a"]
+
+// Puts glosses at some of the spaces in the choices of a `random_source`.
+pub fn with_glosses(edit rng: random.Rng, source: Str) -> Text {
+  var glossed = ""
+  for line in source.lines() {
+    var is_in_choice = false
+    for token in line.words() {
+      is_in_choice |= token is "=" | "words"
+      glossed += "{token} "
+      while is_in_choice and rng.below(5) == 0 {
+        glossed += "#{some_of(edit rng, gloss_names, 1, 1)} "
+      }
+    }
+
+    glossed += "\n"
+  }
+
+  glossed
+}
+
+pub fn random_grammar(edit rng: random.Rng) -> Grammar {
+  plain = random_source(edit rng)
+  source = with_glosses(edit rng, plain)
   grammar.parse(source) catch e { panic("{e.message} in {source}") }
 }
 

@@ -165,3 +165,10 @@ test "the sample language makes the words in its comments" with scenarios {
     expect run_command("list g").stdout == in_order.words().map(word => "{word}\t1\n").join("")
   })
 }
+
+test "a # that's apart from its name is a mistake in the grammar" with scenarios {
+  with_grammar("letters t a k\n<stem> = tak #house\n  | kat # tak\nwords <stem>\n", () => {
+    expect run_command("list g")
+      == refused(1, `line 3: expected letters, + or a <name>, but found "#"`)
+  })
+}

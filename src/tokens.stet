@@ -14,7 +14,7 @@ pub table Sign | text: Str {
   edge         | "#"
 }
 
-pub type Kind = text(Text) | name(Text) | nothing | sign(Sign)
+pub type Kind = text(Text) | name(Text) | gloss(Text) | nothing | sign(Sign)
 
 pub data Token { kind: Kind, line: Int }
 
@@ -22,7 +22,7 @@ pub data Token { kind: Kind, line: Int }
 pub data Statement { head: Token, body: List<Token> }
 
 pub fn statements(source: Str) -> List<Statement> {
-  var found = List<Statement>()
+  var found = List<Statement>(), has_choices = false
 
   // An accented letter can be typed as one character or two, and editors don't show which.
   for index, line in unicode.nfc(source.trim_prefix("\u{feff}")).lines() {
@@ -30,9 +30,10 @@ pub fn statements(source: Str) -> List<Statement> {
     var rest = unicode.trim(code)
     var begins_statement = code.starts_with(rest)
     while not rest.is_empty() {
-      (kind, size) = first_token(rest, index + 1)
+      (kind, size) = first_token(rest, index + 1, has_choices and not begins_statement)
       token = Token { kind, line: index + 1 }
       if begins_statement {
+        has_choices = token.kind is :name(_) | :text("words")
         found.push(Statement { head: token, body: [] })
       } else {
         edit statement = found.last() else fail token.mistake("the first statement is indented")
@@ -47,8 +48,14 @@ pub fn statements(source: Str) -> List<Statement> {
   found
 }
 
-// Returns the token that the text begins with, and its size in bytes.
-fn first_token(text: Str, line: Int) -> (Kind, Int) {
+// Returns the token that the text begins with, and its size in bytes. Only a choice has glosses,
+// since in a change `#e` is the word's edge and then a letter.
+fn first_token(text: Str, line: Int, is_in_choice: Bool) -> (Kind, Int) {
+  if is_in_choice and text.strip_prefix("#") is some(rest) {
+    name = first_run(rest)
+    if name is not "" | "0" { return (:gloss(name), name.size + 1) }
+  }
+
   if sign_at_start(text) is some(sign) { return (:sign(sign), sign.text.size) }
   if text.strip_prefix("<") is some(rest) {
     name = first_run(rest)
@@ -85,6 +92,7 @@ pub fn Token.unexpected(self, expected: Str) -> Mistake {
   written = match @kind {
     :text(text) => "{text}"
     :name(name) => "<{name}>"
+    :gloss(name) => "#{name}"
     :nothing => "0"
     :sign(sign) => "{sign.text}"
   }

@@ -32,3 +32,11 @@ test "a broken name or a stray indent is refused" {
   expect statements("a\nb " + each("<", ">", "<>", "<c", "<c d>")) fails Mistake { line: 2, .. }
   expect statements("\n a") fails Mistake { line: 2, .. }
 }
+
+test "a # and a name are a gloss in a choice, and nowhere else" {
+  expect kinds("words a#1SG#a\u{301}.b+\nchange #e\n<x>=#00") == [
+    [:text("words"), :text("a"), :gloss("1SG"), :gloss("á.b"), :sign(:seam)],
+    [:text("change"), :sign(:edge), :text("e")],
+    [:name("x"), :sign(:equals), :gloss("00")],
+  ]
+}
