@@ -13,49 +13,51 @@ letters a á e i o u
 // Nouns
 
 <noun-root> =
-    vel   | isha  | tamu  | oren  | kath  | lumi    // river, water, boat, shore, stone, light
-  | máru  | sen   | pelo  | dras  | yuna  | hok     // mother, child, fish, net, moon, oar
-  | chen  | ŋali  | bor   | fesh  | ulma  | rik     // reed, song, hill, wind, rain, bird
-  | thal  | gemi  | nov   | ashu  | kir   | elet    // house, bread, night, fire, knife, star
-  | sova  | mun   | tep   | hali  | dur   | ika     // mist, mud, foot, hand, tree, leaf
-  | pash  | lore  | ven   | shiru | gat   | omi     // salt, tale, friend, eel, bridge, egg
-  | nu'a  | fal   | bres  | yori  | toŋ   | áva     // dream, rope, frost, otter, drum, dawn
-  | kelu  | mik   | ras   | thune | hap   | uri     // bowl, seed, path, storm, roof, eye
-  | dova  | sil   | chom  | neke  | varn  | ipi     // island, thread, pot, frog, flood, moth
-  | goth  | lá    | ruma  | tesh  | pon   | eyo     // cave, sky, market, ash, well, guest
+    vel #river   | isha #water  | tamu #boat   | oren #shore  | kath #stone  | lumi #light
+  | máru #mother | sen #child   | pelo #fish   | dras #net    | yuna #moon   | hok #oar
+  | chen #reed   | ŋali #song   | bor #hill    | fesh #wind   | ulma #rain   | rik #bird
+  | thal #house  | gemi #bread  | nov #night   | ashu #fire   | kir #knife   | elet #star
+  | sova #mist   | mun #mud     | tep #foot    | hali #hand   | dur #tree    | ika #leaf
+  | pash #salt   | lore #tale   | ven #friend  | shiru #eel   | gat #bridge  | omi #egg
+  | nu'a #dream  | fal #rope    | bres #frost  | yori #otter  | toŋ #drum    | áva #dawn
+  | kelu #bowl   | mik #seed    | ras #path    | thune #storm | hap #roof    | uri #eye
+  | dova #island | sil #thread  | chom #pot    | neke #frog   | varn #flood  | ipi #moth
+  | goth #cave   | lá #sky      | ruma #market | tesh #ash    | pon #well    | eyo #guest
 
 <verb-root> =
-    an    | kes   | mor   | tul   | shav  | ith     // go, see, eat, carry, swim, speak
-  | pen   | dol   | yak   | hum   | rem   | fis     // weave, sleep, throw, sing, row, cut
-  | gal   | nep   | och   | vur   | ŋet   | las     // give, drink, dig, burn, bind, wash
-  | bek   | thim  | sor   | el    | chal  | kum     // break, count, seek, rise, call, hide
-  | tav   | mish  | ur    | lop   | den   | hes     // build, mend, flow, jump, know, breathe
-  | por   | sák   | nir   | gev   | ral   | im      // trade, hunt, wait, pull, laugh, stay
-  | fot   | yel   | kán   | shur                    // float, shine, teach, pour
+    an #go       | kes #see     | mor #eat     | tul #carry   | shav #swim   | ith #speak
+  | pen #weave   | dol #sleep   | yak #throw   | hum #sing    | rem #row     | fis #cut
+  | gal #give    | nep #drink   | och #dig     | vur #burn    | ŋet #bind    | las #wash
+  | bek #break   | thim #count  | sor #seek    | el #rise     | chal #call   | kum #hide
+  | tav #build   | mish #mend   | ur #flow     | lop #jump    | den #know    | hes #breathe
+  | por #trade   | sák #hunt    | nir #wait    | gev #pull    | ral #laugh   | im #stay
+  | fot #float   | yel #shine   | kán #teach   | shur #pour
 
-<derivation> = +ar | +um | +eth | +ika            // doer, tool, place, act
+<derivation> = +ar #DOER | +um #TOOL | +eth #PLACE | +ika #ACT
 <simple-noun> = <noun-root> | <verb-root> <derivation>
-<modifier> = <noun-root> +
+<modifier> = <noun-root> + #COMPOUND
 
-<number> = +li | +ná                              // two, many
-<owner> = +m | +t | +s | +mi | +ti | +shi         // my, your, its, our, your, their
-<case> = +n | +a | +ek | +os | +ul                // object, of, to, in, from
-  | +ha | +pe | +ith | +vo                        // with, for, like, without
+<number> = +li #DU | +ná #PL                      // two, many
+<owner> = +m #my | +t #your | +s #its | +mi #our | +ti #your.PL | +shi #their
+<case> = +n #OBJ | +a #GEN | +ek #DAT             // object, of, to
+  | +os #LOC | +ul #ABL | +ha #COM                // in, from, with
+  | +pe #BEN | +ith #SIM | +vo #ABE               // for, like, without
 
 <noun> = <modifier>? <simple-noun> <number>? <owner>? <case>?
 
 // Verbs, which may take in their object
 
-<not> = ma+
-<direction> = en+ | ut+ | so+ | re+               // in, out, downstream, upstream
-<voice> = +is | +un | +ep                         // causative, passive, reflexive
-<tense> = +a | +e | +o | +ura | +ishe             // present, past, future, habit, hearsay
-<person> = +m | +t | 0 | +mi | +ti | +n
+<not> = ma+ #NEG
+<direction> = en+ #in | ut+ #out | so+ #downstream | re+ #upstream
+<voice> = +is #CAUS | +un #PASS | +ep #REFL       // causative, passive, reflexive
+<tense> = +a #PRS | +e #PST | +o #FUT             // present, past, future
+  | +ura #HAB | +ishe #HSY                        // habit, hearsay
+<person> = +m #1SG | +t #2SG | 0 #3SG | +mi #1PL | +ti #2PL | +n #3PL
 
 <verb> = <not>? <direction>? <modifier>? <verb-root> <voice>? <tense> <person>
 
 <inflected> = <noun> | <verb>
-<question> = +ko
+<question> = +ko #Q
 
 words <inflected> <question>?
 

@@ -29,7 +29,7 @@ class Language:
             elif head == "change":
                 self.changes.append(self.change(body))
             else:
-                self.parts[head] = body.lstrip("=")
+                self.parts[head] = re.sub(r"#\S+", "", body.lstrip("="))
 
     def read(self, text):
         if not text:
