@@ -8,6 +8,7 @@ import ./alphabet { Alphabet }
 import ./grammar { Grammar }
 import ./graph { Graph }
 import ./rewriting
+import ./selection { Selection }
 import ./words
 
 // Two such letters, with nothing but combining marks between them.
@@ -26,7 +27,12 @@ pub fn find_clash(language: Grammar) -> Clash? {
   if rewriting.graph_of_words(language, rewriting.usual_work(language)) is some(paths) {
     search.read_graph(paths)
   } else {
-    words.each_word(language, words.forms_in_batch, word => _ = search.read_back(word, Set()))
+    words.each_word(
+      language,
+      Selection {},
+      words.forms_in_batch,
+      (_, word) => _ = search.read_back(word, Set()),
+    )
   }
 
   search.found

@@ -1,10 +1,11 @@
 import random
+import ./helpers { plain_ways, random_grammar }
 
 fn forms(source: Str, from: Int, to: Int) -> List<Text> {
   var found = List<Text>()
-  Expander.new(grammar.parse(source)).each_form(from, to, form => {
+  Expander.new(grammar.parse(source), _ => false).each_way(from, to, (_, way) => {
     found.push(
-      form.map(symbol => if symbol == grammar.seam { "+" } else { "{symbol + 1}" }).join("")
+      way.form.map(symbol => if symbol == grammar.seam { "+" } else { "{symbol + 1}" }).join("")
     )
   })
 
@@ -65,4 +66,16 @@ test "a run can start at the far end of the largest grammar" {
   last = (1 << 62) - 1
   expect forms("letters 1 2\n<x> = 1 | 2\nwords" + " <x>".repeat(62), last - 1, last + 1)
     == ["2".repeat(61) + "1", "2".repeat(62)]
+}
+
+test "a way has the glosses that are needed, from left to right" (seed: u16) {
+  var rng = random.new(seed)
+  language = random_grammar(edit rng)
+  all = plain_ways(language, language.words)
+  expander = Expander.new(language, name => name != "B")
+  expander.each_way(rng.below(all.size), all.size, (number, way) => {
+    expect way.form == all[number].form
+    expect way.glosses.map(gloss => copy expander.gloss_names[gloss])
+      == all[number].glosses.filter(name => name != "B")
+  })
 }

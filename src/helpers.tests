@@ -1,8 +1,10 @@
 // Random grammars, and the plain ways to get their forms and words.
 import random
+import ./changes { Changes }
 import ./expander { Expander }
 import ./grammar { Grammar }
 import ./graph { Graph }
+import ./selection { Selection }
 import ./trie { Trie }
 import ./words
 
@@ -73,14 +75,68 @@ pub fn random_grammar(edit rng: random.Rng) -> Grammar {
 
 pub fn sorted_forms(language: Grammar) -> List<List<u8>> {
   var forms = List<List<u8>>()
-  Expander.new(language).each_form(0, language.form_count(), form => forms.push(copy form))
+  expander = Expander.new(language, _ => false)
+  expander.each_way(0, language.form_count(), (_, way) => forms.push(way.form))
   forms.sorted()
 }
 
 pub fn sorted_words(language: Grammar) -> List<List<u8>> {
   var found = List<List<u8>>()
-  words.each_word(language, 1000, word => found.push(copy word))
+  words.each_word(language, Selection {}, 1000, (_, word) => found.push(copy word))
   found.sorted()
+}
+
+pub fn random_selection(edit rng: random.Rng) -> Selection {
+  Selection {
+    wanted: List.filled_by(rng.below(4), _ => some_of(edit rng, gloss_names, 1, 1)),
+    unwanted: List.filled_by(
+      [0, 0, 0, 1, 2][rng.below(5)],
+      _ => some_of(edit rng, gloss_names, 1, 1),
+    ),
+  }
+}
+
+pub data PlainWay { form: List<u8> = [], glosses: List<Text> = [] }
+
+// A part's ways, in the grammar's order.
+pub fn plain_ways(language: Grammar, part: Int) -> List<PlainWay> {
+  var all = List<PlainWay>()
+  for choice, items in language.parts[part].choices {
+    var made: List<PlainWay> = [PlainWay {}]
+    for at in 0..=items.size {
+      here = language.parts[part].glosses
+        .filter(gloss => gloss.choice == choice and gloss.items_before == at)
+        .map(gloss => copy gloss.name)
+      tails: List<PlainWay> = match items.get(at) {
+        some(:symbols(form)) => [PlainWay { form }]
+        some(:part(inner)) => plain_ways(language, inner)
+        none => [PlainWay {}]
+      }
+
+      made = made.flat_map(head => tails.map(tail => {
+        PlainWay { form: head.form + tail.form, glosses: head.glosses + here + tail.glosses }
+      }))
+    }
+
+    all.append(made)
+  }
+
+  all
+}
+
+// The number and the word of each way that's kept.
+pub fn kept_words(language: Grammar, selected: Selection) -> List<(Int, List<u8>)> {
+  changes = Changes.new(language.changes)
+  var kept = List<(Int, List<u8>)>(), word = List<u8>(), spare = List<u8>()
+  for number, way in plain_ways(language, language.words) {
+    if selected.wanted.any(name => not way.glosses.has(name)) { continue }
+    if way.glosses.any(name => selected.unwanted.has(name)) { continue }
+    changes.apply(way.form, edit word, edit spare)
+    language.alphabet.merge_letters(edit word)
+    kept.push((number, word))
+  }
+
+  kept
 }
 
 // Returns what's on each path, sorted.

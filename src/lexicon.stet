@@ -11,6 +11,7 @@ import ./branches { Branch, WordGraph }
 import ./grammar { Grammar }
 import ./leaf { Totals }
 import ./rewriting
+import ./selection { Selection }
 import ./speller { Page, Speller }
 import ./trie { LeafLimit, Memory, Section, Trie }
 import ./words
@@ -42,7 +43,7 @@ pub fn Lexicon.new(grammar: Grammar, limits: Limits) -> Lexicon {
     :graph(forms)
   } else {
     var whole = Trie.new(letter_count, limits.leaf)
-    words.each_word(grammar, words.forms_in_batch, word => whole.add(word))
+    words.each_word(grammar, Selection {}, words.forms_in_batch, (_, word) => whole.add(word))
     :whole(whole)
   }
 

@@ -4,18 +4,24 @@ import parallel
 import ./changes { Changes }
 import ./expander { Expander }
 import ./grammar { Grammar }
+import ./selection { Selection }
 
 pub const forms_in_batch = 4096
 const batches_in_round = 24
 
-// Words back to back. Each ends at its item of `ends`.
-type Batch { letters: List<u8> = [], ends: List<Int> = [] }
+// Words back to back. Each ends at its item of `ends`, and is made by that of `numbers`.
+type Batch { letters: List<u8> = [], ends: List<Int> = [], numbers: List<Int> = [] }
 
-// Visits each form, in the expander's order, after its spelling changes.
-pub inline fn each_word(language: Grammar, batch_size: Int, visit: fn([u8])) {
+// Visits each way that's kept, in the expander's order, with its number and its finished word.
+pub inline fn each_word(
+  language: Grammar,
+  selected: Selection,
+  batch_size: Int,
+  visit: fn(Int, [u8]),
+) {
   require batch_size >= 1
 
-  expander = Expander.new(language)
+  expander = Expander.new(language, name => selected.mentions(name))
   changes = Changes.new(language.changes)
   var ready = List.filled(batches_in_round, Batch {})
   var next = List.filled(batches_in_round, Batch {})
@@ -27,7 +33,7 @@ pub inline fn each_word(language: Grammar, batch_size: Int, visit: fn([u8])) {
       () => next.parallel_each((index, edit batch) => {
         from = made + min(index * batch_size, count)
         to = made + min((index + 1) * batch_size, count)
-        batch.refill(language, expander, changes, from, to)
+        batch.refill(language, selected, expander, changes, from, to)
       }),
     )
 
@@ -40,6 +46,7 @@ pub inline fn each_word(language: Grammar, batch_size: Int, visit: fn([u8])) {
 fn Batch.refill(
   edit self,
   language: Grammar,
+  selected: Selection,
   expander: Expander,
   changes: Changes,
   from: Int,
@@ -47,24 +54,28 @@ fn Batch.refill(
 ) {
   @letters.clear()
   @ends.clear()
+  @numbers.clear()
   if from == to { return }
 
   // Batches that are side by side share a cache line, so the lists grow in locals.
-  var letters = @letters.take(), ends = @ends.take(), word = List<u8>(), spare = List<u8>()
-  expander.each_form(from, to, form => {
-    changes.apply(form, edit word, edit spare)
+  var letters = @letters.take(), ends = @ends.take(), numbers = @numbers.take()
+  var word = List<u8>(), spare = List<u8>()
+  expander.each_way(from, to, (number, way) => {
+    if not selected.keeps(name => expander.has_gloss(way, name)) { return }
+    changes.apply(way.form, edit word, edit spare)
     language.alphabet.merge_letters(edit word)
     letters.extend(word)
     ends.push(letters.size)
+    numbers.push(number)
   })
 
-  self = Batch { letters, ends }
+  self = Batch { letters, ends, numbers }
 }
 
-inline fn Batch.each(self, visit: fn([u8])) {
+inline fn Batch.each(self, visit: fn(Int, [u8])) {
   var start = 0
-  for end in @ends {
-    visit(@letters[start..end])
+  for at, end in @ends {
+    visit(@numbers[at], @letters[start..end])
     start = end
   }
 }
