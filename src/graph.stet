@@ -2,6 +2,7 @@
 // make a form, which is the labels on that path, joined. Forms that go on alike share their nodes,
 // so a few thousand edges can hold a hundred million of them.
 import ./grammar { Grammar, word_end, word_start }
+import ./tags { Tags }
 
 // The graph would cost more than it saves, or has a path that's too long to follow by recursion.
 pub data TooLarge {}
@@ -15,17 +16,17 @@ const symbols_in_work = 8
 // The node where every path ends.
 pub const end: u32 = 0
 
-// Its label is `from..to` of its node's symbols.
-pub data Edge { from: u32, to: u32, target: u32 }
+// Its label is `from..to` of its node's symbols. It has the tag of the choice that it stands for.
+pub data Edge { from: u32, to: u32, target: u32, tag: u32 }
 
 pub data Node { symbols: List<u8> = [], edges: List<Edge> = [] }
 
 pub inline fn Node.label(self, edge: Edge) -> [u8] { @symbols[Int(edge.from)..Int(edge.to)] }
 
-pub fn Node.add_edge(edit self, label: [u8], target: u32) {
+pub fn Node.add_edge(edit self, label: [u8], target: u32, tag: u32 = 0) {
   from = u32(@symbols.size)
   @symbols.extend(label)
-  @edges.push(Edge { from, to: u32(@symbols.size), target })
+  @edges.push(Edge { from, to: u32(@symbols.size), target, tag })
 }
 
 // An edge always leads to an earlier node. `work` is what it cost to build.
@@ -78,10 +79,17 @@ pub fn Builder.finish(take self, start: u32) -> Graph {
 }
 
 // The graph of the forms before any spelling change, each between `word_start` and `word_end`.
-pub fn Graph.of_forms(language: Grammar, max_work: Int) -> Graph {
+pub fn Graph.of_forms(language: Grammar, max_work: Int, tagged: Tags = Tags.blank()) -> Graph {
   var builder = Builder.new(max_work), made = Map<(Int, u32), u32>()
   last = builder.add_before([word_end], end)
-  words = add_part(language, language.words, last, edit builder, edit made) catch TooDeep(_) {
+  words = add_part(
+    language,
+    tagged,
+    language.words,
+    last,
+    edit builder,
+    edit made,
+  ) catch TooDeep(_) {
     fail TooLarge {}
   }
 
@@ -92,6 +100,7 @@ pub fn Graph.of_forms(language: Grammar, max_work: Int) -> Graph {
 // Returns a node whose paths are the part's forms, each followed by those of `next`.
 fn add_part(
   language: Grammar,
+  tagged: Tags,
   part: Int,
   next: u32,
   edit builder: Builder,
@@ -102,18 +111,18 @@ fn add_part(
   if made.get((part, next)) is some(number) { return number }
 
   var node = Node {}
-  for choice in language.parts[part].choices {
+  for index, choice in language.parts[part].choices {
     var label: [u8] = [], target = next
     for at, item in reverse choice {
       match item {
         :symbols(symbols) if at == 0 => label = symbols
         :symbols(symbols) => target = builder.add_before(symbols, target)
-        :part(inner) => target = add_part(language, inner, target, edit builder, edit made)
+        :part(inner) => target = add_part(language, tagged, inner, target, edit builder, edit made)
       }
     }
 
     builder.spend(label.size + choice.size)
-    node.add_edge(label, target)
+    node.add_edge(label, target, tagged.of_choice(part, index))
   }
 
   number = builder.add(node)

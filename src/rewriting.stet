@@ -4,9 +4,10 @@
 // an edge's new label is what the rule puts out as it reads the old one.
 import ./grammar { Grammar }
 import ./graph { Builder, Graph, Node, TooLarge }
+import ./tags { Tags }
 import ./rules { Rule, State }
 
-// One graph is never allowed more work than this, which bounds its memory.
+// A graph without tags is never allowed more work than this, which bounds its memory.
 const max_work_each = 8_000_000
 
 // A graph may always take this much work, however few forms it has.
@@ -16,18 +17,26 @@ const min_work = 100_000
 pub fn usual_work(language: Grammar) -> Int { max(language.form_count() / 2, min_work) }
 
 // Returns a graph whose paths are the finished words, or none if that's over `max_work` in all.
-pub fn graph_of_words(language: Grammar, max_work: Int) -> Graph? {
-  rewrite_all(language, max_work) catch TooLarge(_) { none }
+//
+// Tags can keep nodes from being shared. That work isn't held against a grammar, or a selection
+// could make it go through every form.
+pub fn graph_of_words(language: Grammar, max_work: Int, tagged: Tags = Tags.blank()) -> Graph? {
+  rewrite_all(language, tagged, max_work, max_work_each) catch TooLarge(_) {
+    if tagged.are_blank() or graph_of_words(language, max_work) is none { return none }
+    rewrite_all(language, tagged, Int.max_value(), Int.max_value()) catch TooLarge(_) {
+      return none
+    }
+  }
 }
 
-fn rewrite_all(language: Grammar, max_work: Int) -> Graph {
+fn rewrite_all(language: Grammar, tagged: Tags, max_work: Int, max_each: Int) -> Graph {
   var all = language.changes.map(change => Rule.change(change))
   all.push(:finish(language.alphabet))
 
-  var forms = Graph.of_forms(language, min(max_work, max_work_each)), work_left = max_work
+  var forms = Graph.of_forms(language, min(max_work, max_each), tagged), work_left = max_work
   for rule in all {
     work_left -= forms.work
-    var pass = Pass.new(language.alphabet.size(), min(work_left, max_work_each))
+    var pass = Pass.new(language.alphabet.size(), min(work_left, max_each))
     start = pass.copy_node(rule, forms, forms.start, pass.state_number(State {}))
     forms = (take pass.builder).finish(start)
   }
@@ -74,7 +83,7 @@ fn Pass.copy_node(edit self, rule: Rule, before: Graph, number: u32, state: u32)
 
     @builder.spend(Int(edge.to - edge.from) + node.symbols.size - from)
     target = @copy_node(rule, before, edge.target, reached)
-    node.edges.push(graph.Edge { from: u32(from), to: u32(node.symbols.size), target })
+    node.edges.push(graph.Edge { ..edge, from: u32(from), to: u32(node.symbols.size), target })
   }
 
   copied = @builder.add(node)

@@ -1,5 +1,6 @@
 import random
 import ./helpers { random_grammar, sorted_paths, sorted_words }
+import ./selection { Selection }
 
 fn expect_same_words(language: Grammar) {
   words = graph_of_words(language, 1_000_000) else panic("the grammar is small")
@@ -41,4 +42,16 @@ test "it gives up on a change that has to hold back whole forms" {
 
   far = grammar.parse(source + "\nchange <x> -> 0 / _" + " <x>".repeat(11))
   expect graph_of_words(far, 5000) is none
+}
+
+test "a grammar has a graph with tags just if it has one without" {
+  language = grammar.parse(
+    "letters a b\n<x> = a | b\n<y> = a #G | b\n<long> = <x> <x> <x>\nwords <long> <x> | <long> <y>"
+  )
+  tagged = Tags.new(language, Selection { wanted: ["G"] })
+  expect graph_of_words(language, 0) is none and graph_of_words(language, 500) is not none
+  for max_work in 0..500 {
+    expect (graph_of_words(language, max_work, tagged) is none)
+      == (graph_of_words(language, max_work) is none)
+  }
 }

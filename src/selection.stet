@@ -8,3 +8,5 @@ pub inline fn Selection.keeps(self, has: fn(Str) -> Bool) -> Bool {
 }
 
 pub fn Selection.mentions(self, name: Str) -> Bool { @wanted.has(name) or @unwanted.has(name) }
+
+pub fn Selection.is_everything(self) -> Bool { @wanted.is_empty() and @unwanted.is_empty() }
