@@ -39,6 +39,10 @@ pub data Grammar { alphabet: Alphabet, parts: List<Part>, words: Int, changes: L
 
 pub fn Grammar.form_count(self) -> Int { @parts[@words].form_count }
 
+pub fn Grammar.has_gloss(self, name: Str) -> Bool {
+  @parts.any(part => part.glosses.any(gloss => gloss.name == name))
+}
+
 type Parser {
   alphabet: Alphabet,
   parts: List<Part> = [],

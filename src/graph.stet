@@ -32,6 +32,13 @@ pub fn Node.add_edge(edit self, label: [u8], target: u32, tag: u32 = 0) {
 // An edge always leads to an earlier node. `work` is what it cost to build.
 pub type Graph { pub readonly nodes: List<Node>, pub readonly start: u32, pub readonly work: Int }
 
+// Returns how many paths there are from each node.
+pub fn Graph.path_counts(self) -> List<Int> {
+  var counts: List<Int> = [1]
+  for node in @nodes[1..] { counts.push(node.edges.sum(edge => counts[edge.target])) }
+  counts
+}
+
 // Makes a graph from its end back to its start.
 pub type Builder {
   max_work: Int,

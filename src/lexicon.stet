@@ -12,7 +12,9 @@ import ./grammar { Grammar }
 import ./leaf { Totals }
 import ./rewriting
 import ./selection { Selection }
+import ./sieve
 import ./speller { Page, Speller }
+import ./tags { Tags }
 import ./trie { LeafLimit, Memory, Section, Trie }
 import ./words
 
@@ -31,29 +33,50 @@ pub type Lexicon {
   speller: Speller,
   limits: Limits,
   source: Source,
-  form_count: Int,  // This comes from the grammar's own arithmetic, and not from the source.
+  form_count: Int,  // Unless there's a selection, this agrees with the grammar's own arithmetic.
 }
 
-pub fn Lexicon.new(grammar: Grammar, limits: Limits) -> Lexicon {
-  letter_count = grammar.alphabet.size()
-  max_work = limits.graph_work else rewriting.usual_work(grammar)
-  source: Source = if rewriting.graph_of_words(grammar, max_work) is some(graph) {
-    forms = WordGraph.new(graph, letter_count)
-    check_forms(forms.path_count(), grammar.form_count())
-    :graph(forms)
-  } else {
-    var whole = Trie.new(letter_count, limits.leaf)
-    words.each_word(grammar, Selection {}, words.forms_in_batch, (_, word) => whole.add(word))
-    :whole(whole)
-  }
+pub fn Lexicon.new(
+  grammar: Grammar,
+  limits: Limits,
+  selected: Selection = Selection {},
+) -> Lexicon {
+  (source, form_count) = make_source(grammar, limits, selected)
+  if selected.is_everything() { check_forms(form_count, grammar.form_count()) }
 
   Lexicon {
     alphabet: grammar.alphabet,
     speller: Speller.new(grammar.alphabet),
     limits,
     source,
-    form_count: grammar.form_count(),
+    form_count,
   }
+}
+
+// Returns it with the number of ways that are kept.
+fn make_source(grammar: Grammar, limits: Limits, selected: Selection) -> (Source, Int) {
+  letter_count = grammar.alphabet.size()
+  max_work = limits.graph_work else rewriting.usual_work(grammar)
+  tagged = Tags.new(grammar, selected)
+  all = rewriting.graph_of_words(grammar, max_work, tagged) else {
+    var whole = Trie.new(letter_count, limits.leaf), added = 0
+    words.each_word(grammar, selected, words.forms_in_batch, (_, word) => {
+      whole.add(word)
+      added += 1
+    })
+
+    return (:whole(whole), added)
+  }
+
+  if selected.is_everything() {
+    forms = WordGraph.new(all, letter_count)
+    path_count = forms.path_count()
+    return (:graph(forms), path_count)
+  }
+
+  check_forms(all.path_counts()[all.start], grammar.form_count())
+  kept = sieve.kept_paths(all, tagged) else return (:whole(Trie.new(letter_count, limits.leaf)), 0)
+  (:graph(WordGraph.new(kept, letter_count)), kept.path_counts()[kept.start])
 }
 
 // Stops the program if a form was lost or counted twice, which only a bug can cause.

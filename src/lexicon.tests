@@ -1,7 +1,9 @@
 import random
 import sim
 import tasks
-import ./helpers { Tally, random_grammar, sort_and_tally, sorted_words }
+import ./helpers {
+  Tally, kept_words, random_grammar, random_selection, sort_and_tally, sorted_words,
+}
 
 fn text_of(language: Grammar, tally: Tally) -> List<u8> {
   var text = List<u8>()
@@ -47,6 +49,47 @@ test "by branches or from a whole trie, it gives what sorting and tallying does"
 
   var fresh = Counted.new()
   expect lexicon.totals(prefixes, edit fresh) == totals
+}
+
+fn listed(language: Grammar, limits: Limits, selected: Selection) -> Text {
+  lexicon = Lexicon.new(language, limits, selected)
+  var written = List<u8>()
+  lexicon.write(lexicon.pieces([[]]), text => written.extend(text))
+  written.utf8_lossy()
+}
+
+fn random_limits(edit rng: random.Rng) -> Limits {
+  Limits { leaf: 1 + rng.below(20), job: 1 + rng.below(80), graph_work: 100_000 * rng.below(3) }
+}
+
+test "with a selection, it counts just the ways that are kept" (seed: u16) {
+  var rng = random.new(seed), counted = Counted.new()
+  language = random_grammar(edit rng)
+  selected = random_selection(edit rng)
+  limits = random_limits(edit rng)
+  kept = sort_and_tally(kept_words(language, selected).map(way => copy way.1))
+  expect listed(language, limits, selected).bytes == text_of(language, kept)
+  expect Lexicon.new(language, limits, selected).totals([[], [1]], edit counted)
+    == [totals_of(kept), totals_of(kept.filter(entry => entry.0.first() == 1))]
+}
+
+fn counts_in(listing: Str) -> Map<Text, Int> {
+  var counts = Map<Text, Int>()
+  for line in listing.lines() {
+    (word, count) = line.cut('\t')
+    counts.get_or_insert(word, 0) += count?.to_int() else panic("a line has a count")
+  }
+
+  counts
+}
+
+test "a word's counts with a gloss and without it add up to its whole count" (seed: u16) {
+  var rng = random.new(seed)
+  language = random_grammar(edit rng)
+  having = listed(language, random_limits(edit rng), Selection { wanted: ["A"] })
+  lacking = listed(language, random_limits(edit rng), Selection { unwanted: ["A"] })
+  expect counts_in(having + lacking)
+    == counts_in(listed(language, random_limits(edit rng), Selection {}))
 }
 
 type Use = list | list_in_turns | count | stats

@@ -11,6 +11,7 @@ import ./grammar { Grammar }
 import ./lexicon { Lexicon, Limits }
 import ./output
 import ./report
+import ./selection { Selection }
 import ./trie { LeafLimit }
 
 // Generates every word of an invented language, and counts the ways that each is made.
@@ -25,16 +26,26 @@ type Command =
   | stats(grammar: cli.File)  // report how many words there are, and the memory that they take
 
 data ListOptions {
-  out: cli.File?,  // save the lexicon in this file
+  out: cli.File?,        // save the lexicon in this file
+  wanted: List<Text>,    // keep only the ways that have this gloss
+  unwanted: List<Text>,  // leave out the ways that have this gloss
 }
 
 data FindOptions {
-  count: Bool,  // only print how many words and forms have the prefix
+  count: Bool,           // only print how many words and forms have the prefix
+  wanted: List<Text>,    // keep only the ways that have this gloss
+  unwanted: List<Text>,  // leave out the ways that have this gloss
 }
 
 Options is cli.Cli { command as "COMMAND" }
-ListOptions is cli.Cli { out as "-o --out" }
-FindOptions is cli.Cli { count as "-c --count" }
+
+ListOptions is cli.Cli {
+  out as "-o --out", wanted as "--with GLOSS", unwanted as "--without GLOSS"
+}
+
+FindOptions is cli.Cli {
+  count as "-c --count", wanted as "--with GLOSS", unwanted as "--without GLOSS"
+}
 
 // Each holds the message for the user.
 type Failure = bad_grammar(Text) | bad_input(Text) | write_failed(Text)
@@ -61,21 +72,24 @@ fn run(options: Options) {
 
   limits = Limits { leaf: options.split }
   match options.command {
-    :list(file, listing) => list(file.path(), listing.out?.path(), limits)
-    :find(file, prefixes, finding) =>
-      find(Lexicon.new(read_grammar(file.path()), limits), prefixes, finding)
+    :list(file, listing) => list(file.path(), listing.out?.path(), listing, limits)
+    :find(file, prefixes, finding) => {
+      language = read_grammar(file.path())
+      selected = select(language, finding.wanted, finding.unwanted)
+      find(Lexicon.new(language, limits, selected), prefixes, finding)
+    }
     :stats(file) => stats(Lexicon.new(read_grammar(file.path()), limits))
   }
 }
 
-fn list(path: Path, out: Path?, limits: Limits) {
-  // Nothing is written for a grammar that was refused, or over the grammar itself.
-  claim before output.save(_, _, _) { read_grammar returned _ }
+fn list(path: Path, out: Path?, options: ListOptions, limits: Limits) {
+  // Nothing is written for a grammar or a gloss that was refused, or over the grammar itself.
+  claim before output.save(_, _, _, _) { read_grammar returned _ and select returned _ }
   claim before file_changes.save_by_writer(target, _, _) {
-    read_grammar returned _ and io.is_same_file(path, target) returned false
+    read_grammar returned _ and select returned _ and io.is_same_file(path, target) returned false
   }
 
-  claim before io.save_or_print(_, _) { read_grammar returned _ }
+  claim before io.save_or_print(_, _) { read_grammar returned _ and select returned _ }
   claim before io.save_or_print(saved, _) {
     if saved is some(target) { io.is_same_file(path, target) returned false }
   }
@@ -89,12 +103,13 @@ fn list(path: Path, out: Path?, limits: Limits) {
   ]
 
   language = read_grammar(path)
+  selected = select(language, options.wanted, options.unwanted)
   if out is some(target) {
     is_grammar = io.is_same_file(path, target) catch e { fail write_failure(e) }
     if is_grammar { fail Failure.bad_input("--out would replace the grammar") }
   }
 
-  output.save(language, limits, out) catch e { fail write_failure(e) }
+  output.save(language, limits, selected, out) catch e { fail write_failure(e) }
 }
 
 // With no prefixes it answers each line of standard input, so that one run serves many queries.
@@ -152,6 +167,14 @@ fn read_grammar(path: Path) -> Grammar {
 
   source = io.read_text(path) catch e { fail Failure.bad_input("{e}") }
   grammar.parse(source) catch e { fail Failure.bad_grammar("line {e.line}: {e.message}") }
+}
+
+fn select(language: Grammar, wanted: [Text], unwanted: [Text]) -> Selection {
+  claim if succeeds { Selection.new returned _ }
+
+  Selection.new(language, wanted, unwanted) catch e {
+    fail Failure.bad_input("the grammar has no gloss \"{e.name}\"")
+  }
 }
 
 fn write_failure(error: io.Error) -> Failure { :write_failed("can't write the output: {error}") }

@@ -172,3 +172,47 @@ test "a # that's apart from its name is a mistake in the grammar" with scenarios
       == refused(1, `line 3: expected letters, + or a <name>, but found "#"`)
   })
 }
+
+const compounds = """
+  letters t k g a m
+  <stem> = tak #house | tag #roof
+  <first> = <stem> + #COMPOUND | ma+ #NEG
+  <case> = +a #OBJ
+  words <first>? <stem> <case>?
+  change k -> g / a _ + a
+  """
+
+test "list and find count only the ways that are selected" with scenarios {
+  with_grammar(compounds, () => {
+    expect run_command("list g --with house --without COMPOUND")
+      == CommandResult { stdout: "tak\t1\ntaga\t1\nmatak\t1\nmataga\t1\n" }
+    expect run_command("find g --count --with house --with OBJ '' tak tag matak")
+      == CommandResult { stdout: "\t4\t5\ntak\t1\t2\ntag\t2\t2\nmatak\t0\t0\n" }
+  })
+}
+
+test "an unknown gloss writes nothing, and an empty selection an empty file" with scenarios {
+  with_grammar(compounds, () => {
+    for command in ["list g", "list g -o old", "find g -c t"] {
+      expect run_command("{command} --with OBJ --without House")
+        == refused(2, `the grammar has no gloss "House"`)
+    }
+
+    expect read_file("old") == "earlier\n"
+    expect run_command("list g --with OBJ --without OBJ") == CommandResult {}
+    expect run_command("list g -o old --with NEG --with COMPOUND") == CommandResult {}
+    expect read_file("old") == ""
+  })
+}
+
+test "a gloss may be typed either way, and be in a part that no word uses" with scenarios {
+  with_grammar("letters a b\n<spare> = a #X\nwords a #é | b", () => {
+    expect run_command("list g --with e\u{301} --without X") == CommandResult { stdout: "a\t1\n" }
+  })
+}
+
+test "a grammar is refused even if its mistake isn't selected" with scenarios {
+  with_grammar("letters a \u{301}\nwords a | a+\u{301} #BAD", () => {
+    expect run_command("list g --without " + each("BAD", "unknown")).exit_code == 1
+  })
+}

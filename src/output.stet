@@ -3,12 +3,13 @@ import file_changes
 import io
 import ./grammar { Grammar }
 import ./lexicon { Lexicon, Limits, Piece }
+import ./selection { Selection }
 
-// Writes every word, as `io.save_or_print` would. The lexicon is only made once the output is open,
+// Writes the words, as `io.save_or_print` would. The lexicon is only made once the output is open,
 // so that a bad path is reported before any long build, and not after it.
-pub fn save(language: Grammar, limits: Limits, out: Path?) {
+pub fn save(language: Grammar, limits: Limits, selected: Selection, out: Path?) {
   path = out else {
-    words = Lexicon.new(language, limits)
+    words = Lexicon.new(language, limits, selected)
     return print(words, words.pieces([[]]))
   }
 
@@ -19,7 +20,7 @@ pub fn save(language: Grammar, limits: Limits, out: Path?) {
     if io.stat_no_follow(path) is none | some(io.Stat { kind: :file, .. }) {
       return file_changes.save_by_writer(path, (edit writer) => {
         has_begun = true
-        words = Lexicon.new(language, limits)
+        words = Lexicon.new(language, limits, selected)
         words.write(words.pieces([[]]), text => writer.add(text))
       })
     }
@@ -29,7 +30,7 @@ pub fn save(language: Grammar, limits: Limits, out: Path?) {
 
   // This takes links, pipes and devices, and reports what's wrong with any other path.
   io.save_or_print(path, add => {
-    words = Lexicon.new(language, limits)
+    words = Lexicon.new(language, limits, selected)
     words.write_in_turns(words.pieces([[]]), add)
   })
 }

@@ -1,6 +1,24 @@
 // Which of a grammar's ways are kept, by their glosses.
+import unicode
+import ./grammar { Grammar }
 
 pub data Selection { wanted: List<Text> = [], unwanted: List<Text> = [] }
+
+pub data UnknownGloss { name: Text }
+
+// Takes the names as a user typed them.
+pub fn Selection.new(language: Grammar, wanted: [Text], unwanted: [Text]) -> Selection {
+  Selection {
+    wanted: wanted.map(typed => known_gloss(language, typed)),
+    unwanted: unwanted.map(typed => known_gloss(language, typed)),
+  }
+}
+
+fn known_gloss(language: Grammar, typed: Str) -> Text {
+  name = unicode.nfc(typed)
+  if not language.has_gloss(name) { fail UnknownGloss { name: typed } }
+  name
+}
 
 // `has` says whether the way has a gloss.
 pub inline fn Selection.keeps(self, has: fn(Str) -> Bool) -> Bool {
