@@ -1,0 +1,131 @@
+// Finds the paths of a graph that spell one word. A node's edges are in the order of their choices,
+// so a path's place among all the paths is the number that the expander gives its way.
+//
+// The search goes from the word's end back to its start. It's the ends of forms that share nodes,
+// so few edges match at each step, however the stems are written. It also leaves no dead ends for
+// the walk forward, which then gives the paths one at a time, in order.
+import bitset { BitSet }
+import ./graph { Graph }
+import ./tags { Supply, Tags }
+
+// An edge, as its target sees it. `paths_before` counts the paths by its source's earlier edges.
+type Inlet { source: u32, edge: graph.Edge, paths_before: Int }
+
+// Each node's inlets are sorted by the size of their labels, and then by their letters.
+pub type Routes { words: Graph, tagged: Tags, inlets: List<List<Inlet>> }
+
+// How many of the word's letters are left, and at which node. Every edge leads to a lower one.
+type Position = (Int, u32)
+
+// A position from which the rest of the word can be spelled, and the edges that do it, in order.
+type Place { exits: List<Exit>, supply: Supply }
+type Exit { paths_before: Int, tag: u32, place: Int }
+
+// The first place is the word's end. `fruitless` has each place from which no path had the glosses
+// that were needed, with those glosses.
+type Walk { places: List<Place>, fruitless: Set<(Int, List<u64>)> = Set() }
+
+pub fn Routes.new(take words: Graph, take tagged: Tags) -> Routes {
+  path_counts = words.path_counts()
+  var inlets = List.filled(words.nodes.size, List<Inlet>())
+  for source, node in words.nodes {
+    var paths_before = 0
+    for edge in node.edges {
+      inlets[edge.target].push(Inlet { source: u32(source), edge, paths_before })
+      paths_before += path_counts[edge.target]
+    }
+  }
+
+  for edit list in inlets {
+    list.sort_with((a, b) => comes_before(a.label(words), b.label(words)))
+  }
+
+  Routes { words, tagged, inlets }
+}
+
+inline fn Inlet.label(self, words: Graph) -> [u8] { words.nodes[@source].label(@edge) }
+
+inline fn comes_before(a: [u8], b: [u8]) -> Bool {
+  if a.size == b.size { a < b } else { a.size < b.size }
+}
+
+// Visits the number of each path that spells the word and is kept, in rising order.
+pub fn Routes.each_path<E>(self, word: [u8], visit: fn(Int) fails E) {
+  needed = @tagged.needed_at_start else return
+  var walk = Walk { places: [Place { exits: [], supply: Supply.new() }] }
+  start = @search_back(word, edit walk.places) else return
+  _ = walk.follow(@tagged, start, needed, 0, visit)
+}
+
+// Adds the word's places, and returns the one for its start, if any path spells it.
+fn Routes.search_back(self, word: [u8], edit places: List<Place>) -> Int? {
+  var place_at = Map<Position, Int>(), waiting = Heap<(Position, Int)>()
+  place_at[(0, graph.end)] = 0
+  waiting.push(((0, graph.end), 0), is_lower)
+
+  // The lowest position comes first, so a place has all of its exits before it's searched from.
+  while waiting.pop(is_lower) is some(((left, node), place)) {
+    places[place].exits.sort_by(exit => exit.paths_before)
+    onward = copy places[place].supply
+    @each_inlet(node, word[..word.size - left], inlet => {
+      position = (left + inlet.label(@words).size, inlet.source)
+      earlier = place_at.get_or_insert(position, places.size)
+      if earlier == places.size {
+        places.push(Place { exits: [], supply: Supply.new() })
+        waiting.push((position, earlier), is_lower)
+      }
+
+      tag = inlet.edge.tag
+      places[earlier].exits.push(Exit { paths_before: inlet.paths_before, tag, place })
+      places[earlier].supply.add(@tagged, tag, onward)
+    })
+  }
+
+  place_at.get((word.size, @words.start))
+}
+
+inline fn is_lower(a: (Position, Int), b: (Position, Int)) -> Bool { a.0 < b.0 }
+
+// Visits each edge into the node whose label is how the letters end.
+inline fn Routes.each_inlet(self, node: u32, letters: [u8], visit: fn(Inlet)) {
+  var rest = @inlets[node][..]
+  while rest.first() is some(shortest) and shortest.label(@words).size <= letters.size {
+    ending = letters.last_items(shortest.label(@words).size)
+    for inlet in rest[rest.partition_point(each => comes_before(each.label(@words), ending))..] {
+      if inlet.label(@words) != ending { break }
+      visit(inlet)
+    }
+
+    rest = rest[rest.partition_point(each => each.label(@words).size == ending.size)..]
+  }
+}
+
+// Visits the paths from a place that have the needed glosses, and returns whether there were any.
+// `number` counts the paths that come before all of those that go this way.
+fn Walk.follow<E>(
+  edit self,
+  tagged: Tags,
+  place: Int,
+  needed: BitSet,
+  number: Int,
+  visit: fn(Int) fails E,
+) -> Bool {
+  if not @places[place].supply.may_meet(needed) { return false }
+  if place == 0 {
+    visit(number)
+    return true
+  }
+
+  key = (place, copy needed.key())
+  if @fruitless.has(key) { return false }
+
+  var has_path = false
+  for at in 0..@places[place].exits.size {
+    exit = @places[place].exits[at]
+    rest = tagged.after(exit.tag, needed) else continue
+    if @follow(tagged, exit.place, rest, number + exit.paths_before, visit) { has_path = true }
+  }
+
+  if not has_path { @fruitless.put(key) }
+  has_path
+}
