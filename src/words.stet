@@ -13,11 +13,11 @@ const batches_in_round = 24
 type Batch { letters: List<u8> = [], ends: List<Int> = [], numbers: List<Int> = [] }
 
 // Visits each way that's kept, in the expander's order, with its number and its finished word.
-pub inline fn each_word(
+pub inline fn each_word<E>(
   language: Grammar,
   selected: Selection,
   batch_size: Int,
-  visit: fn(Int, [u8]),
+  visit: fn(Int, [u8]) fails E,
 ) {
   require batch_size >= 1
 
@@ -72,7 +72,7 @@ fn Batch.refill(
   self = Batch { letters, ends, numbers }
 }
 
-inline fn Batch.each(self, visit: fn(Int, [u8])) {
+inline fn Batch.each<E>(self, visit: fn(Int, [u8]) fails E) {
   var start = 0
   for at, end in @ends {
     visit(@numbers[at], @letters[start..end])
