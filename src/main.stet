@@ -5,7 +5,9 @@ import cli
 import file_changes
 import io
 import system
+import tasks
 import unix { Process }
+import ./explainer { Explainer }
 import ./finder { Finder }
 import ./grammar { Grammar }
 import ./lexicon { Lexicon, Limits }
@@ -13,6 +15,10 @@ import ./output
 import ./report
 import ./selection { Selection }
 import ./trie { LeafLimit }
+
+// How long `explain` may wait for more input to answer in the same pass, and how much it takes.
+const gather_time = 20ms
+const gather_bytes = 1 << 24
 
 // Generates every word of an invented language, and counts the ways that each is made.
 data Options {
@@ -23,6 +29,7 @@ data Options {
 type Command =
   | list(grammar: cli.File, ListOptions)  // write every word and its count, in order
   | find(grammar: cli.File, prefix: List<Text>, FindOptions)  // write the words with each prefix
+  | explain(grammar: cli.File, word: List<Text>, ExplainOptions)  // show how each word is made
   | stats(grammar: cli.File)  // report how many words there are, and the memory that they take
 
 data ListOptions {
@@ -37,6 +44,11 @@ data FindOptions {
   unwanted: List<Text>,  // leave out the ways that have this gloss
 }
 
+data ExplainOptions {
+  wanted: List<Text>,    // keep only the ways that have this gloss
+  unwanted: List<Text>,  // leave out the ways that have this gloss
+}
+
 Options is cli.Cli { command as "COMMAND" }
 
 ListOptions is cli.Cli {
@@ -46,6 +58,8 @@ ListOptions is cli.Cli {
 FindOptions is cli.Cli {
   count as "-c --count", wanted as "--with GLOSS", unwanted as "--without GLOSS"
 }
+
+ExplainOptions is cli.Cli { wanted as "--with GLOSS", unwanted as "--without GLOSS" }
 
 // Each holds the message for the user.
 type Failure = bad_grammar(Text) | bad_input(Text) | write_failed(Text)
@@ -78,6 +92,7 @@ fn run(options: Options) {
       selected = select(language, finding.wanted, finding.unwanted)
       find(Lexicon.new(language, limits, selected), prefixes, finding)
     }
+    :explain(file, words, explaining) => explain(read_grammar(file.path()), words, explaining)
     :stats(file) => stats(Lexicon.new(read_grammar(file.path()), limits))
   }
 }
@@ -125,6 +140,41 @@ fn find(words: Lexicon, prefixes: [Text], options: FindOptions) {
 
   if finder.misspelled > 0 {
     fail Failure.bad_input("{finder.misspelled.with_noun("prefix", "prefixes")} couldn't be read")
+  }
+}
+
+// With no words it answers each line of standard input, as `find` does.
+fn explain(language: Grammar, words: [Text], options: ExplainOptions) {
+  selected = select(language, options.wanted, options.unwanted)
+  explainer = Explainer.new(language, selected)
+  var misspelled = explainer.answer(words, ends_answers: false) catch e { fail write_failure(e) }
+  if words.is_empty() {
+    var input = io.stdin()
+    loop {
+      at_hand = {
+        if explainer.search.makes_every_form() { gather(edit input) }
+        lines_at_hand(edit input)
+      } catch e {
+        fail Failure.bad_input("{e}")
+      }
+
+      lines = at_hand else break
+      more = explainer.answer(lines, ends_answers: true) catch e { fail write_failure(e) }
+      misspelled += more
+    }
+  }
+
+  if misspelled > 0 {
+    fail Failure.bad_input("{misspelled.with_noun("word", "words")} couldn't be read")
+  }
+}
+
+// Waits for input, and then a moment for what follows it. Words that are sent together arrive in
+// small pieces, and each piece would otherwise cost a pass over every form.
+fn gather(edit input: io.Reader) {
+  _ = input.fill(1)
+  _ = tasks.limit_waits(gather_time, () => input.fill(gather_bytes)) catch e {
+    if e.reason is not :busy | :canceled { fail e }
   }
 }
 

@@ -216,3 +216,52 @@ test "a grammar is refused even if its mistake isn't selected" with scenarios {
     expect run_command("list g --without " + each("BAD", "unknown")).exit_code == 1
   })
 }
+
+const glossed = """
+  letters t k g sh s h a i
+  <vowel> = a | i
+  <stem> = tak #house | tag #roof | shi #sea | tas#cup
+  <case> = +a #OBJ | +hi #LOC
+  words <stem> <case>?
+  change k -> g / <vowel> _ + <vowel>
+  """
+
+test "explain gives each whole word's ways, and names one that has none" with scenarios {
+  with_grammar(glossed, () => {
+    expect run_command("explain g taga shi taka tashi ta") == CommandResult {
+      stdout: """
+        taga\ttak+a\thouse OBJ
+        taga\ttag+a\troof OBJ
+        shi\tshi\tsea
+        tashi\ttas+hi\tcup LOC\n
+        """,
+      stderr: "lexicon: \"taka\" has no ways\nlexicon: \"ta\" has no ways\n",
+    }
+  })
+}
+
+test "explain takes a selection, and goes on after a misspelled word" with scenarios {
+  with_grammar(glossed, () => {
+    expect run_command("explain g taga --with obj") == refused(2, `the grammar has no gloss "obj"`)
+    expect run_command("explain g tax taga --with OBJ --without house") == CommandResult {
+      exit_code: 2,
+      stdout: "taga\ttag+a\troof OBJ\n",
+      stderr: "lexicon: \"tax\" can't be spelled with the letters\nlexicon: 1 word couldn't be read\n",
+    }
+  })
+}
+
+test "with no word, explain answers each line of its input in the grammar's order" with scenarios {
+  // So many parts in a row leave no small graph.
+  padding = " <seam>".repeat(each(0, 1100))
+  source = "letters a b\n<x> = a #Z | #NIL | a #A\n<seam> = +\nwords <x>? <x>? | a | a"
+  with_grammar(if padding.is_empty() { source } else { "{source} | bb{padding}" }, () => {
+    answered = run_command("explain g", input: "a\nqq\n\nb\n")
+    expect answered.exit_code == 2 and answered.stderr.contains("qq")
+    expect answered.stdout == """
+      a\ta\tZ\na\ta\tA\na\ta\tZ\na\ta\tZ NIL\na\ta\tNIL Z\na\ta\tNIL A\na\ta\tA\na\ta\tA NIL
+      a\ta\t\na\ta\t\n\n
+      \t\t\n\t\tNIL\n\t\tNIL\n\t\tNIL NIL\n\n\n
+      """
+  })
+}
