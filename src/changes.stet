@@ -41,6 +41,17 @@ pub fn Changes.new(changes: [Change]) -> Changes {
 
 // Sets `word` to the form's letters after every change. `spare` is only scratch space.
 pub fn Changes.apply(self, form: [u8], edit word: List<u8>, edit spare: List<u8>) {
+  @apply_in_steps(form, edit word, edit spare, (_, _) => {})
+}
+
+// Does the same, and visits each change that matches, with the symbols that it leaves.
+pub inline fn Changes.apply_in_steps(
+  self,
+  form: [u8],
+  edit word: List<u8>,
+  edit spare: List<u8>,
+  visit: fn(Change, [u8]),
+) {
   word.clear()
   word.push(word_start)
   word.extend(form)
@@ -54,6 +65,7 @@ pub fn Changes.apply(self, form: [u8], edit word: List<u8>, edit spare: List<u8>
       bit = matching.trailing_zeros()
       bank.rewrite(bit, word, edit spare)
       swap(edit word, edit spare)
+      visit(bank.change_at(bit), word)
       waiting &= ~u64(1) <<% bit
     }
   }
@@ -76,11 +88,15 @@ inline fn Bank.places_reached(self, word: [u8]) -> u64 {
   reached
 }
 
+inline fn Bank.change_at(self, last_bit: Int) -> read Change {
+  @changes[(@last_places & ((u64(1) << last_bit) - 1)).count_ones()]
+}
+
 // Sets `out` to the word after the change whose last place is `bit`. Of two targets that overlap,
 // the left one is replaced.
 fn Bank.rewrite(self, bit: Int, word: [u8], edit out: List<u8>) {
   last_place = u64(1) << bit
-  change = @changes[(@last_places & (last_place - 1)).count_ones()]
+  change = @change_at(bit)
   unwatched = change.pattern[..max(change.pattern.size - max_bits_each, 0)]
 
   out.clear()

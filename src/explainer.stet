@@ -17,15 +17,17 @@ pub type Explainer {
   pub readonly search: Ways,
   expander: Expander,
   changes: Changes,
+  shows_steps: Bool,
 }
 
-pub fn Explainer.new(language: Grammar, selected: Selection) -> Explainer {
+pub fn Explainer.new(language: Grammar, selected: Selection, shows_steps: Bool) -> Explainer {
   Explainer {
     language,
     selected,
     search: Ways.new(language, selected, rewriting.usual_work(language)),
     expander: Expander.new(language, _ => true),
     changes: Changes.new(language.changes),
+    shows_steps,
   }
 }
 
@@ -80,6 +82,16 @@ fn Explainer.add_way(self, word: [u8], way: Way, edit page: List<u8>) {
   }
 
   page.push('\n')
+  if @shows_steps { @add_steps(way.form, edit page) }
+}
+
+fn Explainer.add_steps(self, form: [u8], edit page: List<u8>) {
+  var before = @spell_form(form), word = List<u8>(), spare = List<u8>()
+  @changes.apply_in_steps(form, edit word, edit spare, (change, changed) => {
+    after = @spell_form(changed)
+    if after != before { page.append(concat(["  line {change.line}: ", after, "\n"])) }
+    before = after
+  })
 }
 
 // Stops the program if the search gave a wrong way, which only a bug can cause. This goes by the
@@ -92,7 +104,7 @@ fn Explainer.check_way(self, word: [u8], way: Way) {
   if not @selected.keeps(name => @expander.has_gloss(way, name)) { panic("a way wasn't selected") }
 }
 
-// Spells the letters and the seams.
+// Spells the letters and the seams, but not the word's edges.
 fn Explainer.spell_form(self, form: [u8]) -> List<u8> {
   var text = List<u8>()
   for symbol in form {

@@ -45,6 +45,7 @@ data FindOptions {
 }
 
 data ExplainOptions {
+  steps: Bool,           // show the form after each change that alters it
   wanted: List<Text>,    // keep only the ways that have this gloss
   unwanted: List<Text>,  // leave out the ways that have this gloss
 }
@@ -146,7 +147,7 @@ fn find(words: Lexicon, prefixes: [Text], options: FindOptions) {
 // With no words it answers each line of standard input, as `find` does.
 fn explain(language: Grammar, words: [Text], options: ExplainOptions) {
   selected = select(language, options.wanted, options.unwanted)
-  explainer = Explainer.new(language, selected)
+  explainer = Explainer.new(language, selected, shows_steps: options.steps)
   var misspelled = explainer.answer(words, ends_answers: false) catch e { fail write_failure(e) }
   if words.is_empty() {
     var input = io.stdin()

@@ -265,3 +265,61 @@ test "with no word, explain answers each line of its input in the grammar's orde
       """
   })
 }
+
+test "--steps shows each change that alters the form, by the line where it begins" with scenarios {
+  source = """
+    letters a á e k g t n m p
+    <vowel> = a #low | á | e #mid
+    <stem> = tak #house | ana #mother
+    words en+ #in <stem> +a #GEN | pe #and.then
+    // The changes
+    change n -> m / _ + p
+    change k -> g
+      / <vowel> _ + <vowel>
+    change a+a -> á
+    change t -> t
+    change + -> 0
+    change a -> e / _ #
+    change p -> m / #e _
+    """
+  with_grammar(source, () => {
+    expect run_command("explain g --steps entage {each("enaná", "enana\u{301}")} pe")
+      == CommandResult {
+        stdout: """
+          entage\ten+tak+a\tin house GEN
+            line 7: en+tag+a
+            line 11: entaga
+            line 12: entage
+          enaná\ten+ana+a\tin mother GEN
+            line 9: en+aná
+            line 11: enaná
+          pe\tpe\tand.then\n
+          """,
+      }
+  })
+}
+
+test "a change that only cuts the letters differently isn't a step" with scenarios {
+  with_grammar("letters s h sh z\nwords s h+\nchange s h -> sh\nchange sh -> z", () => {
+    expect run_command("explain g --steps z").stdout == "z\tsh+\t\n  line 4: z+\n"
+  })
+}
+
+test "one word of a thousand trillion is explained" with scenarios {
+  source = """
+    letters a i u k g t m n s
+    <vowel> = a | i | u
+    <root> = tak #house | tag #roof | ana #mother | imi | usu | mun | sin | nat | kim | gus #goose
+    <more> = + <root>
+    words <root> <more> <more> <more> <more> <more> <more> <more>
+      <more> <more> <more> <more> <more> <more> <more>
+    change k -> g / <vowel> _ + <vowel>
+    """
+  start = "gus+" + "kim+".repeat(12)
+  word = start.replace("+", "") + "tagana"
+  with_grammar(source, () => {
+    expect run_command("explain g --steps --without roof {word}") == CommandResult {
+      stdout: "{word}\t{start}tak+ana\tgoose house mother\n  line 7: {start}tag+ana\n",
+    }
+  })
+}
