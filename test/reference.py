@@ -19,17 +19,18 @@ FIRST_LETTER = 0xE000
 class Language:
     def __init__(self, source):
         self.parts, self.changes = {}, []
-        for statement in re.split(r"\n(?=\S)", re.sub(r"//.*", "", source).strip()):
-            head, body = statement.split(None, 1)
+        code = re.sub(r"//.*", "", source)
+        for statement in re.finditer(r"(?ms)^\S.*?(?=^\S|\Z)", code):
+            head, body = statement[0].split(None, 1)
             if head == "letters":
                 self.letters = body.split()
                 self.by_first = collections.defaultdict(list)
                 for number, letter in sorted(enumerate(self.letters), key=lambda x: -len(x[1])):
                     self.by_first[letter[0]].append((letter, chr(FIRST_LETTER + number)))
             elif head == "change":
-                self.changes.append(self.change(body))
+                self.changes.append((code.count("\n", 0, statement.start()) + 1, *self.change(body)))
             else:
-                self.parts[head] = re.sub(r"#\S+", "", body.lstrip("="))
+                self.parts[head] = body.lstrip("=")
 
     def read(self, text):
         if not text:
@@ -51,10 +52,23 @@ class Language:
             else:
                 yield [token if token in "+#" else "" if token == "0" else self.read(token)]
 
+    def ways(self, choices):
+        """Returns each form with its glosses, in the grammar's order."""
+        def of_token(token):
+            if token[0] == "<":
+                return [("", [])] * (token[-1] == "?") + self.ways(self.parts[token.rstrip("?")])
+            return [("", [token[1:]])] if token[0] == "#" else [(self.forms(token)[0], [])]
+
+        return [
+            ("".join(form for form, _ in pieces), [name for _, names in pieces for name in names])
+            for choice in choices.split("|")
+            for pieces in itertools.product(*map(of_token, choice.split()))
+        ]
+
     def forms(self, choices):
         return [
             "".join(pieces)
-            for choice in choices.split("|")
+            for choice in re.sub(r"#\S+", "", choices).split("|")
             for pieces in itertools.product(*self.items(choice))
         ]
 
@@ -73,10 +87,23 @@ class Language:
         counts = collections.Counter()
         for form in self.forms(self.parts["words"]):
             form = f"#{form}#"
-            for found, replacement in self.changes:
+            for _, found, replacement in self.changes:
                 form = found.sub(replacement, form)
             counts[self.spell(form[1:-1].replace("+", ""))] += 1
         return sorted((self.read(text), f"{text}\t{count}\n") for text, count in counts.items())
+
+    def explain(self, form, glosses):
+        """Returns the way's word, and its lines with --steps."""
+        def written(symbols):
+            return "+".join(map(self.spell, symbols.strip("#").split("+")))
+
+        changed, steps = f"#{form}#", ""
+        for line, found, replacement in self.changes:
+            before, changed = changed, found.sub(replacement, changed)
+            if changed != before and written(changed) != written(before):
+                steps += f"  line {line}: {written(changed)}\n"
+        word = written(changed).replace("+", "")
+        return word, f"{word}\t{written(form)}\t{' '.join(glosses)}\n{steps}"
 
 
 def random_grammar(rng):
@@ -129,12 +156,13 @@ def large_grammar(rng, number):
     return "\n".join(lines)
 
 
-def run(command, split, prefixes=()):
+def run(command, split, prefixes=(), stderr=None):
     """A split of None leaves the option out, so that the program's own default is tried."""
     return subprocess.run(
         [os.environ["PROGRAM"], *command, "grammar", *(["--split", str(split)] if split else [])],
         input="".join(prefix + "\n" for prefix in prefixes),
         stdout=subprocess.PIPE,
+        stderr=stderr,
         encoding="utf-8",
         check=True,
     ).stdout
@@ -160,6 +188,38 @@ def compare(source, splits, rng):
             assert printed == expected, f"{command} --split {split} differs for:\n{source}"
 
 
+def with_glosses(source, rng):
+    def gloss(line):
+        head, *rest = re.split(r" (?!=)", line)
+        return head + "".join(rng.choice([" "] * 9 + [" #A ", " #B ", " #c "]) + t for t in rest)
+
+    return re.sub(r"(?m)^(<|words).*", lambda line: gloss(line[0]), source)
+
+
+def compare_ways(source, rng):
+    language = Language(source)
+    forms = language.ways(language.parts["words"])
+    ways = [(*language.explain(form, glosses), set(glosses)) for form, glosses in forms]
+    pathlib.Path("grammar").write_text(source, encoding="utf-8")
+    for chance in [0, 0.4, 0.9]:
+        wanted = {name for name in sorted(rng.choice(ways)[2]) if rng.random() < chance}
+        unwanted = {name for name in sorted(rng.choice(ways)[2]) if rng.random() < chance / 4}
+        options = [f"--with={name}" for name in wanted] + [f"--without={name}" for name in unwanted]
+        kept = collections.defaultdict(list)
+        for word, lines, glosses in ways:
+            if wanted <= glosses and not unwanted & glosses:
+                kept[word].append(lines)
+
+        in_order = sorted(kept, key=language.read)
+        listing = "".join(f"{word}\t{len(kept[word])}\n" for word in in_order)
+        assert run(["list", *options], None) == listing, f"list {options} differs for:\n{source}"
+
+        asked = [*kept, "", *(rng.choice(ways)[0] for _ in range(5))]
+        answers = "".join("".join(kept[word]) + "\n" for word in asked)
+        printed = run(["explain", "--steps", *options], None, asked, stderr=subprocess.DEVNULL)
+        assert printed == answers, f"explain {options} differs for:\n{source}"
+
+
 rng = random.Random(1)
 for _ in range(200):
     compare(random_grammar(rng), [1, rng.randint(2, 40), 2048, None], rng)
@@ -170,4 +230,12 @@ for number in range(13):
     assert nodes != "0", f"large grammar {number} is too small to divide a branch or split a leaf"
 
 # Without its compounds, the sample has about 190,000 forms.
-compare(SAMPLE.read_text(encoding="utf-8").replace("<modifier>?", ""), [3, 200, 2048, None], rng)
+sample = SAMPLE.read_text(encoding="utf-8").replace("<modifier>?", "")
+compare(sample, [3, 200, 2048, None], rng)
+compare_ways(sample.replace("<question>?", ""), rng)
+
+for _ in range(200):
+    compare_ways(with_glosses(random_grammar(rng), rng), rng)
+
+for number in [0, 11]:
+    compare_ways(with_glosses(large_grammar(rng, number), rng), rng)

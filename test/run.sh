@@ -26,7 +26,8 @@ ln -s target link
 "$PROGRAM" list grammar --out link
 diff expected target
 
-for command in "list grammar" "find grammar a" "find grammar" "find grammar -c" "stats grammar"; do
+for command in "list grammar" "find grammar a" "find grammar" "find grammar -c" "stats grammar" \
+  "explain grammar a" "explain grammar"; do
   code=0
   echo a | "$PROGRAM" $command > /dev/full 2> err || code=$?
   [ "$code" = 3 ] || { echo "$command gave exit code $code for lost output: $(cat err)"; exit 1; }
