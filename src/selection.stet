@@ -28,3 +28,18 @@ pub inline fn Selection.keeps(self, has: fn(Str) -> Bool) -> Bool {
 pub fn Selection.mentions(self, name: Str) -> Bool { @wanted.has(name) or @unwanted.has(name) }
 
 pub fn Selection.is_everything(self) -> Bool { @wanted.is_empty() and @unwanted.is_empty() }
+
+// Each way is given as its glosses.
+spec fn kept_count(selected: Selection, ways: [List<Text>]) -> Int {
+  ways.count(glosses => selected.keeps(name => glosses.has(name)))
+}
+
+// Whatever else is selected, asking with a gloss and without it loses no way and repeats none.
+pub proof fn counts_add_up(selected: Selection, gloss: Text, ways: [List<Text>]) {
+  require selected.wanted.size < Size.max_items(), selected.unwanted.size < Size.max_items()
+
+  spec having = Selection { ..selected, wanted: selected.wanted + [gloss] }
+  spec lacking = Selection { ..selected, unwanted: selected.unwanted + [gloss] }
+  claim kept_count(having, ways) + kept_count(lacking, ways) == kept_count(selected, ways)
+  claim kept_count(Selection {}, ways) == ways.size
+}
