@@ -9,13 +9,31 @@ order, each with the number of ways that it arises.
     tmp/main find samples/velani.grammar ishalimi # the words that begin with a prefix
     tmp/main find samples/velani.grammar --count s sh
     tmp/main stats samples/velani.grammar         # how many words, and the memory that they take
+    tmp/main explain samples/velani.grammar --steps teba    # the ways that a word is made
+    tmp/main list samples/velani.grammar --with see --without COMPOUND    # one root's forms
 
 `find --count` prints each prefix, its words and its forms. Given no prefix, `find` answers each
 line of standard input as it comes. `--split N` sets the most words that a leaf may hold (4,096).
 `stats` adds up all the branches of the trie, though only a few are in memory at a time, and its
 last line is what the run really took. The exit code is 1 for a mistake in the grammar, 2 for a bad
-option, prefix or input file, and 3 if output couldn't be written. A reader that goes away, as `head`
-does, ends the run quietly with 141.
+option, prefix, word or input file, and 3 if output couldn't be written. A reader that goes away, as
+`head` does, ends the run quietly with 141. Ctrl-C during `list --out` keeps the earlier file, but may
+leave what was written in a hidden file beside it, until the next save to that name.
+
+`explain` prints a line for each way that a word is made: the word, its form before any change and
+its glosses, with tabs between them. Ways come in the order of the grammar's choices, where leaving a
+part out is first. `--steps` adds the form after each change that alters it. For samples/small.grammar:
+
+    taga    tak+a   house OBJ
+      line 9: tag+a
+    taga    tag+a   roof OBJ
+
+A word with no ways is named on standard error, which doesn't change the exit code. Given no word,
+`explain` answers each line of standard input as it comes, and ends each answer with a blank line.
+
+`--with GLOSS` and `--without GLOSS` go on `list`, `find` and `explain`, any number of times. They
+keep just the ways that have every `--with` gloss and no `--without` one, and counts are of those
+ways. A gloss that's nowhere in the grammar is a bad option.
 
 ## Writing a grammar
 This is samples/small.grammar. samples/velani.grammar is a whole language, of 11 million forms.
@@ -23,8 +41,8 @@ This is samples/small.grammar. samples/velani.grammar is a whole language, of 11
     letters t k g sh s a i          // in the language's own order
 
     <vowel> = a | i
-    <stem> = tak | tag | shi
-    <case> = +a | +s
+    <stem> = tak #house | tag #roof | shi #sea
+    <case> = +a #OBJ | +s #PL
 
     words <stem> <case>?
 
@@ -39,6 +57,8 @@ goes on over any indented lines below it, and `//` begins a comment.
   were defined above it, so a grammar is always finite. `<name>?` may be left out, and `0` is
   nothing.
 - **`words`** gives the choices for a whole word.
+- **`#name`** is a gloss, and may be anywhere in a choice, except between a part and its `?`. A name
+  is anything that could be a letter. A gloss adds nothing to the form, and no change sees it.
 - **`change A -> B / BEFORE _ AFTER`** replaces A with B where it stands between the other two, which
   may be left out. A or B may be `0`, and `#` is the word's edge. Except in B, a part whose choices
   are single letters stands for any one of them.
@@ -57,18 +77,24 @@ written and dropped. `find` only builds the branches that it's asked about.
 A grammar may have no small graph, as when it's one long list of words, or a change looks far ahead.
 Then each form is changed by itself and added to one whole trie, whose leaves split as they fill.
 
+A selection is made on the graph too, and `explain` searches it for the paths that spell a word.
+With no small graph, a selection tests each form, and `explain` makes every form once for all the
+words that it has at hand. It only needs another pass if they have over eight million ways.
+
 | File in src/ | What it has |
 |-|-|
 | tokens, grammar, alphabet | The notation, and letters as bytes that sort in the language's order |
 | accents | The search for letters that Unicode would compose, which are refused |
 | graph, rules, rewriting | The graph of forms, and the spelling changes on it |
+| selection, tags, sieve | The ways that `--with` and `--without` keep, and the graph of those |
+| ways, routes | The search for a word's ways |
 | branches, fingerprint | The forms that begin with a prefix, and the check on dividing them |
 | expander, changes, words | The stream of forms for a whole trie |
 | trie, leaf | The burst trie, where a crowded leaf splits by its next letter |
 | packing, packed_table | The array hash for short endings, each in eight bytes with its count |
 | byte_table, varint, endings | The array hash for longer endings, and their sort |
 | lexicon, listing, counting, speller | The lines and the counts, which are made on all cores |
-| output, finder, report, main | The commands |
+| output, finder, explainer, report, main | The commands |
 | tally, proofs/ | The terms that the claims use, and their lemmas |
 
 | On four cores | Forms | Time | Peak memory |
@@ -79,10 +105,12 @@ Then each form is changed by itself and added to one whole trie, whose leaves sp
 | `find` for 100,000 long prefixes of that | | 0.2 s | 23 MB |
 | `find --count` for 1,000 short ones | | 0.13 s | 19 MB |
 | `stats` for seventeen particles, as one whole trie | 103 million | 15 s | 1.8 GB |
+| `explain --steps` for 10,000 words of the sample | | 0.3 s | 4 MB |
 
 Just writing and syncing 2 GB takes about 1 s on that machine. With long compounds or 250 letters, a
 whole trie of a hundred million words takes about 3.5 GB. Reading a grammar takes about 230 bytes for
-each word that it spells out.
+each word that it spells out, and about 100 bytes and 0.2 µs for each gloss. Each `--with` gloss that a
+way could get in several places may double the graph for `list` and `find`, so twenty such are slow.
 
 ## What's proved, checked and tested
 **Proved,** for any alphabet, words and `--split`:
@@ -95,8 +123,12 @@ each word that it spells out.
   they give just the words that begin with it (`Trie.listing`).
 - A packed entry unpacks to the ending and count that went in, and entries sort as their endings do.
   Each one that the graph gives a trie is a well-formed ending with a count from 1 to 254.
-- `list` only starts to write once the grammar has been accepted, and once the system has said that
-  `--out` isn't the grammar's own file. Nothing but that save changes a file, in any command.
+- `list` only starts to write once the grammar and the selected glosses have been accepted, and once
+  the system has said that `--out` isn't the grammar's own file. Nothing but that save changes a
+  file, in any command.
+- By the rule for keeping a way, the ways with a gloss and those without it add up to them all,
+  whatever else is selected (`counts_add_up`). Finding a way's glosses is only tested, and so is
+  making a selection on a graph.
 
 The proofs about counts begin where words go into a trie, and end where its sorted endings come out.
 That the words are the grammar's isn't proved, and nor is turning the endings into lines, putting
@@ -107,7 +139,10 @@ run finishes, or never stops at a check.
 left as it was, but lines may already have gone to standard output or a pipe.
 - The counts that `list` writes, and those of `stats`, add up to the number of forms that the
   grammar makes. For `find`, they add up to the forms that the graph has for the prefixes, or for a
-  listing from a whole trie, to that trie's totals.
+  listing from a whole trie, to that trie's totals. With a selection, they add up to the ways that
+  it was found to keep, which doesn't check the selection itself.
+- Each way that `explain` prints makes its word when its form is changed afresh, has the glosses that
+  the selection asks for, and comes after the way before it. That none is missed is only tested.
 - Dividing a branch gives parts that are in order, and that together have the branch's words, each
   as often. This compares fingerprints, so it could miss a rare mistake. It doesn't cover finding
   the branch for a prefix.
@@ -122,11 +157,16 @@ left as it was, but lines may already have gone to standard output or a pipe.
 - The whole program is compared with one in Python, at the default `--split` and others. Thirteen of
   those grammars have tens of thousands of forms, so that the default limits divide a branch or
   split a leaf.
+- A word's ways, their order, glosses and steps, and the counts for a selection are compared with
+  plain versions, with a graph and without. So `explain` gives as many ways as `list` counts. Counts
+  with a gloss and without it add up, and adding glosses changes nothing else in a grammar.
+- A word with a trillion ways starts at once, in little memory, and a few words are selected from a
+  thousand trillion.
 - A crowded leaf does split. The proofs would also allow a trie that never did.
 - Each word of a grammar that's accepted is in Unicode's composed form, and its spelling finds it.
 - `find` takes little memory however the stems are written, and the peak in `stats` is the run's own.
 - A grammar with a mistake is refused with its line. A simulated kill, power cut or failing disk
   leaves `--out` as the old file or the new one.
 - Scripts run ten million forms. Two more are run by hand, with `PROGRAM=tmp/main`:
-  slow/hundred_million.sh, and slow/time.sh, which times the middle four rows above and checks their
-  output.
+  slow/hundred_million.sh, and slow/time.sh, which times the second to fifth rows above and checks
+  their output.
