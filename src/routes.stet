@@ -8,11 +8,16 @@ import bitset { BitSet }
 import ./graph { Graph }
 import ./tags { Supply, Tags }
 
-// An edge, as its target sees it. `paths_before` counts the paths by its source's earlier edges.
-type Inlet { source: u32, edge: graph.Edge, paths_before: Int }
+// The most letters from before an edge that go into its key.
+const max_context = 16
 
-// Each node's inlets are sorted by the size of their labels, and then by their letters.
-pub type Routes { words: Graph, tagged: Tags, inlets: List<List<Inlet>> }
+// An edge, as its target sees it. `paths_before` counts the paths by its source's earlier edges.
+// `key` is its label, after any letters that always come just before that. So stems that each have
+// their own suffixes are told apart at once, even where those look alike.
+type Inlet { key: List<u8>, source: u32, edge: graph.Edge, paths_before: Int }
+
+// Each node's inlets are sorted by the size of their keys, and then by their letters.
+pub type Routes { start: u32, tagged: Tags, inlets: List<List<Inlet>> }
 
 // How many of the word's letters are left, and at which node. Every edge leads to a lower one.
 type Position = (Int, u32)
@@ -25,25 +30,32 @@ type Exit { paths_before: Int, tag: u32, place: Int }
 // that were needed, with those glosses.
 type Walk { places: List<Place>, fruitless: Set<(Int, List<u64>)> = Set() }
 
-pub fn Routes.new(take words: Graph, take tagged: Tags) -> Routes {
+pub fn Routes.new(words: Graph, take tagged: Tags) -> Routes {
   path_counts = words.path_counts()
   var inlets = List.filled(words.nodes.size, List<Inlet>())
-  for source, node in words.nodes {
+  for source, node in reverse words.nodes {
+    inlets[source].sort_with((a, b) => comes_before(a.key, b.key))
+    context = copy shared_ending(inlets[source])
     var paths_before = 0
     for edge in node.edges {
-      inlets[edge.target].push(Inlet { source: u32(source), edge, paths_before })
+      key = concat([context, node.label(edge)])
+      inlets[edge.target].push(Inlet { key, source: u32(source), edge, paths_before })
       paths_before += path_counts[edge.target]
     }
   }
 
-  for edit list in inlets {
-    list.sort_with((a, b) => comes_before(a.label(words), b.label(words)))
-  }
-
-  Routes { words, tagged, inlets }
+  Routes { start: words.start, tagged, inlets }
 }
 
-inline fn Inlet.label(self, words: Graph) -> [u8] { words.nodes[@source].label(@edge) }
+fn shared_ending(inlets: [Inlet]) -> [u8] {
+  first = inlets.first() else return []
+  var ending = first.key.last_items(max_context)
+  for inlet in inlets {
+    while not inlet.key.ends_with(ending) { ending = ending[1..] }
+  }
+
+  ending
+}
 
 inline fn comes_before(a: [u8], b: [u8]) -> Bool {
   if a.size == b.size { a < b } else { a.size < b.size }
@@ -68,7 +80,7 @@ fn Routes.search_back(self, word: [u8], edit places: List<Place>) -> Int? {
     places[place].exits.sort_by(exit => exit.paths_before)
     onward = copy places[place].supply
     @each_inlet(node, word[..word.size - left], inlet => {
-      position = (left + inlet.label(@words).size, inlet.source)
+      position = (left + Int(inlet.edge.to - inlet.edge.from), inlet.source)
       earlier = place_at.get_or_insert(position, places.size)
       if earlier == places.size {
         places.push(Place { exits: [], supply: Supply.new() })
@@ -81,22 +93,22 @@ fn Routes.search_back(self, word: [u8], edit places: List<Place>) -> Int? {
     })
   }
 
-  place_at.get((word.size, @words.start))
+  place_at.get((word.size, @start))
 }
 
 inline fn is_lower(a: (Position, Int), b: (Position, Int)) -> Bool { a.0 < b.0 }
 
-// Visits each edge into the node whose label is how the letters end.
+// Visits each edge into the node whose key is how the letters end.
 inline fn Routes.each_inlet(self, node: u32, letters: [u8], visit: fn(Inlet)) {
   var rest = @inlets[node][..]
-  while rest.first() is some(shortest) and shortest.label(@words).size <= letters.size {
-    ending = letters.last_items(shortest.label(@words).size)
-    for inlet in rest[rest.partition_point(each => comes_before(each.label(@words), ending))..] {
-      if inlet.label(@words) != ending { break }
+  while rest.first() is some(shortest) and shortest.key.size <= letters.size {
+    ending = letters.last_items(shortest.key.size)
+    for inlet in rest[rest.partition_point(each => comes_before(each.key, ending))..] {
+      if inlet.key != ending { break }
       visit(inlet)
     }
 
-    rest = rest[rest.partition_point(each => each.label(@words).size == ending.size)..]
+    rest = rest[rest.partition_point(each => each.key.size == ending.size)..]
   }
 }
 

@@ -1,4 +1,5 @@
 import random
+import sim
 import ./grammar { Grammar }
 import ./helpers { kept_words, random_grammar, random_selection, sorted_words }
 import ./rewriting
@@ -39,4 +40,19 @@ test "it doesn't go through the ways that aren't kept, or that end differently" 
   expect routes_of(language, Selection { wanted: ["A", "B", "C"] }).numbers(word) == []
   expect routes_of(language, Selection { wanted: ["C"], unwanted: ["A"] }).numbers(word)
     == [language.form_count() - 2]
+}
+
+test "a word's search doesn't go through the stems, however they're written" {
+  way = each("STEM", "<STEM>", "<x>? STEM", "a <x> STEM <x>?", "STEM <STEM>? <x>")
+  stems = List.filled_by(2000, n => "{10_000 + 7 * n}".replace("0", "o"))
+  language = grammar.parse(
+    "letters a b o 1 2 3 4 5 6 7 8 9\n<x> = a | b\n"
+      + stems.map(stem => "<{stem}> = {stem}\n").join("")
+      + "words "
+      + stems.map(stem => way.replace("STEM", stem)).join(" | ")
+  )
+  routes = routes_of(language, Selection {})
+  for word in sorted_words(language).first_items(10) {
+    expect sim.bytes_allocated(() => _ = routes.numbers(word)) < 8000
+  }
 }
