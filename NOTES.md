@@ -1,16 +1,15 @@
 # Notes
 
 ## Open questions
-- **May a gloss stand between a name and its `?`?** A gloss may be anywhere in a choice, but
-  `<case> #OBJ ?` looks like an optional gloss, and `?` can only follow a name. So it's refused, with
-  its line. `<case>? #OBJ` is accepted.
+None.
 
 ## Rules that must always hold
 1. Splitting a leaf never loses a word or changes a count, even for a word that ends exactly at the
    split.
 2. The listing is what sorting and tallying all the forms would give, in the language's own letter
-   order. No word is listed twice.
-3. Every way that the grammar can make a form is counted once, with its spelling changes made.
+   order, less the struck words' lines. No word is listed twice.
+3. Every way that the grammar can make a form is counted once, with its spelling changes made, unless
+   its word is struck.
 4. A prefix query gives exactly the lines of the listing whose words begin with those letters.
 5. A grammar with a mistake is refused, with the line of the mistake, and a run that fails leaves
    the earlier lexicon and the grammar as they were.
@@ -20,6 +19,10 @@
 8. Adding glosses to a grammar never changes its listing.
 9. For any gloss, each word's counts with it and without it add up to its whole count.
 10. Wherever `find` answers without making every form, so do `explain`, `--with` and `--without`.
+11. The listing is exactly what it would be without `except`, less the struck words' lines.
+12. A grammar that strikes a word which it wouldn't otherwise make is refused, by every command and
+    whatever is selected.
+13. A grammar with no `except` keeps its answers and its speed.
 
 ## Other rules
 - A word is its spelling. If `sh` is a letter, a stem's `s` and a suffix's `h` are counted and filed
@@ -52,3 +55,9 @@
 - A gloss in a part that no word uses is still in the grammar, so it isn't a bad option.
 - A part that stands in a change gives no glosses to the ways that the change is made in.
 - `--steps` compares spellings, so it has no line for a change that only joins `s` and `h` into `sh`.
+- `explain` treats a struck word like any other word with no ways.
+- A struck word that isn't made of letters is one that the grammar doesn't make, and takes its turn
+  among those. Any other mistake in the grammar is reported before them.
+- Striking a word doesn't excuse letters in it that Unicode would compose or reorder.
+- A gloss that only struck words have is still in the grammar, so it isn't a bad option.
+- When no word is left, `stats` leaves out the bytes for each word.
