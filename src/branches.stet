@@ -180,6 +180,17 @@ pub fn WordGraph.branches(self, prefixes: [List<u8>]) -> List<Branch> {
   found
 }
 
+// Returns how many ways make each whole word. It's quickest if they're sorted.
+pub fn WordGraph.counts(self, words: [List<u8>]) -> List<Int> {
+  var counts = List.filled(words.size, 0)
+  counts.parallel_chunks(prefixes_on_trail, (first, edit chunk) => {
+    var trail = @new_trail()
+    for at, edit count in chunk { count = @search(edit trail, words[first + at]).count }
+  })
+
+  counts
+}
+
 fn WordGraph.new_trail(self) -> Trail {
   var root = Branch { prefix: [] }, arrivals = Arrivals()
   arrive(edit arrivals, @start, 1)

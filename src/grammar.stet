@@ -2,6 +2,8 @@
 import unicode
 import ./accents
 import ./alphabet { Alphabet, max_letters }
+import ./rewriting
+import ./slips
 import ./tokens { Mistake, Sign, Statement, Token }
 
 // A symbol is a letter or one of these marks, which only spelling changes can see.
@@ -35,13 +37,23 @@ pub data Change {
 }
 
 // A part only names parts before it, so every grammar is finite.
-pub data Grammar { alphabet: Alphabet, parts: List<Part>, words: Int, changes: List<Change> }
+pub data Grammar {
+  alphabet: Alphabet,
+  parts: List<Part>,
+  words: Int,
+  changes: List<Change>,
+  struck: Set<List<u8>> = Set(),  // the finished words that `except` takes out of the lexicon
+}
 
+// It includes the forms of struck words.
 pub fn Grammar.form_count(self) -> Int { @parts[@words].form_count }
 
 pub fn Grammar.has_gloss(self, name: Str) -> Bool {
   @parts.any(part => part.glosses.any(gloss => gloss.name == name))
 }
+
+// A word in an `except`. It has no `letters` if it can't be spelled with the language's.
+type StruckWord { written: Text, letters: List<u8>?, line: Int }
 
 type Parser {
   alphabet: Alphabet,
@@ -50,6 +62,7 @@ type Parser {
   classes: List<Class?> = [],  // For each part, its symbols, if every choice is a single one.
   words: Int? = none,
   changes: List<Change> = [],
+  struck: List<StruckWord> = [],
 }
 
 pub fn parse(source: Str) -> Grammar {
@@ -61,7 +74,7 @@ pub fn parse(source: Str) -> Grammar {
   words = parser.words
     else fail statements[statements.size - 1].head.mistake("the grammar has no \"words\" statement")
 
-  language = Grammar {
+  var language = Grammar {
     alphabet: parser.alphabet,
     parts: parser.parts,
     words,
@@ -69,7 +82,26 @@ pub fn parse(source: Str) -> Grammar {
   }
 
   check_accents(language, first)
+  language.struck = check_struck(language, parser.struck)
   language
+}
+
+// Returns the words' letters, if the grammar makes them all.
+fn check_struck(language: Grammar, named: [StruckWord]) -> Set<List<u8>> {
+  struck = Set.of(named.filter_map(word => copy word.letters))
+  unmade = slips.unmade(language, struck, rewriting.usual_work(language))
+  for word in named {
+    if word.letters is some(letters) and not unmade.has(letters) { continue }
+    problem = if word.letters is none {
+      "can't be spelled with the letters"
+    } else {
+      "can't be struck, as the grammar doesn't make it"
+    }
+
+    fail Mistake { line: word.line, message: "\"{word.written}\" {problem}" }
+  }
+
+  struck
 }
 
 fn check_accents(language: Grammar, letters: Statement) {
@@ -115,7 +147,19 @@ fn Parser.add(edit self, statement: Statement) {
       @words = @add_choices(head, statement.body)
     }
     :text("change") => @changes.push(@parse_change(statement))
-    else => fail head.unexpected("a <name>, \"words\" or \"change\"")
+    :text("except") => {
+      if statement.body.is_empty() { fail head.mistake("expected a word after \"except\"") }
+      for token in statement.body { @struck.push(@parse_struck(token)) }
+    }
+    else => fail head.unexpected("a <name>, \"words\", \"change\" or \"except\"")
+  }
+}
+
+fn Parser.parse_struck(self, token: Token) -> StruckWord {
+  match token.kind {
+    :text(text) => StruckWord { written: text, letters: @alphabet.read(text), line: token.line }
+    :nothing => StruckWord { written: "0", letters: List<u8>(), line: token.line }
+    else => fail token.unexpected("a whole word")
   }
 }
 

@@ -33,7 +33,7 @@ test refusal {
   "letters a\nwords a\n | a |"  => "3: a choice is missing; write 0 for one that adds nothing"
   "letters a\nwords a?"         => "2: ? can only follow a <name>"
   "letters a\nwords a #"        => `2: expected letters, + or a <name>, but found "#"`
-  "letters a\nword a"           => `2: expected a <name>, "words" or "change", but found "word"`
+  "letters a\nword a"           => `2: expected a <name>, "words", "change" or "except", but found "word"`
 }
 
 test "an alphabet may have 250 letters, and no more" {
@@ -122,4 +122,35 @@ test "adding glosses changes nothing else in a grammar" (seed: u16) {
   glossed = parse(with_glosses(edit rng, source))
   expect glossed.parts.map(part => Part { ..part, glosses: [] }) == plain.parts
   expect glossed.words == plain.words and glossed.changes == plain.changes
+}
+
+test "except may come anywhere after the letters, go on over lines and repeat a word" {
+  source =
+    "letters a á s h sh\nexcept ash // taboo\n  a\u{301} 0\nwords as+h | á | + | a\nexcept ash"
+  expect parse(source).struck == Set<List<u8>>.of([[0, 4], [1], []])
+}
+
+fn except_refusal(words: Str) -> Text {
+  refusal("letters a k g\n<x> = ak #A\nwords <x> +a | a\nchange k -> g\nexcept {words}")
+}
+
+test except_refusal {
+  "aga a aga"          => "accepted"
+  "// nothing yet"     => `5: expected a word after "except"`
+  "a\nexcept"          => `6: expected a word after "except"`
+  "ag+a"               => `5: expected a whole word, but found "+"`
+  "a\n  <x>"           => `6: expected a whole word, but found "<x>"`
+  "aga #A"             => `5: expected a whole word, but found "#"`
+  "aga | a"            => `5: expected a whole word, but found "|"`
+  "a Aga"              => `5: "Aga" can't be spelled with the letters`
+  "ag"                 => `5: "ag" can't be struck, as the grammar doesn't make it`
+  "0"                  => `5: "0" can't be struck, as the grammar doesn't make it`
+  "a\n  aka\n  aa aka" => `6: "aka" can't be struck, as the grammar doesn't make it`
+  "aka Aga"            => `5: "aka" can't be struck, as the grammar doesn't make it`
+  "Aga\nexcept aka"    => `5: "Aga" can't be spelled with the letters`
+}
+
+test "striking a word doesn't excuse its accents" {
+  source = "letters a \u{310} \u{301}\nwords a | a\u{310}\u{301}\nexcept a\u{310}\u{301}"
+  expect refusal(source).starts_with("1: a word has")
 }

@@ -323,3 +323,34 @@ test "one word of a thousand trillion is explained" with scenarios {
     }
   })
 }
+
+const houses = """
+  letters t k g sh s a i
+  <vowel> = a | i
+  <stem> = tak #house | tag #roof | shi #sea
+  <case> = +a #OBJ | +s #PL
+  words <stem> <case>?
+  change k -> g / <vowel> _ + <vowel>
+  """
+
+test "every command refuses a struck word that isn't made, and writes nothing" with scenarios {
+  with_grammar("{houses}\nexcept shis\n  taka\n  shik\n", () => {
+    for command in ["list g", "list g -o old --with sea", "find g sh", "explain g shi", "stats g"] {
+      expect run_command(command)
+        == refused(1, `line 8: "taka" can't be struck, as the grammar doesn't make it`)
+    }
+
+    expect read_file("old") == "earlier\n"
+  })
+}
+
+test "an except that isn't a list of words is refused" with scenarios {
+  (rest, message) = each(
+    ("shis Taga", `line 7: "Taga" can't be spelled with the letters`),
+    ("tag+a", `line 7: expected a whole word, but found "+"`),
+    ("taga\nexcept // nothing yet", `line 8: expected a word after "except"`),
+  )
+  with_grammar("{houses}\nexcept {rest}\n", () => {
+    expect run_command("list g") == refused(1, message)
+  })
+}

@@ -1,0 +1,30 @@
+// Finds a struck word that the grammar doesn't make. That's likely a typing slip, which would leave
+// the word that was meant in the lexicon.
+import ./branches { WordGraph }
+import ./grammar { Grammar }
+import ./rewriting
+import ./selection { Selection }
+import ./words
+
+type AllFound {}
+
+// Returns those of the words that no way makes. The grammar mustn't have struck any yet.
+pub fn unmade(language: Grammar, take sought: Set<List<u8>>, graph_work: Int) -> Set<List<u8>> {
+  require language.struck.is_empty()
+
+  if sought.is_empty() { return sought }
+
+  if rewriting.graph_of_words(language, graph_work) is some(paths) {
+    sorted = sought.keys().sorted()
+    counts = WordGraph.new(paths, language.alphabet.size()).counts(sorted)
+    for at, word in sorted {
+      if counts[at] > 0 { sought.swap_remove(word) }
+    }
+  } else {
+    words.each_word(language, Selection {}, words.forms_in_batch, (_, word) => {
+      if sought.swap_remove(word) and sought.is_empty() { fail AllFound {} }
+    }) catch AllFound(_) {}
+  }
+
+  sought
+}

@@ -1,0 +1,21 @@
+import random
+import ./helpers { random_grammar, sorted_words }
+
+test "with a graph or without, it finds just the words that no way makes" (seed: u16) {
+  var rng = random.new(seed)
+  language = random_grammar(edit rng)
+  all = sorted_words(language)
+  sought = Set.of(List.filled_by([1, 3, 600][rng.below(3)], _ => {
+    start = all[rng.below(all.size)].first_items([rng.below(8), 1000][rng.below(2)])
+    start + List.filled(rng.below(4) / 3, u8(rng.below(5)))
+  }))
+
+  for graph_work in [0, 1_000_000] {
+    expect unmade(language, sought, graph_work) == sought.difference(Set.of(all))
+  }
+}
+
+test "without a graph, it stops making forms once it has found every word" {
+  language = grammar.parse("letters a b\n<x> = a | b\nwords b |" + " <x>".repeat(50))
+  expect unmade(language, Set<List<u8>>.of([[1]]), 0).is_empty()
+}
