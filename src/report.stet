@@ -22,6 +22,8 @@ pub fn describe(totals: Totals, memory: Memory, peak_bytes: Int?) -> Text {
 fn row(label: Str, number: Int) -> Text { label.pad_end(20) + number.with_commas().pad_start(15) }
 
 fn bytes_row(label: Str, bytes: Int, totals: Totals) -> Text {
+  if totals.words == 0 { return "{row(label, bytes)} bytes" }
+
   each_word = (F64(bytes) / F64(totals.words)).to_fixed(1)
   "{row(label, bytes)} bytes {each_word.pad_start(6)} a word"
 }
@@ -39,4 +41,8 @@ test "the parts add up to the trie, and each is shared among the words" {
       nodes and tables              500 bytes    0.5 a word
     process at its peak       2,000,000 bytes 2000.0 a word\n
     """
+}
+
+test "with no words, no bytes are shared among them" {
+  expect bytes_row("trie", 152, Totals {}) == "trie                            152 bytes"
 }
