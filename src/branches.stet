@@ -153,6 +153,14 @@ type Strand { from: u32, to: u32, offset: u32, ways: Int }
 // its strands.
 pub type Branch { pub readonly prefix: List<u8>, count: Int = 0, strands: List<Strand> = [] }
 
+// Whether it has no word but its prefix, and so can't be divided any further.
+pub fn Branch.is_only_prefix(self) -> Bool { @strands.is_empty() }
+
+// Whether the word falls in the branch's stretch of the listing.
+pub fn Branch.covers(self, word: [u8]) -> Bool {
+  if @is_only_prefix() { word == @prefix } else { word.starts_with(@prefix) }
+}
+
 // Nodes that a branch's prefix leads exactly to, each with the number of ways that it does.
 type Arrivals = Heap<(u32, Int)>
 

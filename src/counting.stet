@@ -91,14 +91,15 @@ fn Lexicon.totals_of_whole(self, prefix: [u8]) -> Totals {
 pub program_only fn Lexicon.stats(self) -> (Totals, Memory) {
   if @source is :whole(whole) { return (@totals_of_whole([]), whole.memory()) }
 
-  (shares, divided) = @shares(@graph().branch([]))
+  root = @graph().branch([])
+  (shares, divided) = @shares(root)
   var totals = Totals {}, memory = Memory { nodes: divided }
   for (more, bytes) in parallel.map(shares, share => @survey(share)) {
     totals.add(more)
     memory.add(bytes)
   }
 
-  check_forms(totals.forms, @form_count)
+  check_forms(totals.forms, @forms_in(root))
   (totals, memory)
 }
 

@@ -48,6 +48,11 @@ pub data Grammar {
 // It includes the forms of struck words.
 pub fn Grammar.form_count(self) -> Int { @parts[@words].form_count }
 
+// The first test saves hashing every word of a grammar that strikes none.
+pub inline fn Grammar.strikes(self, word: [u8]) -> Bool {
+  not @struck.is_empty() and @struck.has(word)
+}
+
 pub fn Grammar.has_gloss(self, name: Str) -> Bool {
   @parts.any(part => part.glosses.any(gloss => gloss.name == name))
 }

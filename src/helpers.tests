@@ -86,6 +86,12 @@ pub fn sorted_words(language: Grammar) -> List<List<u8>> {
   found.sorted()
 }
 
+// Strikes a few of its words, or half of them, or all.
+pub fn with_struck(edit rng: random.Rng, language: Grammar) -> Grammar {
+  one_in = [1, 2, 2, 10, 50][rng.below(5)]
+  Grammar { ..language, struck: Set.of(sorted_words(language)).filter(_ => rng.below(one_in) == 0) }
+}
+
 pub fn random_selection(edit rng: random.Rng) -> Selection {
   Selection {
     wanted: List.filled_by(rng.below(4), _ => some_of(edit rng, gloss_names, 1, 1)),
@@ -124,7 +130,7 @@ pub fn plain_ways(language: Grammar, part: Int) -> List<PlainWay> {
   all
 }
 
-// The number and the word of each way that's kept.
+// The number and the word of each way that the selection keeps, even if it's struck.
 pub fn kept_words(language: Grammar, selected: Selection) -> List<(Int, List<u8>)> {
   changes = Changes.new(language.changes)
   var kept = List<(Int, List<u8>)>(), word = List<u8>(), spare = List<u8>()

@@ -14,6 +14,7 @@ import ./rewriting
 import ./selection { Selection }
 import ./sieve
 import ./speller { Page, Speller }
+import ./struck { Struck }
 import ./tags { Tags }
 import ./trie { LeafLimit, Memory, Section, Trie }
 import ./words
@@ -33,7 +34,8 @@ pub type Lexicon {
   speller: Speller,
   limits: Limits,
   source: Source,
-  form_count: Int,  // Unless there's a selection, this agrees with the grammar's own arithmetic.
+  struck: Struck,   // It's empty for a whole trie, which is never given a struck word.
+  form_count: Int,  // the forms that the source has
 }
 
 pub fn Lexicon.new(
@@ -42,36 +44,46 @@ pub fn Lexicon.new(
   selected: Selection = Selection {},
 ) -> Lexicon {
   (source, form_count) = make_source(grammar, limits, selected)
-  if selected.is_everything() { check_forms(form_count, grammar.form_count()) }
+  in_graph = if source is :graph(forms) {
+    Struck.new(grammar.struck, forms)
+  } else {
+    Struck.empty()
+  }
 
   Lexicon {
     alphabet: grammar.alphabet,
     speller: Speller.new(grammar.alphabet),
     limits,
     source,
+    struck: in_graph,
     form_count,
   }
 }
 
-// Returns it with the number of ways that are kept.
+// Returns it with the number of ways that it has.
 fn make_source(grammar: Grammar, limits: Limits, selected: Selection) -> (Source, Int) {
   letter_count = grammar.alphabet.size()
   max_work = limits.graph_work else rewriting.usual_work(grammar)
   tagged = Tags.new(grammar, selected)
   all = rewriting.graph_of_words(grammar, max_work, tagged) else {
-    var whole = Trie.new(letter_count, limits.leaf), added = 0
+    var whole = Trie.new(letter_count, limits.leaf), added = 0, left_out = 0
     words.each_word(grammar, selected, words.forms_in_batch, (_, word) => {
-      whole.add(word)
-      added += 1
+      if grammar.strikes(word) {
+        left_out += 1
+      } else {
+        whole.add(word)
+        added += 1
+      }
     })
 
+    if selected.is_everything() { check_forms(added + left_out, grammar.form_count()) }
     return (:whole(whole), added)
   }
 
   if selected.is_everything() {
     forms = WordGraph.new(all, letter_count)
-    path_count = forms.path_count()
-    return (:graph(forms), path_count)
+    check_forms(forms.path_count(), grammar.form_count())
+    return (:graph(forms), grammar.form_count())
   }
 
   check_forms(all.path_counts()[all.start], grammar.form_count())
@@ -84,9 +96,10 @@ fn check_forms(counted: i128, made: i128) {
   if counted != made { panic("the counts don't add up to the grammar's forms") }
 }
 
-// Returns how many forms a branch has to have, without building its trie.
+// Returns how many forms a branch has to list, without building its trie.
 fn Lexicon.forms_in(self, branch: Branch) -> Int {
-  if branch.prefix.is_empty() { @form_count } else { @graph().forms(branch) }
+  all = if branch.prefix.is_empty() { @form_count } else { @graph().forms(branch) }
+  all - @struck.within(branch).sum(entry => entry.count)
 }
 
 // Returns none if the text isn't made of the language's letters.
@@ -103,13 +116,18 @@ fn Lexicon.whole(self) -> read Trie {
 }
 
 // Builds each small branch of this one in turn, and visits its prefix and the trie of what follows.
+// A branch with a struck word is divided until that word is a part by itself, which is passed over.
 // Returns how many branches it had to divide.
 inline fn Lexicon.each_trie(self, branch: Branch, visit: fn([u8], Trie)) -> ignorable Int {
   forms = @graph()
   forms.each_part(
     branch,
-    part => forms.is_small(part, @limits.branch),
-    part => {
+    part => if @struck.within(part).is_empty() {
+      forms.is_small(part, @limits.branch)
+    } else {
+      part.is_only_prefix()
+    },
+    part => if @struck.within(part).is_empty() {
       var endings = Trie.new(@alphabet.size(), @limits.leaf)
       forms.stream(part, edit endings)
       visit(part.prefix, endings)

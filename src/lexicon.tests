@@ -2,7 +2,7 @@ import random
 import sim
 import tasks
 import ./helpers {
-  Tally, kept_words, random_grammar, random_selection, sort_and_tally, sorted_words,
+  Tally, kept_words, random_grammar, random_selection, sort_and_tally, sorted_words, with_struck,
 }
 
 fn text_of(language: Grammar, tally: Tally) -> List<u8> {
@@ -73,6 +73,29 @@ test "with a selection, it counts just the ways that are kept" (seed: u16) {
     == [totals_of(kept), totals_of(kept.filter(entry => entry.0.first() == 1))]
 }
 
+test "it gives what it would without except, less the struck words" (seed: u16) {
+  var rng = random.new(seed), counted = Counted.new()
+  plain = random_grammar(edit rng)
+  language = with_struck(edit rng, plain)
+  selected = if rng.below(2) == 0 { Selection {} } else { random_selection(edit rng) }
+  limits = Limits { ..random_limits(edit rng), branch: 1 + rng.below(80) }
+  left = sort_and_tally(kept_words(plain, selected).map(way => copy way.1))
+    .filter(entry => not language.struck.has(entry.0))
+
+  lexicon = Lexicon.new(language, limits, selected)
+  expect lexicon.stats().0 == totals_of(left)
+
+  all = sorted_words(plain)
+  for size in [1000, 2, 0, 1, 4, 1000] {
+    prefix = copy all[rng.below(all.size)].first_items(size)
+    wanted = left.filter(entry => entry.0.starts_with(prefix))
+    var written = List<u8>()
+    lexicon.write(lexicon.pieces([prefix]), text => written.extend(text))
+    expect written == text_of(language, wanted)
+    expect lexicon.totals([prefix], edit counted) == [totals_of(wanted)]
+  }
+}
+
 fn counts_in(listing: Str) -> Map<Text, Int> {
   var counts = Map<Text, Int>()
   for line in listing.lines() {
@@ -107,7 +130,8 @@ fn go_through(lexicon: Lexicon, use: Use) {
 test "counts that don't add up to the grammar's forms stop the program" {
   sim.allow_panics(1)
   (use, error) = (each(Use.all), each(-1, 0, 1))
-  language = grammar.parse("letters a b\n<x> = a | b | 0\nwords <x> <x> <x>")
+  language =
+    grammar.parse("letters a b\n<x> = a | b | 0\nwords <x> <x> <x>" + each("", "\nexcept ab"))
   var lexicon = Lexicon.new(language, Limits { leaf: 2, job: 3, graph_work: each(0, 100_000) })
   lexicon.form_count += error
   expect (tasks.isolated(() => go_through(lexicon, use)) succeeds) == (error == 0)

@@ -333,6 +333,44 @@ const houses = """
   change k -> g / <vowel> _ + <vowel>
   """
 
+test "a struck word is gone, however many ways made it, and longer words stay" with scenarios {
+  with_grammar("{houses}\nexcept taga shis\n", () => {
+    expect run_command("list g")
+      == CommandResult { stdout: "tak\t1\ntaks\t1\ntag\t1\ntags\t1\nshi\t1\nshia\t1\n" }
+    expect run_command("list g --with sea") == CommandResult { stdout: "shi\t1\nshia\t1\n" }
+
+    write_file("g", "{houses}\nexcept tag")
+    expect run_command("find g tag") == CommandResult { stdout: "tags\t1\ntaga\t2\n" }
+    expect run_command("find g -c '' tag") == CommandResult { stdout: "\t7\t8\ntag\t2\t3\n" }
+    expect run_command("stats g").stdout.words().list()[..4] == ["forms", "8", "words", "7"]
+  })
+}
+
+test "a word is struck by its spelling, after all the changes" with scenarios {
+  source = """
+    letters a á i t n s h sh
+    except tashi // taboo
+      aná
+    <stem> = tas | ana
+    <case> = +a | +hi
+    except tashi
+    words <stem> <case> | tashi
+    change a+a -> á
+    """
+  with_grammar(source, () => {
+    expect run_command("list g") == CommandResult { stdout: "anahi\t1\ntasa\t1\n" }
+  })
+}
+
+test "every word may be struck" with scenarios {
+  with_grammar("letters a b\n<p> = a\nwords <p>? <p>? | b\nexcept b aa a 0\n", () => {
+    expect run_command("list g") == CommandResult {}
+    expect run_command("list g -o old") == CommandResult {}
+    expect read_file("old") == ""
+    expect run_command("stats g").stdout.words().list()[..4] == ["forms", "0", "words", "0"]
+  })
+}
+
 test "every command refuses a struck word that isn't made, and writes nothing" with scenarios {
   with_grammar("{houses}\nexcept shis\n  taka\n  shik\n", () => {
     for command in ["list g", "list g -o old --with sea", "find g sh", "explain g shi", "stats g"] {
