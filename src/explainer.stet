@@ -35,8 +35,11 @@ pub fn Explainer.new(language: Grammar, selected: Selection, shows_steps: Bool) 
 // line tells another program that a word's ways are complete.
 pub fn Explainer.answer(self, texts: [Text], ends_answers: Bool) -> Int {
   asked = texts.map(text => @language.alphabet.read(unicode.nfc(text)))
+  unstruck: List<List<u8>?> = asked.map(
+    word => if word is some(letters) and @language.strikes(letters) { none } else { copy word }
+  )
   var page = List<u8>(), last_number: Int? = none
-  @search.find(asked, ways.usual_max_held, found => {
+  @search.find(unstruck, ways.usual_max_held, found => {
     match found {
       :way(index, number) => {
         if last_number is some(last) and last >= number { panic("a way came out of order") }

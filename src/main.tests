@@ -371,6 +371,17 @@ test "every word may be struck" with scenarios {
   })
 }
 
+test "a struck word has no ways, wherever it's asked for" with scenarios {
+  // So many parts in a row leave no small graph.
+  source = houses.replace("words", "<seam> = +\nwords" + " <seam>".repeat(each(0, 1100)))
+  with_grammar("{source}\nexcept taga", () => {
+    answered = run_command("explain g", input: "taga\ntags\ntaga\n")
+    expect answered.exit_code == 0
+      and answered.stderr == "lexicon: \"taga\" has no ways\n".repeat(2)
+    expect answered.stdout.replace("+", "") == "\ntags\ttags\troof PL\n\n\n"
+  })
+}
+
 test "every command refuses a struck word that isn't made, and writes nothing" with scenarios {
   with_grammar("{houses}\nexcept shis\n  taka\n  shik\n", () => {
     for command in ["list g", "list g -o old --with sea", "find g sh", "explain g shi", "stats g"] {
