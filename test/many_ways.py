@@ -1,5 +1,5 @@
 #!/usr/bin/env python3
-"""Runs explain and selections in the built program, $PROGRAM, on very large grammars.
+"""Runs explain, selections and except in the built program, $PROGRAM, on very large grammars.
 
 It runs in an empty folder. Going through every form of most of these would take hours.
 """
@@ -59,6 +59,13 @@ huge = grammar(f"letters a b c d e f g h i j\n{parts}words {' '.join(slots)}")
 options = [f"--with=j{n}" for n in range(1, 15)]
 assert run("list", huge, *options) == "".join(f"{c}{'j' * 14}\t1\n" for c in "abcdefghij")
 assert run("find", huge, "-c", "", "a", *options, "--without=a0") == "\t9\t9\na\t0\t0\n"
+
+# One of those is struck, and so is a word with a trillion ways.
+huge = grammar(pathlib.Path(huge).read_text() + f"\nexcept {'j' * 15}")
+assert run("list", huge, *options) == "".join(f"{c}{'j' * 14}\t1\n" for c in "abcdefghi")
+assert run("find", huge, "-c", "j" * 12) == f"{'j' * 12}\t999\t999\n"
+many = grammar("letters a b\nexcept a\n<x> = 0 | +\nwords b | a" + " <x>" * 40)
+assert run("list", many) == "b\t1\n"
 
 kilobytes = resource.getrusage(resource.RUSAGE_CHILDREN).ru_maxrss
 assert kilobytes < 100_000, f"one of those took {kilobytes:,} KB"

@@ -18,7 +18,7 @@ FIRST_LETTER = 0xE000
 
 class Language:
     def __init__(self, source):
-        self.parts, self.changes = {}, []
+        self.parts, self.changes, self.struck = {}, [], set()
         code = re.sub(r"//.*", "", source)
         for statement in re.finditer(r"(?ms)^\S.*?(?=^\S|\Z)", code):
             head, body = statement[0].split(None, 1)
@@ -29,6 +29,8 @@ class Language:
                     self.by_first[letter[0]].append((letter, chr(FIRST_LETTER + number)))
             elif head == "change":
                 self.changes.append((code.count("\n", 0, statement.start()) + 1, *self.change(body)))
+            elif head == "except":
+                self.struck.update("" if word == "0" else word for word in body.split())
             else:
                 self.parts[head] = body.lstrip("=")
 
@@ -172,6 +174,7 @@ def compare(source, splits, rng):
     language = Language(source)
     entries = language.tally()
     prefixes = [language.spell(rng.choice(entries)[0][: rng.randint(1, 5)]) for _ in range(8)]
+    entries = [entry for entry in entries if entry[1].split("\t")[0] not in language.struck]
     listing = "".join(line for _, line in entries)
     answers = counts = ""
     for prefix in prefixes:
@@ -196,6 +199,12 @@ def with_glosses(source, rng):
     return re.sub(r"(?m)^(<|words).*", lambda line: gloss(line[0]), source)
 
 
+def with_except(source, rng):
+    words = [line.split("\t")[0] or "0" for _, line in Language(source).tally()]
+    struck = rng.choices(words, k=rng.choice([1, 1 + len(words) // 20, len(words)]))
+    return source + "\nexcept" + "".join(rng.choice([" ", "\n  "]) + word for word in struck)
+
+
 def compare_ways(source, rng):
     language = Language(source)
     forms = language.ways(language.parts["words"])
@@ -207,7 +216,7 @@ def compare_ways(source, rng):
         options = [f"--with={name}" for name in wanted] + [f"--without={name}" for name in unwanted]
         kept = collections.defaultdict(list)
         for word, lines, glosses in ways:
-            if wanted <= glosses and not unwanted & glosses:
+            if wanted <= glosses and not unwanted & glosses and word not in language.struck:
                 kept[word].append(lines)
 
         in_order = sorted(kept, key=language.read)
@@ -239,3 +248,8 @@ for _ in range(200):
 
 for number in [0, 11]:
     compare_ways(with_glosses(large_grammar(rng, number), rng), rng)
+
+for source in [random_grammar(rng) for _ in range(60)] + [large_grammar(rng, n) for n in [4, 5, 11]]:
+    source = with_except(with_glosses(source, rng), rng)
+    compare(source, [rng.randint(1, 40), None], rng)
+    compare_ways(source, rng)

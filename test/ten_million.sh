@@ -32,3 +32,11 @@ peak=$(awk '$1 == "process" { print $5 }' stats)
 
 totals=$(timeout 60 "$PROGRAM" list "$sample" | awk -F '\t' '{ forms += $2 } END { print NR, forms }')
 [ "$totals" = "$words 11492400" ] || fail "the listing's words and forms are $totals"
+
+# Striking a thousand of the sample's words takes out their lines, and no others.
+{
+  cat "$sample"
+  timeout 60 "$PROGRAM" list "$sample" | awk 'NR % 11400 == 1 { print "except", $1 }'
+} > struck
+left=$(timeout 60 "$PROGRAM" list "$sample" | awk 'NR % 11400 != 1' | cksum)
+[ "$(timeout 60 "$PROGRAM" list struck | cksum)" = "$left" ] || fail "the wrong lines were struck"
