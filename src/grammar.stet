@@ -93,6 +93,15 @@ pub fn parse(source: Str) -> Grammar {
 
 // Returns the words' letters, if the grammar makes them all.
 fn check_struck(language: Grammar, named: [StruckWord]) -> Set<List<u8>> {
+  // Every word that's named is struck, and no other.
+  claim if succeeds {
+    every word in named { word.letters is some(letters) and result.has(letters) }
+  }
+
+  claim if succeeds {
+    every letters in result { named.any(word => word.letters == letters) }
+  }
+
   struck = Set.of(named.filter_map(word => copy word.letters))
   unmade = slips.unmade(language, struck, rewriting.usual_work(language))
   for word in named {
