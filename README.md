@@ -62,10 +62,17 @@ goes on over any indented lines below it, and `//` begins a comment.
 - **`change A -> B / BEFORE _ AFTER`** replaces A with B where it stands between the other two, which
   may be left out. A or B may be `0`, and `#` is the word's edge. Except in B, a part whose choices
   are single letters stands for any one of them.
+- **`except taga shis`** strikes one or more whole words, spelled as `list` prints them, after all
+  the changes. `0` is the empty word. It may come anywhere after `letters`, any number of times, and
+  can't have a seam, a part, a gloss or any other sign. Naming a word twice is harmless.
 
 Changes are made in order. Each is made once, at every place that matched before it began, and of
 two As that overlap it takes the left one. A seam has to be matched like a letter, so `ab` doesn't
 match `a+b` until `change + -> 0` has removed it. Any seams that are left are dropped at the end.
+
+A struck word isn't in the lexicon, however many ways made it. `list`, `find` and `stats` leave it
+and its forms out, and `explain` gives it no ways. Striking a word that the grammar wouldn't
+otherwise make is a mistake, whatever is selected, and the first such word is reported with its line.
 
 ## How it works
 The trie is built a branch at a time. The grammar becomes a graph whose paths are its forms, and the
@@ -81,10 +88,15 @@ A selection is made on the graph too, and `explain` searches it for the paths th
 With no small graph, a selection tests each form, and `explain` makes every form once for all the
 words that it has at hand. It only needs another pass if they have over eight million ways.
 
+The struck words are looked up in the graph as the grammar is read. A branch that has one is divided
+until that word is a part by itself, which is passed over. With no small graph, looking them up takes
+an extra pass over the forms, as far as the last to be found, and they're never added to the trie.
+
 | File in src/ | What it has |
 |-|-|
 | tokens, grammar, alphabet | The notation, and letters as bytes that sort in the language's order |
 | accents | The search for letters that Unicode would compose, which are refused |
+| slips, struck | The search for struck words that aren't made, and for those in a branch |
 | graph, rules, rewriting | The graph of forms, and the spelling changes on it |
 | selection, tags, sieve | The ways that `--with` and `--without` keep, and the graph of those |
 | ways, routes | The search for a word's ways |
@@ -106,6 +118,7 @@ words that it has at hand. It only needs another pass if they have over eight mi
 | `find --count` for 1,000 short ones | | 0.13 s | 19 MB |
 | `stats` for seventeen particles, as one whole trie | 103 million | 15 s | 1.8 GB |
 | `explain --steps` for 10,000 words of the sample | | 0.3 s | 4 MB |
+| `list --out` of the sample with 1,000 struck words | 11 million | 0.2 s | 19 MB |
 
 Just writing and syncing 2 GB takes about 1 s on that machine. With long compounds or 250 letters, a
 whole trie of a hundred million words takes about 3.5 GB. Reading a grammar takes about 230 bytes for
@@ -129,6 +142,9 @@ way could get in several places may double the graph for `list` and `find`, so t
 - By the rule for keeping a way, the ways with a gloss and those without it add up to them all,
   whatever else is selected (`counts_add_up`). Finding a way's glosses is only tested, and so is
   making a selection on a graph.
+- Once the words of `except` have been read and accepted, each is marked as struck, and no other word
+  is (`check_struck`). The struck words that are found for a branch are exactly those in its stretch
+  of the listing (`Struck.within`). Leaving them out is only checked and tested, as below.
 
 The proofs about counts begin where words go into a trie, and end where its sorted endings come out.
 That the words are the grammar's isn't proved, and nor is turning the endings into lines, putting
@@ -140,7 +156,8 @@ left as it was, but lines may already have gone to standard output or a pipe.
 - The counts that `list` writes, and those of `stats`, add up to the number of forms that the
   grammar makes. For `find`, they add up to the forms that the graph has for the prefixes, or for a
   listing from a whole trie, to that trie's totals. With a selection, they add up to the ways that
-  it was found to keep, which doesn't check the selection itself.
+  it was found to keep, which doesn't check the selection itself. The struck words' forms are taken
+  off each of these totals, and on a graph they're counted by a search of their own.
 - Each way that `explain` prints makes its word when its form is changed afresh, has the glosses that
   the selection asks for, and comes after the way before it. That none is missed is only tested.
 - Dividing a branch gives parts that are in order, and that together have the branch's words, each
@@ -160,6 +177,8 @@ left as it was, but lines may already have gone to standard output or a pipe.
 - A word's ways, their order, glosses and steps, and the counts for a selection are compared with
   plain versions, with a graph and without. So `explain` gives as many ways as `list` counts. Counts
   with a gloss and without it add up, and adding glosses changes nothing else in a grammar.
+- With `except`, listings, prefix queries, totals and ways are compared with the plain versions', less
+  the struck words, with a graph and without. Just the struck words that no way makes are refused.
 - A word with a trillion ways starts at once, in little memory, and a few words are selected from a
   thousand trillion.
 - A crowded leaf does split. The proofs would also allow a trie that never did.
