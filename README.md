@@ -129,35 +129,41 @@ way could get in several places may double the graph for `list` and `find`, so t
 **Proved,** for any alphabet, words and `--split`:
 - Splitting a leaf leaves every word's count as it was, even for a word that ends exactly at the
   split (`Trie.split` and `Leaf.split`).
-- Adding a word to a trie raises its count by what was added, and changes no other. That holds in
-  both array hashes, and as a count reaches 255 or outgrows its bytes.
-- A trie's sections, sorted in turn, give each of its words once, in the language's order and with
-  its count. So they're what sorting and tallying its forms would give (`list_forms`). For a prefix,
-  they give just the words that begin with it (`Trie.listing`).
-- A packed entry unpacks to the ending and count that went in, and entries sort as their endings do.
-  Each one that the graph gives a trie is a well-formed ending with a count from 1 to 254.
+- Adding a word to a trie raises its count by what was added, and changes no other. That holds for
+  long words and large counts too.
+- A trie gives back each of its words once, in order and with its count, just as sorting and tallying
+  them would (`list_forms`). For a prefix, it gives just the words that begin with it
+  (`Trie.listing`).
+- A short ending and a small count that are packed into eight bytes come back unchanged, and packing
+  doesn't change the endings' order.
 - `list` only starts to write once the grammar and the selected glosses have been accepted, and once
   the system has said that `--out` isn't the grammar's own file. Nothing but that save changes a
   file, in any command.
-- By the rule for keeping a way, the ways with a gloss and those without it add up to them all,
-  whatever else is selected (`counts_add_up`). Finding a way's glosses is only tested, and so is
-  making a selection on a graph.
-- Once the words of `except` have been read and accepted, each is marked as struck, and no other word
-  is (`check_struck`). The struck words that are found for a branch are exactly those in its stretch
-  of the listing (`Struck.within`). Leaving them out is only checked and tested, as below.
+- The ways with a gloss and those without it add up to them all, whatever else is selected. This is
+  proved of the rule for keeping a way (`counts_add_up`). That `list` and `find` follow that rule,
+  and find each way's glosses, is only tested.
+- The list of struck words has every word that was read from `except`, and no other (`check_struck`).
+  Looking up a branch of the trie in that list finds exactly its own (`Struck.within`). That those
+  words are then left out isn't proved.
 
-The proofs about counts begin where words go into a trie, and end where its sorted endings come out.
-That the words are the grammar's isn't proved, and nor is turning the endings into lines, putting
-the branches' lines together, or the totals of `find --count` and `stats`. Nor is it proved that a
-run finishes, or never stops at a check.
+The proofs about counts begin where words go into a trie, and end where they come out sorted. These
+aren't proved:
+- Reading a grammar, with its letters' order, and refusing its mistakes, such as a struck word that
+  it doesn't make.
+- Making the grammar's words, with their spelling changes.
+- Turning the sorted words into lines, putting the branches' lines together, and the totals of
+  `find --count` and `stats`.
+- That a run finishes, or never stops at a check.
 
 **Checked on every run.** A check that fails stops the program with exit code 101. `--out` is then
 left as it was, but lines may already have gone to standard output or a pipe.
 - The counts that `list` writes, and those of `stats`, add up to the number of forms that the
   grammar makes. For `find`, they add up to the forms that the graph has for the prefixes, or for a
   listing from a whole trie, to that trie's totals. With a selection, they add up to the ways that
-  it was found to keep, which doesn't check the selection itself. The struck words' forms are taken
-  off each of these totals, and on a graph they're counted by a search of their own.
+  it was found to keep, which doesn't check the selection itself.
+- The struck words' forms are counted separately and taken off those totals, so a struck word that's
+  left in upsets them. That needs a small graph. Without one, and in `explain`, leaving struck words
+  out is only tested.
 - Each way that `explain` prints makes its word when its form is changed afresh, has the glosses that
   the selection asks for, and comes after the way before it. That none is missed is only tested.
 - Dividing a branch gives parts that are in order, and that together have the branch's words, each
