@@ -403,3 +403,29 @@ test "an except that isn't a list of words is refused" with scenarios {
     expect run_command("list g") == refused(1, message)
   })
 }
+
+test "every command refuses an indented except, whatever is above it" with scenarios {
+  (source, line) = each(
+    ("letters t a g\n except taga\nwords taga | tag\n", 2),
+    ("letters t a g s i e x c p\n<stem> = tag | sis\n  except\n  taga\nwords <stem> a\n", 3),
+    (
+      "letters t k a g s i e x c p\nwords taka | taga | ki\nchange k -> g / _ i\n\n// taboo\n\texcept taga\n",
+      6,
+    ),
+  )
+  with_grammar(source, () => {
+    for command in ["list g", "list g -o old", "find g tag", "explain g taga", "stats g"] {
+      expect run_command(command) == refused(1, "line {line}: \"except\" mustn't be indented")
+    }
+
+    expect read_file("old") == "earlier\n"
+  })
+}
+
+test "later in a line, or in a longer word, except is ordinary text" with scenarios {
+  source =
+    "letters t a g s i e x c p\nwords taga |\n  excepts | sis\n  | except\nexcept taga\n  sis\n"
+  with_grammar(source, () => {
+    expect run_command("list g") == CommandResult { stdout: "except\t1\nexcepts\t1\n" }
+  })
+}
