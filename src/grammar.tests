@@ -1,5 +1,5 @@
 import random
-import ./helpers { random_source, with_glosses }
+import ./helpers { random_source, sorted_words, with_glosses }
 
 fn refusal(source: Str) -> Text {
   _ = parse(source) catch e { return "{e.line}: {e.message}" }
@@ -128,6 +128,31 @@ test "except may come anywhere after the letters, go on over lines and repeat a 
   source =
     "letters a á s h sh\nexcept ash // taboo\n  a\u{301} 0\nwords as+h | á | + | a\nexcept ash"
   expect parse(source).struck == Set<List<u8>>.of([[0, 4], [1], []])
+}
+
+test "an except that begins a line strikes its word, or the grammar is refused" (seed: u16) {
+  var rng = random.new(seed)
+
+  // These letters can spell "except", so it would also pass for a part of a form or a change.
+  source = random_source(edit rng).replace("letters", "letters exc ept")
+  plain = parse(source)
+  all = sorted_words(plain)
+  word = all[rng.below(all.size)]
+  spelled = word.map(letter => copy plain.alphabet.spellings[letter]).join("")
+  before = ["", " ", "\t", "\u{a0}", "\u{3000} "][rng.below(5)]
+  between = [" ", "\t", "\n  ", "// taboo\n "][rng.below(4)]
+  added = "{before}except{between}{if word.is_empty() { "0" } else { spelled }}"
+
+  for at in 0..=source.lines().size {
+    var lines = source.lines()
+    lines.insert(at, added)
+    language = parse(lines.join("\n")) catch e {
+      expect e.line == at + 1 and (at == 0 or not before.is_empty())
+      continue
+    }
+
+    expect language == Grammar { ..plain, struck: Set.of([word]) }
+  }
 }
 
 fn except_refusal(words: Str) -> Text {
