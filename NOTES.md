@@ -23,6 +23,7 @@ None.
 12. A grammar that strikes a word which it wouldn't otherwise make is refused, by every command and
     whatever is selected.
 13. A grammar with no `except` keeps its answers and its speed.
+14. An `except` that begins a line either strikes its words or has the grammar refused.
 
 ## Other rules
 - A word is its spelling. If `sh` is a letter, a stem's `s` and a suffix's `h` are counted and filed
@@ -55,6 +56,7 @@ None.
 - A gloss in a part that no word uses is still in the grammar, so it isn't a bad option.
 - A part that stands in a change gives no glosses to the ways that the change is made in.
 - `--steps` compares spellings, so it has no line for a change that only joins `s` and `h` into `sh`.
+- The word `except` ends at a sign as it does at a space, so an indented `except+a` is a mistake too.
 - `explain` treats a struck word like any other word with no ways.
 - A struck word that isn't made of letters is one that the grammar doesn't make, and takes its turn
   among those. Any other mistake in the grammar is reported before them.

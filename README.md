@@ -65,6 +65,8 @@ goes on over any indented lines below it, and `//` begins a comment.
 - **`except taga shis`** strikes one or more whole words, spelled as `list` prints them, after all
   the changes. `0` is the empty word. It may come anywhere after `letters`, any number of times, and
   can't have a seam, a part, a gloss or any other sign. Naming a word twice is harmless.
+  It mustn't be indented: an indented line that begins with the word `except` is a mistake, whatever
+  is above it. Later in a line, as in `| except`, it's ordinary text, and so is `excepts`.
 
 Changes are made in order. Each is made once, at every place that matched before it began, and of
 two As that overlap it takes the left one. A seam has to be matched like a letter, so `ab` doesn't

@@ -130,6 +130,12 @@ test "except may come anywhere after the letters, go on over lines and repeat a 
   expect parse(source).struck == Set<List<u8>>.of([[0, 4], [1], []])
 }
 
+fn with_line(source: Str, at: Int, line: Str) -> Text {
+  var lines = source.lines()
+  lines.insert(at, line)
+  lines.join("\n")
+}
+
 test "an except that begins a line strikes its word, or the grammar is refused" (seed: u16) {
   var rng = random.new(seed)
 
@@ -144,14 +150,13 @@ test "an except that begins a line strikes its word, or the grammar is refused" 
   added = "{before}except{between}{if word.is_empty() { "0" } else { spelled }}"
 
   for at in 0..=source.lines().size {
-    var lines = source.lines()
-    lines.insert(at, added)
-    language = parse(lines.join("\n")) catch e {
+    language = parse(with_line(source, at, added)) catch e {
       expect e.line == at + 1 and (at == 0 or not before.is_empty())
       continue
     }
 
-    expect language == Grammar { ..plain, struck: Set.of([word]) }
+    without = parse(with_line(source, at, "\n".repeat(added.count("\n"))))
+    expect language == Grammar { ..without, struck: Set.of([word]) }
   }
 }
 

@@ -29,6 +29,12 @@ pub fn statements(source: Str) -> List<Statement> {
     (code, _) = line.cut_text("//")
     var rest = unicode.trim(code)
     var begins_statement = code.starts_with(rest)
+
+    // It would join the statement above, and leave its words in the lexicon.
+    if not begins_statement and first_run(rest) == "except" {
+      fail Mistake { line: index + 1, message: "\"except\" mustn't be indented" }
+    }
+
     while not rest.is_empty() {
       (kind, size) = first_token(rest, index + 1, has_choices and not begins_statement)
       token = Token { kind, line: index + 1 }

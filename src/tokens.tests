@@ -33,6 +33,14 @@ test "a broken name or a stray indent is refused" {
   expect statements("\n a") fails Mistake { line: 2, .. }
 }
 
+test "an indented except is refused if a space, a sign or the line's end follows it" {
+  rest = each("", " a", "+a", "|a", "<x>", "#A", "//")
+  expect statements(each("", "words a", "except a") + "\n  except{rest}") fails Mistake {
+    line: 2,
+    message: "\"except\" mustn't be indented",
+  }
+}
+
 test "a # and a name are a gloss in a choice, and nowhere else" {
   expect kinds("words a#1SG#a\u{301}.b+\nchange #e\n<x>=#00") == [
     [:text("words"), :text("a"), :gloss("1SG"), :gloss("á.b"), :sign(:seam)],
