@@ -429,3 +429,30 @@ test "later in a line, or in a longer word, except is ordinary text" with scenar
     expect run_command("list g") == CommandResult { stdout: "except\t1\nexcepts\t1\n" }
   })
 }
+
+test "ways keep their order among stems, and among parts that extend each other" with scenarios {
+  source = """
+    letters t k a i r n
+    <tak-stem> = tak #house | takir #house.OBL
+    <tak-ending> = +ira #DAT | +a #OBJ
+    <ta-stem> = taki #sea.OBL | ta #sea
+    <ta-ending> = +kira #ABL | +ra #GEN
+    <r1> = takira #boat
+    <r2> = kina #roof | <r1> | takira #oar
+    <r3> = takira #net | <r2>
+    words <tak-stem> <tak-ending> | kira #reed | <r3> | <ta-stem> <ta-ending>
+    """
+  with_grammar(source, () => {
+    expect run_command("explain g takira") == CommandResult {
+      stdout: """
+        takira\ttak+ira\thouse DAT
+        takira\ttakir+a\thouse.OBL OBJ
+        takira\ttakira\tnet
+        takira\ttakira\tboat
+        takira\ttakira\toar
+        takira\ttaki+ra\tsea.OBL GEN
+        takira\tta+kira\tsea ABL\n
+        """,
+    }
+  })
+}
