@@ -55,3 +55,30 @@ test "a grammar has a graph with tags just if it has one without" {
       == (graph_of_words(language, max_work) is none)
   }
 }
+
+// Files the roots under parts, and returns the choices of the outermost. Each of those parts
+// extends the one before it on either side, or only renames it, or gathers several.
+fn filed(edit rng: random.Rng, roots: [Text], edit parts: Text) -> Text {
+  var open = List<Text>()
+  reach = [1, 1, 2, 5][rng.below(4)]
+  for n, root in roots {
+    earlier = open.split_off(open.size - min(open.size, rng.below(reach) + Int(reach == 1)))
+    var choices = earlier + [root]
+    if rng.below(2) == 0 { choices.reverse() }
+    parts += "<r{n}> = {choices.join(" | ")}\n<s{n}> = <r{n}>\n"
+    open.push(["<r{n}>", "<s{n}>", "<r{n}> #old", "#new <s{n}>"][rng.below(4)])
+  }
+
+  open.join(" | ")
+}
+
+test "however roots are filed under parts, the graph is as small as for one list" (seed: u16) {
+  var rng = random.new(seed), parts = ""
+  roots = List.filled_by([10, 600][rng.below(2)], n => n.to_radix(2, 10).replace("0", "o"))
+  choices = filed(edit rng, roots, edit parts)
+  rest = "words <root> + <root>\nchange 1 + -> o"
+  listed = grammar.parse("letters o 1\n<root> = {roots.join(" | ")}\n{rest}")
+  nested = grammar.parse("letters o 1\n{parts}<root> = {choices}\n{rest}")
+  flat = graph_of_words(listed, 1_000_000) else panic("a short list has a graph")
+  expect graph_of_words(nested, 1_000_000)?.nodes.size == flat.nodes.size
+}
