@@ -87,52 +87,53 @@ pub fn Builder.finish(take self, start: u32) -> Graph {
 
 // The graph of the forms before any spelling change, each between `word_start` and `word_end`.
 pub fn Graph.of_forms(language: Grammar, max_work: Int, tagged: Tags = Tags.blank()) -> Graph {
-  var builder = Builder.new(max_work), made = Map<(Int, u32), u32>()
+  var builder = Builder.new(max_work)
+  var parts = Parts { language, tagged, owners: language.sublist_owners() }
   last = builder.add_before([word_end], end)
-  words = add_part(
-    language,
-    tagged,
-    language.words,
-    last,
-    edit builder,
-    edit made,
-  ) catch TooDeep(_) {
-    fail TooLarge {}
-  }
-
+  words = parts.add(language.words, last, edit builder) catch TooDeep(_) { fail TooLarge {} }
   start = builder.add_before([word_start], words)
   builder.finish(start)
 }
 
-// Returns a node whose paths are the part's forms, each followed by those of `next`.
-fn add_part(
-  language: Grammar,
-  tagged: Tags,
-  part: Int,
-  next: u32,
-  edit builder: Builder,
-  edit made: Map<(Int, u32), u32>,
-) -> u32 {
+type Parts {
+  language: read Grammar,
+  tagged: read Tags,
+  owners: List<Int?>,
+  made: Map<(Int, u32), u32> = Map(),  // the node, by its part and what follows that
+}
+
+// Returns a node whose paths are the part's forms, each followed by those of `next`. The choices of
+// its sublists are edges of the same node, so that those may nest to any depth.
+fn Parts.add(edit self, part: Int, next: u32, edit builder: Builder) -> u32 {
   max_depth max_path_edges
 
-  if made.get((part, next)) is some(number) { return number }
+  if @made.get((part, next)) is some(number) { return number }
 
-  var node = Node {}
-  for index, choice in language.parts[part].choices {
+  language = @language
+  var node = Node {}, to_do: List<(Int, Int)> = [(part, 0)]
+  while to_do.pop() is some((owner, index)) {
+    choice = language.parts[owner].choices.get(index) else continue
+    to_do.push((owner, index + 1))
+    if choice is [:part(inner)] and @owners[inner] == owner {
+      builder.spend(0)
+      to_do.push((inner, 0))
+      continue
+    }
+
     var label: [u8] = [], target = next
     for at, item in reverse choice {
       match item {
         :symbols(symbols) if at == 0 => label = symbols
         :symbols(symbols) => target = builder.add_before(symbols, target)
-        :part(inner) => target = add_part(language, tagged, inner, target, edit builder, edit made)
+        :part(inner) => target = @add(inner, target, edit builder)
       }
     }
 
     builder.spend(label.size + choice.size)
-    node.add_edge(label, target, tagged.of_choice(part, index))
+    node.add_edge(label, target, @tagged.of_choice(owner, index))
   }
 
   number = builder.add(node)
-  made[(part, next)] = number
+  @made[(part, next)] = number
   number
 }

@@ -19,7 +19,7 @@ test "it gives up on too much work, too long a path and parts that nest too deep
   start = "letters a b\n<p0> = a | b\n<a> = a\n"
   expect Graph.of_forms(grammar.parse(start + "words <p0> <p0>"), 30) fails TooLarge {}
 
-  nested = List.filled_by(1100, n => "<p{n + 1}> = <p{n}>\n").join("") + "words <p1100>"
+  nested = List.filled_by(1100, n => "<p{n + 1}> = <p{n}> a\n").join("") + "words <p1100>"
   language = grammar.parse(start + each(nested, "words" + " <a>".repeat(1100)))
   expect Graph.of_forms(language, 1_000_000) fails TooLarge {}
 }

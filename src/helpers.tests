@@ -73,6 +73,22 @@ pub fn random_grammar(edit rng: random.Rng) -> Grammar {
   grammar.parse(source) catch e { panic("{e.message} in {source}") }
 }
 
+// Its parts are often whole choices of later ones. Some are named twice, and some by no word.
+pub fn nested_grammar(edit rng: random.Rng) -> Grammar {
+  var source = "letters a b\n<p0> = a | b\n"
+  for part in 1..8 {
+    choices = List.filled_by(1 + rng.below(3), at => {
+      named = "<p{max(part - 1 - at - rng.below(2), 0)}>"
+      if rng.below(at + 1) == 0 { named } else { some_of(edit rng, ["a", "b", "+"], 0, 2) }
+    })
+
+    source += "<p{part}> = {choices.join(" | ")}\n"
+  }
+
+  glossed = with_glosses(edit rng, source + "words <p{5 + rng.below(3)}> <p0>?\nchange a+ -> b")
+  grammar.parse(glossed) catch e { panic("{e.message} in {glossed}") }
+}
+
 pub fn sorted_forms(language: Grammar) -> List<List<u8>> {
   var forms = List<List<u8>>()
   expander = Expander.new(language, _ => false)

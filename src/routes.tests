@@ -1,7 +1,7 @@
 import random
 import sim
 import ./grammar { Grammar }
-import ./helpers { kept_words, random_grammar, random_selection, sorted_words }
+import ./helpers { kept_words, nested_grammar, random_grammar, random_selection, sorted_words }
 import ./rewriting
 import ./selection { Selection }
 
@@ -17,9 +17,7 @@ fn Routes.numbers(self, word: [u8]) -> List<Int> {
   found
 }
 
-test "a word's paths have the numbers of the ways that make it, in order" (seed: u16) {
-  var rng = random.new(seed)
-  language = random_grammar(edit rng)
+fn expect_ways_numbers(edit rng: random.Rng, language: Grammar) {
   all = sorted_words(language)
   for selected in [Selection {}, random_selection(edit rng)] {
     routes = routes_of(language, selected)
@@ -28,6 +26,13 @@ test "a word's paths have the numbers of the ways that make it, in order" (seed:
       word = all[rng.below(all.size)].last_items([0, 2, 1000, 1000][rng.below(4)])
       expect routes.numbers(word) == kept.filter(way => way.1 == word).map(way => way.0)
     }
+  }
+}
+
+test "a word's paths have the numbers of the ways that make it, in order" (seed: u16) {
+  var rng = random.new(seed)
+  for language in [random_grammar(edit rng), nested_grammar(edit rng)] {
+    expect_ways_numbers(edit rng, language)
   }
 }
 

@@ -21,7 +21,8 @@ pub type Tags {
 pub fn Tags.blank() -> Tags { Tags {} }
 
 // A part with only one choice passes its tag up to each choice that names it. So tags are only on
-// the edges where paths divide, and never make a path longer.
+// the edges where paths divide, and never make a path longer. A choice that's a sublist has no
+// edge, so it passes its tag down to each of the sublist's choices.
 pub fn Tags.new(language: Grammar, selected: Selection) -> Tags {
   if selected.is_everything() { return Tags.blank() }
 
@@ -29,8 +30,8 @@ pub fn Tags.new(language: Grammar, selected: Selection) -> Tags {
   for at, name in selected.wanted { needed.add(bit_of.get_or_insert(name, at + 1)) }
   for name in selected.unwanted { bit_of[name] = unwanted }
 
-  var tags = Tags {}, known = Map<List<u64>, u32>(), passed_up = List<BitSet>()
-  for number, part in language.parts {
+  var sets_of = List<List<BitSet>>(), passed_up = List<BitSet>()
+  for part in language.parts {
     var sets = List.filled(part.choices.size, BitSet.new())
     for gloss in part.glosses {
       if bit_of.get(gloss.name) is some(bit) { sets[gloss.choice].add(bit) }
@@ -40,17 +41,29 @@ pub fn Tags.new(language: Grammar, selected: Selection) -> Tags {
       for item in part.choices[choice] {
         if item is :part(inner) { set.add_all(passed_up[inner]) }
       }
-
-      if part.choices.size == 1 or set.is_empty() { continue }
-      tag = known.get_or_insert(set.key(), u32(tags.sets.size))
-      if tag == tags.sets.size { tags.sets.push(set) }
-      tags.by_choice[(number, choice)] = tag
     }
 
-    passed_up.push(if sets is [only] { only } else { BitSet.new() })
+    passed_up.push(if sets.size == 1 { replace(edit sets[0], BitSet.new()) } else { BitSet.new() })
+    sets_of.push(sets)
   }
 
-  tags.needed_at_start = still_needed(needed, passed_up[language.words])
+  var tags = Tags { needed_at_start: still_needed(needed, passed_up[language.words]) }
+  var known = Map<List<u64>, u32>()
+  owners = language.sublist_owners()
+  while sets_of.pop() is some(sets) {
+    number = sets_of.size
+    for choice, set in sets {
+      if set.is_empty() { continue }
+      if language.parts[number].choices[choice] is [:part(inner)] and owners[inner] == number {
+        for edit below in sets_of[inner] { below.add_all(set) }
+      } else {
+        tag = known.get_or_insert(set.key(), u32(tags.sets.size))
+        if tag == tags.sets.size { tags.sets.push(set) }
+        tags.by_choice[(number, choice)] = tag
+      }
+    }
+  }
+
   tags
 }
 
