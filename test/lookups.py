@@ -7,6 +7,7 @@ run alongside. It runs in an empty folder.
 import itertools
 import os
 import pathlib
+import random
 import resource
 import subprocess
 
@@ -56,3 +57,27 @@ assert run(chain(ROOTS[::83][:900]), "find", "tebako", "papabak", "gevunliko") =
 )
 look_up_foot(chain(ROOTS[::83][:500]))
 look_up_foot(chain(ROOTS[::16][:5000]))
+
+
+def irregular(roots):
+    """Each root has two stems and its own endings."""
+    rng = random.Random(1)
+    endings = [f"+{vowel}{rest}" for vowel in VOWELS for rest in ["", "n", "s", "m"]]
+    lines = [
+        "letters " + " ".join(VOWELS + CONSONANTS),
+        "<prefix> = " + " | ".join(f"{c}a+ #PREFIX" for c in CONSONANTS[:9]),
+        "<particle> = " + " | ".join(f"+{c}{v}" for c in CONSONANTS[:6] for v in VOWELS),
+    ]
+    for root in roots:
+        lines.append(f"<{root}-stem> = {root} | {root}ir")
+        lines.append(f"<{root}-ending> = +a #OBJ | " + " | ".join(rng.sample(endings[1:], 7)))
+    lines.append("<word> = " + " | ".join(f"<{root}-stem> <{root}-ending>" for root in roots))
+    return "\n".join(lines) + "\nwords <prefix>? <word> <particle>?\n"
+
+
+roots = random.Random(1).sample(ROOTS, 20_000)
+words = [root + "a" for root in roots]
+ways = "".join(f"{root}a\t{root}+a\tOBJ\n\n" for root in roots)
+assert run(irregular(roots), "explain", lines=words) == ways
+struck = irregular(roots) + f"except {roots[0]}ira {roots[1]}ira\n"
+assert run(struck, "explain", "--with=OBJ", "--without=PREFIX", lines=words) == ways
