@@ -1,6 +1,7 @@
 import random
 import sim
-import ./grammar { Grammar }
+import ./expander { Expander }
+import ./grammar { Grammar, seam }
 import ./helpers { kept_words, nested_grammar, random_grammar, random_selection, sorted_words }
 import ./rewriting
 import ./selection { Selection }
@@ -60,4 +61,38 @@ test "a word's search doesn't go through the stems, however they're written" {
   for word in sorted_words(language).first_items(10) {
     expect sim.bytes_allocated(() => _ = routes.numbers(word)) < 8000
   }
+}
+
+test "nor does it, whatever stems and affixes each root has of its own" (seed: u16) {
+  var rng = random.new(seed), source = "letters a b c o 1\n<x> = a | b\n<y> = +c | +ca\n"
+  stems = ["ROOT", "ROOT c", "ROOT ab", "b ROOT", "ROOT <x>", "ROOT 1 ROOT"]
+  chosen = List.filled_by(1 + rng.below(4), _ => stems[rng.below(stems.size)])
+  shape = ["", "<x>?", "c"][rng.below(3)]
+    + " <stemROOT> "
+    + ["", "<y>?", "<x> <y>?"][rng.below(3)]
+    + [" <endingROOT>", " <endingROOT>?"][rng.below(2)]
+
+  roots = List.filled_by(500, n => n.to_radix(2, 9).replace("0", "o"))
+  for root in roots {
+    source += "<stem{root}> = {chosen.join(" | ").replace("ROOT", root)}\n"
+    source += "<ending{root}> = +a | +b | +{root}\n"
+  }
+
+  choices = roots.map(root => shape.replace("ROOT", root))
+  language = grammar.parse(source + "words " + choices.join(" | "))
+  expander = Expander.new(language, _ => false)
+  var asked = List<List<u8>>()
+  for _ in 0..500 {
+    number = rng.below(language.form_count())
+    expander.each_way(
+      number,
+      number + 1,
+      (_, way) => asked.push(way.form.filter(symbol => symbol != seam)),
+    )
+  }
+
+  routes = routes_of(language, Selection {})
+  bytes =
+    sim.bytes_allocated(() => for word in asked { expect not routes.numbers(word).is_empty() })
+  expect bytes < 16_000 * asked.size
 }
