@@ -4,7 +4,6 @@ import unicode
 import ./changes { Changes }
 import ./expander { Expander, Way }
 import ./grammar { Grammar, seam }
-import ./rewriting
 import ./selection { Selection }
 import ./ways { Ways }
 
@@ -14,7 +13,6 @@ const page_bytes = 65_536
 pub type Explainer {
   language: read Grammar,
   selected: read Selection,
-  pub readonly search: Ways,
   expander: Expander,
   changes: Changes,
   shows_steps: Bool,
@@ -24,7 +22,6 @@ pub fn Explainer.new(language: Grammar, selected: Selection, shows_steps: Bool) 
   Explainer {
     language,
     selected,
-    search: Ways.new(language, selected, rewriting.usual_work(language)),
     expander: Expander.new(language, _ => true),
     changes: Changes.new(language.changes),
     shows_steps,
@@ -33,13 +30,13 @@ pub fn Explainer.new(language: Grammar, selected: Selection, shows_steps: Bool) 
 
 // Returns how many of the texts aren't made of the language's letters. With `ends_answers`, a blank
 // line tells another program that a word's ways are complete.
-pub fn Explainer.answer(self, texts: [Text], ends_answers: Bool) -> Int {
+pub fn Explainer.answer(self, edit search: Ways, texts: [Text], ends_answers: Bool) -> Int {
   asked = texts.map(text => @language.alphabet.read(unicode.nfc(text)))
   unstruck: List<List<u8>?> = asked.map(
     word => if word is some(letters) and @language.strikes(letters) { none } else { copy word }
   )
   var page = List<u8>(), last_number: Int? = none
-  @search.find(unstruck, ways.usual_max_held, found => {
+  search.find(unstruck, ways.usual_max_held, found => {
     match found {
       :way(index, number) => {
         if last_number is some(last) and last >= number { panic("a way came out of order") }

@@ -13,8 +13,10 @@ import ./grammar { Grammar }
 import ./lexicon { Lexicon, Limits }
 import ./output
 import ./report
+import ./rewriting
 import ./selection { Selection }
 import ./trie { LeafLimit }
+import ./ways { Ways }
 
 // How long `explain` may wait for more input to answer in the same pass, and how much it takes.
 const gather_time = 20ms
@@ -148,19 +150,26 @@ fn find(words: Lexicon, prefixes: [Text], options: FindOptions) {
 fn explain(language: Grammar, words: [Text], options: ExplainOptions) {
   selected = select(language, options.wanted, options.unwanted)
   explainer = Explainer.new(language, selected, shows_steps: options.steps)
-  var misspelled = explainer.answer(words, ends_answers: false) catch e { fail write_failure(e) }
+  var search = Ways.new(language, selected, rewriting.usual_work(language))
+  var misspelled = explainer.answer(edit search, words, ends_answers: false) catch e {
+    fail write_failure(e)
+  }
+
   if words.is_empty() {
     var input = io.stdin()
     loop {
       at_hand = {
-        if explainer.search.makes_every_form() { gather(edit input) }
+        if search.makes_every_form() { gather(edit input) }
         lines_at_hand(edit input)
       } catch e {
         fail Failure.bad_input("{e}")
       }
 
       lines = at_hand else break
-      more = explainer.answer(lines, ends_answers: true) catch e { fail write_failure(e) }
+      more = explainer.answer(edit search, lines, ends_answers: true) catch e {
+        fail write_failure(e)
+      }
+
       misspelled += more
     }
   }

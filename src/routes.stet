@@ -6,18 +6,10 @@
 // the walk forward, which then gives the paths one at a time, in order.
 import bitset { BitSet }
 import ./graph { Graph }
+import ./inlets { Inlets }
 import ./tags { Supply, Tags }
 
-// The most letters from before an edge that go into its key.
-const max_context = 16
-
-// An edge, as its target sees it. `paths_before` counts the paths by its source's earlier edges.
-// `key` is its label, after any letters that always come just before that. So stems that each have
-// their own suffixes are told apart at once, even where those look alike.
-type Inlet { key: List<u8>, source: u32, edge: graph.Edge, paths_before: Int }
-
-// Each node's inlets are sorted by the size of their keys, and then by their letters.
-pub type Routes { start: u32, tagged: Tags, inlets: List<List<Inlet>> }
+pub type Routes { start: u32, tagged: Tags, inlets: Inlets }
 
 // How many of the word's letters are left, and at which node. Every edge leads to a lower one.
 type Position = (Int, u32)
@@ -31,38 +23,11 @@ type Exit { paths_before: Int, tag: u32, place: Int }
 type Walk { places: List<Place>, fruitless: Set<(Int, List<u64>)> = Set() }
 
 pub fn Routes.new(words: Graph, take tagged: Tags) -> Routes {
-  path_counts = words.path_counts()
-  var inlets = List.filled(words.nodes.size, List<Inlet>())
-  for source, node in reverse words.nodes {
-    inlets[source].sort_with((a, b) => comes_before(a.key, b.key))
-    context = copy shared_ending(inlets[source])
-    var paths_before = 0
-    for edge in node.edges {
-      key = concat([context, node.label(edge)])
-      inlets[edge.target].push(Inlet { key, source: u32(source), edge, paths_before })
-      paths_before += path_counts[edge.target]
-    }
-  }
-
-  Routes { start: words.start, tagged, inlets }
-}
-
-fn shared_ending(inlets: [Inlet]) -> [u8] {
-  first = inlets.first() else return []
-  var ending = first.key.last_items(max_context)
-  for inlet in inlets {
-    while not inlet.key.ends_with(ending) { ending = ending[1..] }
-  }
-
-  ending
-}
-
-inline fn comes_before(a: [u8], b: [u8]) -> Bool {
-  if a.size == b.size { a < b } else { a.size < b.size }
+  Routes { start: words.start, tagged, inlets: Inlets.new(words) }
 }
 
 // Visits the number of each path that spells the word and is kept, in rising order.
-pub fn Routes.each_path<E>(self, word: [u8], visit: fn(Int) fails E) {
+pub fn Routes.each_path<E>(edit self, word: [u8], visit: fn(Int) fails E) {
   needed = @tagged.needed_at_start else return
   var walk = Walk { places: [Place { exits: [], supply: Supply.new() }] }
   start = @search_back(word, edit walk.places) else return
@@ -70,7 +35,7 @@ pub fn Routes.each_path<E>(self, word: [u8], visit: fn(Int) fails E) {
 }
 
 // Adds the word's places, and returns the one for its start, if any path spells it.
-fn Routes.search_back(self, word: [u8], edit places: List<Place>) -> Int? {
+fn Routes.search_back(edit self, word: [u8], edit places: List<Place>) -> Int? {
   var place_at = Map<Position, Int>(), waiting = Heap<(Position, Int)>()
   place_at[(0, graph.end)] = 0
   waiting.push(((0, graph.end), 0), is_lower)
@@ -79,15 +44,15 @@ fn Routes.search_back(self, word: [u8], edit places: List<Place>) -> Int? {
   while waiting.pop(is_lower) is some(((left, node), place)) {
     places[place].exits.sort_by(exit => exit.paths_before)
     onward = copy places[place].supply
-    @each_inlet(node, word[..word.size - left], inlet => {
-      position = (left + Int(inlet.edge.to - inlet.edge.from), inlet.source)
+    @inlets.each_match(node, word[..word.size - left], inlet => {
+      position = (left + Int(inlet.to - inlet.from), inlet.source)
       earlier = place_at.get_or_insert(position, places.size)
       if earlier == places.size {
         places.push(Place { exits: [], supply: Supply.new() })
         waiting.push((position, earlier), is_lower)
       }
 
-      tag = inlet.edge.tag
+      tag = inlet.tag
       places[earlier].exits.push(Exit { paths_before: inlet.paths_before, tag, place })
       places[earlier].supply.add(@tagged, tag, onward)
     })
@@ -97,20 +62,6 @@ fn Routes.search_back(self, word: [u8], edit places: List<Place>) -> Int? {
 }
 
 inline fn is_lower(a: (Position, Int), b: (Position, Int)) -> Bool { a.0 < b.0 }
-
-// Visits each edge into the node whose key is how the letters end.
-inline fn Routes.each_inlet(self, node: u32, letters: [u8], visit: fn(Inlet)) {
-  var rest = @inlets[node][..]
-  while rest.first() is some(shortest) and shortest.key.size <= letters.size {
-    ending = letters.last_items(shortest.key.size)
-    for inlet in rest[rest.partition_point(each => comes_before(each.key, ending))..] {
-      if inlet.key != ending { break }
-      visit(inlet)
-    }
-
-    rest = rest[rest.partition_point(each => each.key.size == ending.size)..]
-  }
-}
 
 // Visits the paths from a place that have the needed glosses, and returns whether there were any.
 // `number` counts the paths that come before all of those that go this way.

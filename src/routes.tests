@@ -12,16 +12,21 @@ fn routes_of(language: Grammar, selected: Selection) -> Routes {
   Routes.new(words, tagged)
 }
 
-fn Routes.numbers(self, word: [u8]) -> List<Int> {
+fn Routes.numbers(edit self, word: [u8]) -> List<Int> {
   var found = List<Int>()
   @each_path(word, number => found.push(number))
   found
 }
 
+fn numbers(language: Grammar, selected: Selection, word: [u8]) -> List<Int> {
+  var routes = routes_of(language, selected)
+  routes.numbers(word)
+}
+
 fn expect_ways_numbers(edit rng: random.Rng, language: Grammar) {
   all = sorted_words(language)
   for selected in [Selection {}, random_selection(edit rng)] {
-    routes = routes_of(language, selected)
+    var routes = routes_of(language, selected)
     kept = kept_words(language, selected)
     for _ in 0..20 {
       word = all[rng.below(all.size)].last_items([0, 2, 1000, 1000][rng.below(4)])
@@ -42,9 +47,9 @@ test "it doesn't go through the ways that aren't kept, or that end differently" 
     "letters a b c\n<x> = a #A | a\n<y> = b #B | b #C | c #B #C\nwords" + " <x>".repeat(60) + " <y>"
   )
   word = List.filled(60, u8(0)) + [1]
-  expect routes_of(language, Selection {}).numbers(word[each(0, 1)..60]) == []
-  expect routes_of(language, Selection { wanted: ["A", "B", "C"] }).numbers(word) == []
-  expect routes_of(language, Selection { wanted: ["C"], unwanted: ["A"] }).numbers(word)
+  expect numbers(language, Selection {}, word[each(0, 1)..60]) == []
+  expect numbers(language, Selection { wanted: ["A", "B", "C"] }, word) == []
+  expect numbers(language, Selection { wanted: ["C"], unwanted: ["A"] }, word)
     == [language.form_count() - 2]
 }
 
@@ -57,8 +62,12 @@ test "a word's search doesn't go through the stems, however they're written" {
       + "words "
       + stems.map(stem => way.replace("STEM", stem)).join(" | ")
   )
-  routes = routes_of(language, Selection {})
-  for word in sorted_words(language).first_items(10) {
+  var routes = routes_of(language, Selection {})
+  all = sorted_words(language)
+
+  // The first searches split the leaves that they come to, for the later ones too.
+  expect sim.bytes_allocated(() => for word in all { _ = routes.numbers(word) }) < 8000 * all.size
+  for word in all.first_items(10) {
     expect sim.bytes_allocated(() => _ = routes.numbers(word)) < 8000
   }
 }
@@ -91,7 +100,7 @@ test "nor does it, whatever stems and affixes each root has of its own" (seed: u
     )
   }
 
-  routes = routes_of(language, Selection {})
+  var routes = routes_of(language, Selection {})
   bytes =
     sim.bytes_allocated(() => for word in asked { expect not routes.numbers(word).is_empty() })
   expect bytes < 16_000 * asked.size

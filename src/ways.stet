@@ -29,7 +29,7 @@ pub fn Ways.makes_every_form(self) -> Bool { @routes is none }
 // For each word in turn, visits the ways that are kept, in order, and then its end. A word that's
 // none has no ways.
 pub fn Ways.find<E>(
-  self,
+  edit self,
   asked: [List<u8>?],
   max_held: Size,
   visit: nonblocking fn(Found) fails E,
@@ -37,7 +37,7 @@ pub fn Ways.find<E>(
   var done = 0
   while done < asked.size {
     if asked[done] is some(word) {
-      routes = @routes else {
+      edit routes = @routes else {
         done = @pass(word, asked, done, max_held, visit)
         continue
       }
