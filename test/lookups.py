@@ -81,3 +81,13 @@ ways = "".join(f"{root}a\t{root}+a\tOBJ\n\n" for root in roots)
 assert run(irregular(roots), "explain", lines=words) == ways
 struck = irregular(roots) + f"except {roots[0]}ira {roots[1]}ira\n"
 assert run(struck, "explain", "--with=OBJ", "--without=PREFIX", lines=words) == ways
+
+DROP = "change <vowel> -> 0 / _ <consonant> <vowel> <consonant> + <vowel>"
+UMLAUT = "change a -> e / _ <consonant> <vowel> <consonant> + i"
+dropping, umlauted = velani(ROOTS[::41], change=DROP), velani(ROOTS[::17], change=UMLAUT)
+assert run(dropping, "find", "tebako", "ppabithk") == "tebako\t1\nppabithko\t1\n"
+assert run(umlauted, "explain", "pepabith", "velpepabithko") == (
+    "pepabith\tpapap+ith\tSIM\nvelpepabithko\tvel+papap+ith+ko\triver COMPOUND SIM Q\n"
+)
+for source in [dropping, umlauted, velani(ROOTS)]:
+    look_up_foot(source)
