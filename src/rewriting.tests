@@ -82,3 +82,32 @@ test "however roots are filed under parts, the graph is as small as for one list
   flat = graph_of_words(listed, 1_000_000) else panic("a short list has a graph")
   expect graph_of_words(nested, 1_000_000)?.nodes.size == flat.nodes.size
 }
+
+// Each change looks along a root as far as a seam, and perhaps one letter past it.
+fn change_at_seam(edit rng: random.Rng) -> Text {
+  before = ["", "<c>"][rng.below(2)]
+  after = ["+", "<c> +", "<c> <v> <c> +"][rng.below(3)] + ["", " <v>", " <c>", " t"][rng.below(4)]
+  "change {["<v>", "a"][rng.below(2)]} -> {["0", "e", "ia"][rng.below(3)]} / {before} _ {after}\n"
+}
+
+test "the graph grows with the roots, and not with their compounds" (seed: u16) {
+  var rng = random.new(seed)
+  var source = "letters a e i u p t k m n s\n<v> = a | e | i | u\n<c> = p | t | k | m | n | s\n"
+  roots = Set.of(List.filled_by(1000, _ => {
+    List
+      .filled_by(5, at => {
+        from = ["ptkmns", "aeiu"][at % 2]
+        "{Char(from[rng.below(from.size)])}"
+      })
+      .join("")
+  })).keys()
+
+  way = ["ROOT", "<ROOT>", "<ROOT> +a", "+ ROOT"][rng.below(4)]
+  for root in roots { source += "<{root}> = {root} | {root}et\n" }
+  source += "<root> = " + roots.map(root => way.replace("ROOT", root)).join(" | ")
+  source += "\n<first> = <root> +\n<case> = +a | +ti\nwords <first>? <root> <case>?\n"
+  for _ in 0..=rng.below(3) { source += change_at_seam(edit rng) }
+
+  words = graph_of_words(grammar.parse(source), 10_000_000) else panic("a compound has a graph")
+  expect words.nodes.sum(node => node.edges.size) < 40 * roots.size
+}
