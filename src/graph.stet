@@ -9,6 +9,9 @@ pub data TooLarge {}
 
 const max_path_edges = 1000
 
+// Splitting nodes makes paths longer, so a later graph may have this many.
+const max_split_path_edges = 2 * max_path_edges
+
 // The work of a node, and the symbols that are as much work, compared with that of an edge.
 const node_work = 8
 const symbols_in_work = 8
@@ -17,7 +20,8 @@ const symbols_in_work = 8
 pub const end: u32 = 0
 
 // Its label is `from..to` of its node's symbols. It has the tag of the choice that it stands for.
-pub data Edge { from: u32, to: u32, target: u32, tag: u32 }
+// Along a path, `paths_before` adds up to the number that the expander gives that way.
+pub data Edge { from: u32, to: u32, target: u32, tag: u32, paths_before: Int = 0 }
 
 pub data Node { symbols: List<u8> = [], edges: List<Edge> = [] }
 
@@ -29,8 +33,17 @@ pub fn Node.add_edge(edit self, label: [u8], target: u32, tag: u32 = 0) {
   @edges.push(Edge { from, to: u32(@symbols.size), target, tag })
 }
 
+// Adds an edge that stands for the same choice as another.
+pub fn Node.add_like(edit self, edge: Edge, label: [u8], target: u32) {
+  from = u32(@symbols.size)
+  @symbols.extend(label)
+  @edges.push(Edge { ..edge, from, to: u32(@symbols.size), target })
+}
+
 // An edge always leads to an earlier node. `work` is what it cost to build.
 pub type Graph { pub readonly nodes: List<Node>, pub readonly start: u32, pub readonly work: Int }
+
+pub fn Graph.into_nodes(take self) -> List<Node> { take @nodes }
 
 // Returns how many paths there are from each node.
 pub fn Graph.path_counts(self) -> List<Int> {
@@ -56,19 +69,20 @@ pub inline fn Builder.spend(edit self, symbol_count: Int) {
   if @work > @max_work { fail TooLarge {} }
 }
 
+pub fn Builder.spend_on_node(edit self) { @spend(node_work * symbols_in_work) }
+
 // Returns the number of a node that has the same paths as this one.
 pub fn Builder.add(edit self, take node: Node) -> u32 {
   require not node.edges.is_empty()
 
-  @spend(node_work * symbols_in_work)
-  if node.edges is [only] and node.symbols.is_empty() { return only.target }
+  if node.edges is [Edge { from: 0, to: 0, tag: 0, paths_before: 0, target }] { return target }
 
   number = @known.get_or_insert(node, u32(@nodes.size))
   if number < @nodes.size { return number }
 
   var height = 0
   for edge in node.edges { height = max(height, @heights[edge.target] + 1) }
-  if height > max_path_edges { fail TooLarge {} }
+  if height > max_split_path_edges { fail TooLarge {} }
   @heights.push(height)
   @nodes.push(node)
   number
@@ -76,6 +90,7 @@ pub fn Builder.add(edit self, take node: Node) -> u32 {
 
 fn Builder.add_before(edit self, label: [u8], target: u32) -> u32 {
   @spend(label.size)
+  @spend_on_node()
   var node = Node {}
   node.add_edge(label, target)
   @add(node)
@@ -92,7 +107,23 @@ pub fn Graph.of_forms(language: Grammar, max_work: Int, tagged: Tags = Tags.blan
   last = builder.add_before([word_end], end)
   words = parts.add(language.words, last, edit builder) catch TooDeep(_) { fail TooLarge {} }
   start = builder.add_before([word_start], words)
-  builder.finish(start)
+  if builder.heights[start] > max_path_edges { fail TooLarge {} }
+
+  var forms = builder.finish(start)
+  forms.number_paths()
+  forms
+}
+
+// A node's edges have to be in the order of their choices.
+fn Graph.number_paths(edit self) {
+  counts = @path_counts()
+  for edit node in @nodes {
+    var paths = 0
+    for edit edge in node.edges {
+      edge.paths_before = paths
+      paths += counts[edge.target]
+    }
+  }
 }
 
 type Parts {
@@ -133,6 +164,7 @@ fn Parts.add(edit self, part: Int, next: u32, edit builder: Builder) -> u32 {
     node.add_edge(label, target, @tagged.of_choice(owner, index))
   }
 
+  builder.spend_on_node()
   number = builder.add(node)
   @made[(part, next)] = number
   number

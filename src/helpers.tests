@@ -89,6 +89,9 @@ pub fn nested_grammar(edit rng: random.Rng) -> Grammar {
   grammar.parse(glossed) catch e { panic("{e.message} in {glossed}") }
 }
 
+// With this as its least saving, a graph splits every node that a rule reaches in several states.
+pub const split_all = -1_000_000
+
 pub fn sorted_forms(language: Grammar) -> List<List<u8>> {
   var forms = List<List<u8>>()
   expander = Expander.new(language, _ => false)

@@ -12,8 +12,7 @@ const max_leads_in_leaf = 8
 // The most ways back that are followed from one edge, which bounds the memory.
 const max_leads_of_inlet = 256
 
-// An edge, as its target sees it. Its label is `from..to` of `Inlets.letters`. `paths_before`
-// counts the paths by its source's earlier edges.
+// An edge, as its target sees it. Its label is `from..to` of `Inlets.letters`.
 pub data Inlet { source: u32, from: u32, to: u32, tag: u32, paths_before: Int }
 
 // One way back from an inlet, which has still to pass the letters `from..to` to get to `node`. It
@@ -32,7 +31,6 @@ pub type Inlets {
 }
 
 pub fn Inlets.new(words: Graph) -> Inlets {
-  path_counts = words.path_counts()
   var made = Inlets {
     by_target: List.filled(words.nodes.size, List<u32>()),
     cells: List.filled(words.nodes.size, Cell {}),
@@ -41,10 +39,16 @@ pub fn Inlets.new(words: Graph) -> Inlets {
   for source, node in words.nodes {
     first = u32(made.letters.size)
     made.letters.extend(node.symbols)
-    var paths_before = 0
     for edge in node.edges {
       (inlet, from, to) = (u32(made.all.size), first + edge.from, first + edge.to)
-      made.all.push(Inlet { source: u32(source), from, to, tag: edge.tag, paths_before })
+      made.all.push(Inlet {
+        source: u32(source),
+        from,
+        to,
+        tag: edge.tag,
+        paths_before: edge.paths_before,
+      })
+
       made.by_target[edge.target].push(inlet)
       made.cells[edge.target].leads.push(Lead {
         inlet,
@@ -53,8 +57,6 @@ pub fn Inlets.new(words: Graph) -> Inlets {
         node: u32(source),
         room: max_leads_of_inlet,
       })
-
-      paths_before += path_counts[edge.target]
     }
   }
 

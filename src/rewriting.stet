@@ -1,9 +1,11 @@
 // Makes the spelling changes on a graph, and so on all of its forms at once.
 //
 // Each rule makes a new graph. A node is copied for each state that the rule can reach it in, and
-// an edge's new label is what the rule puts out as it reads the old one.
+// an edge's new label is what the rule puts out as it reads the old one. A wide node is split
+// first, if it would have many copies.
 import ./grammar { Grammar }
 import ./graph { Builder, Graph, Node, TooLarge }
+import ./pieces { Pieces }
 import ./tags { Tags }
 import ./rules { Rule, State }
 
@@ -13,6 +15,9 @@ const max_work_each = 8_000_000
 // A graph may always take this much work, however few forms it has.
 const min_work = 100_000
 
+// A node is split if that would save more edges than this.
+pub const usual_min_saving = 1000
+
 // The work that a graph is worth, which is far less than building a whole trie would take.
 pub fn usual_work(language: Grammar) -> Int { max(language.form_count() / 2, min_work) }
 
@@ -20,16 +25,30 @@ pub fn usual_work(language: Grammar) -> Int { max(language.form_count() / 2, min
 //
 // Tags can keep nodes from being shared. That work isn't held against a grammar, or a selection
 // could make it go through every form.
-pub fn graph_of_words(language: Grammar, max_work: Int, tagged: Tags = Tags.blank()) -> Graph? {
-  rewrite_all(language, tagged, max_work, max_work_each) catch TooLarge(_) {
-    if tagged.are_blank() or graph_of_words(language, max_work) is none { return none }
-    rewrite_all(language, tagged, Int.max_value(), Int.max_value()) catch TooLarge(_) {
+pub fn graph_of_words(
+  language: Grammar,
+  max_work: Int,
+  tagged: Tags = Tags.blank(),
+  min_saving: Int = usual_min_saving,
+) -> Graph? {
+  rewrite_all(language, tagged, min_saving, max_work, max_work_each) catch TooLarge(_) {
+    if tagged.are_blank() or graph_of_words(language, max_work, min_saving: min_saving) is none {
+      return none
+    }
+
+    rewrite_all(language, tagged, min_saving, Int.max_value(), Int.max_value()) catch TooLarge(_) {
       return none
     }
   }
 }
 
-fn rewrite_all(language: Grammar, tagged: Tags, max_work: Int, max_each: Int) -> Graph {
+fn rewrite_all(
+  language: Grammar,
+  tagged: Tags,
+  min_saving: Int,
+  max_work: Int,
+  max_each: Int,
+) -> Graph {
   var all = language.changes.map(change => Rule.change(change))
   all.push(:finish(language.alphabet))
 
@@ -37,8 +56,8 @@ fn rewrite_all(language: Grammar, tagged: Tags, max_work: Int, max_each: Int) ->
   for rule in all {
     work_left -= forms.work
     var pass = Pass.new(language.alphabet.size(), min(work_left, max_each))
-    start = pass.copy_node(rule, forms, forms.start, pass.state_number(State {}))
-    forms = (take pass.builder).finish(start)
+    drafts = pass.copy_graph(rule, forms, min_saving)
+    forms = build(take pass.builder, drafts)
   }
 
   forms
@@ -49,7 +68,6 @@ type Move { next_state: u32, from: u32, to: u32 }
 
 type Pass {
   builder: Builder,
-  copies: Map<(u32, u32), u32> = Map(),  // the new node, by the old one and the state
   states: List<State> = [],
   state_numbers: Map<State, u32> = Map(),
   symbol_count: Size,
@@ -65,11 +83,72 @@ fn Pass.new(letter_count: Size, max_work: Int) -> Pass {
   Pass { builder: Builder.new(max_work), symbol_count: letter_count + mark_count }
 }
 
-fn Pass.copy_node(edit self, rule: Rule, before: Graph, number: u32, state: u32) -> u32 {
-  if number == graph.end { return graph.end }
-  if @copies.get((number, state)) is some(copied) { return copied }
+// A new node, whose edges still lead to the numbers of other drafts. The start's number is 1.
+type Draft { number: u32, node: Node }
 
-  old_node = before.nodes[number]
+// Returns drafts whose edges lead to later ones. It goes from the start, so that it knows all of a
+// node's states before it copies that node.
+fn Pass.copy_graph(edit self, rule: Rule, take before: Graph, min_saving: Int) -> List<Draft> {
+  start = before.start
+  var source = Pieces.new(before.into_nodes(), @symbol_count)
+  var wanted = Wanted {}, drafts = List<Draft>()
+  _ = wanted.add(source, start, @state_number(State {}))
+  while wanted.nodes.pop((a, b) => source.comes_before(a, b)) is some(next) {
+    copies = replace(edit wanted.copies[next], [])
+    is_worth_splitting = copies.size > 1 and (copies.size - 1) * source.excess(next) > min_saving
+    split: Node? = if is_worth_splitting { source.split(next, edit @builder) } else { none }
+    old_node = split else source.nodes[next]
+    for (state, number) in copies {
+      node = @copy_node(rule, old_node, state, (to, reached) => wanted.add(source, to, reached))
+      drafts.push(Draft { number, node })
+    }
+  }
+
+  drafts
+}
+
+fn build(take builder: Builder, take drafts: List<Draft>) -> Graph {
+  var built = List.filled(drafts.size + 1, graph.end)
+  while drafts.pop() is some(draft) {
+    var node = take draft.node
+    for edit edge in node.edges { edge.target = built[edge.target] }
+    built[draft.number] = builder.add(node)
+  }
+
+  builder.finish(built[1])
+}
+
+// The copies that a pass has found it needs.
+type Wanted {
+  numbers: Map<(u32, u32), u32> = Map(),  // the draft, by the old node and the state
+  copies: List<List<(u32, u32)>> = [],    // For each old node, its states and their drafts.
+  nodes: Heap<u32> = Heap(),              // the old nodes that are still to be copied
+}
+
+// Returns the number of the node's draft for that state.
+inline fn Wanted.add(edit self, source: Pieces, node: u32, state: u32) -> u32 {
+  if node == graph.end { return graph.end }
+
+  count = @numbers.size
+  number = @numbers.get_or_insert((node, state), u32(count + 1))
+  if number > count {
+    @copies.grow_to(source.nodes.size, [])
+    if @copies[node].is_empty() { @nodes.push(node, (a, b) => source.comes_before(a, b)) }
+    @copies[node].push((state, number))
+  }
+
+  number
+}
+
+// `copy_of` gives the new target for an old one and a state.
+inline fn Pass.copy_node(
+  edit self,
+  rule: Rule,
+  old_node: Node,
+  state: u32,
+  copy_of: fn(u32, u32) -> u32,
+) -> Node {
+  @builder.spend_on_node()
   var node = Node {}
   node.edges.reserve(old_node.edges.size)
   for edge in old_node.edges {
@@ -82,13 +161,11 @@ fn Pass.copy_node(edit self, rule: Rule, before: Graph, number: u32, state: u32)
     }
 
     @builder.spend(Int(edge.to - edge.from) + node.symbols.size - from)
-    target = @copy_node(rule, before, edge.target, reached)
+    target = copy_of(edge.target, reached)
     node.edges.push(graph.Edge { ..edge, from: u32(from), to: u32(node.symbols.size), target })
   }
 
-  copied = @builder.add(node)
-  @copies[(number, state)] = copied
-  copied
+  node
 }
 
 inline fn Pass.move(edit self, rule: Rule, state: u32, symbol: u8) -> Move {

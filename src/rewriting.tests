@@ -1,10 +1,14 @@
 import random
-import ./helpers { random_grammar, sorted_paths, sorted_words }
+import ./helpers { random_grammar, sorted_paths, sorted_words, split_all }
 import ./selection { Selection }
 
 fn expect_same_words(language: Grammar) {
-  words = graph_of_words(language, 1_000_000) else panic("the grammar is small")
-  expect sorted_paths(words) == sorted_words(language)
+  for min_saving in [usual_min_saving, split_all] {
+    words =
+      graph_of_words(language, 1_000_000, min_saving: min_saving) else panic("the grammar is small")
+
+    expect sorted_paths(words) == sorted_words(language)
+  }
 }
 
 test "its paths are the words that come from changing each form" (seed: u16) {

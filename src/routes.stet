@@ -1,5 +1,5 @@
-// Finds the paths of a graph that spell one word. A node's edges are in the order of their choices,
-// so a path's place among all the paths is the number that the expander gives its way.
+// Finds the paths of a graph that spell one word, by the numbers that the expander gives their
+// ways.
 //
 // The search goes from the word's end back to its start. It's the ends of forms that share nodes,
 // so few edges match at each step, however the stems are written. It also leaves no dead ends for
@@ -14,13 +14,15 @@ pub type Routes { start: u32, tagged: Tags, inlets: Inlets }
 // How many of the word's letters are left, and at which node. Every edge leads to a lower one.
 type Position = (Int, u32)
 
-// A position from which the rest of the word can be spelled, and the edges that do it, in order.
+// A position from which the rest of the word can be spelled, and the edges that do it.
 type Place { exits: List<Exit>, supply: Supply }
 type Exit { paths_before: Int, tag: u32, place: Int }
 
-// The first place is the word's end. `fruitless` has each place from which no path had the glosses
-// that were needed, with those glosses.
-type Walk { places: List<Place>, fruitless: Set<(Int, List<u64>)> = Set() }
+// The first place is the word's end. `known` says whether a path from a place has some glosses.
+type Walk { places: List<Place>, known: Map<(Int, List<u64>), Bool> = Map() }
+
+// A path that has got as far as `place`. However it goes on, its number is at least this one.
+type Beginning { number: Int, place: Int, needed: BitSet }
 
 pub fn Routes.new(words: Graph, take tagged: Tags) -> Routes {
   Routes { start: words.start, tagged, inlets: Inlets.new(words) }
@@ -31,8 +33,26 @@ pub fn Routes.each_path<E>(edit self, word: [u8], visit: fn(Int) fails E) {
   needed = @tagged.needed_at_start else return
   var walk = Walk { places: [Place { exits: [], supply: Supply.new() }] }
   start = @search_back(word, edit walk.places) else return
-  _ = walk.follow(@tagged, start, needed, 0, visit)
+  if not walk.has_path(@tagged, start, needed) { return }
+
+  // Where a node was split, the paths by one edge may lie between those by another.
+  var waiting = Heap<Beginning>()
+  waiting.push(Beginning { number: 0, place: start, needed }, is_earlier)
+  while waiting.pop(is_earlier) is some(path) {
+    if path.place == 0 { visit(path.number) }
+    for at in 0..walk.places[path.place].exits.size {
+      Exit { paths_before, tag, place } = walk.places[path.place].exits[at]
+      rest = @tagged.after(tag, path.needed) else continue
+      if not walk.has_path(@tagged, place, rest) { continue }
+      waiting.push(
+        Beginning { number: path.number + paths_before, place, needed: rest },
+        is_earlier,
+      )
+    }
+  }
 }
+
+inline fn is_earlier(a: Beginning, b: Beginning) -> Bool { a.number < b.number }
 
 // Adds the word's places, and returns the one for its start, if any path spells it.
 fn Routes.search_back(edit self, word: [u8], edit places: List<Place>) -> Int? {
@@ -42,7 +62,6 @@ fn Routes.search_back(edit self, word: [u8], edit places: List<Place>) -> Int? {
 
   // The lowest position comes first, so a place has all of its exits before it's searched from.
   while waiting.pop(is_lower) is some(((left, node), place)) {
-    places[place].exits.sort_by(exit => exit.paths_before)
     onward = copy places[place].supply
     @inlets.each_match(node, word[..word.size - left], inlet => {
       position = (left + Int(inlet.to - inlet.from), inlet.source)
@@ -63,32 +82,21 @@ fn Routes.search_back(edit self, word: [u8], edit places: List<Place>) -> Int? {
 
 inline fn is_lower(a: (Position, Int), b: (Position, Int)) -> Bool { a.0 < b.0 }
 
-// Visits the paths from a place that have the needed glosses, and returns whether there were any.
-// `number` counts the paths that come before all of those that go this way.
-fn Walk.follow<E>(
-  edit self,
-  tagged: Tags,
-  place: Int,
-  needed: BitSet,
-  number: Int,
-  visit: fn(Int) fails E,
-) -> Bool {
+// Whether some path from the place has the needed glosses, and no unwanted one.
+fn Walk.has_path(edit self, tagged: Tags, place: Int, needed: BitSet) -> Bool {
   if not @places[place].supply.may_meet(needed) { return false }
-  if place == 0 {
-    visit(number)
-    return true
-  }
+  if place == 0 or tagged.are_blank() { return true }
 
   key = (place, copy needed.key())
-  if @fruitless.has(key) { return false }
+  if @known.get(key) is some(answer) { return answer }
 
-  var has_path = false
+  var found = false
   for at in 0..@places[place].exits.size {
     exit = @places[place].exits[at]
-    rest = tagged.after(exit.tag, needed) else continue
-    if @follow(tagged, exit.place, rest, number + exit.paths_before, visit) { has_path = true }
+    found = tagged.after(exit.tag, needed) is some(rest) and @has_path(tagged, exit.place, rest)
+    if found { break }
   }
 
-  if not has_path { @fruitless.put(key) }
-  has_path
+  @known[key] = found
+  found
 }

@@ -2,13 +2,20 @@ import random
 import sim
 import ./expander { Expander }
 import ./grammar { Grammar, seam }
-import ./helpers { kept_words, nested_grammar, random_grammar, random_selection, sorted_words }
+import ./helpers {
+  kept_words, nested_grammar, random_grammar, random_selection, sorted_words, split_all,
+}
 import ./rewriting
 import ./selection { Selection }
 
-fn routes_of(language: Grammar, selected: Selection) -> Routes {
+fn routes_of(
+  language: Grammar,
+  selected: Selection,
+  min_saving: Int = rewriting.usual_min_saving,
+) -> Routes {
   tagged = Tags.new(language, selected)
-  words = rewriting.graph_of_words(language, 1_000_000, tagged) else panic("the graph is small")
+  words = rewriting.graph_of_words(language, 1_000_000, tagged, min_saving)
+    else panic("the graph is small")
   Routes.new(words, tagged)
 }
 
@@ -26,11 +33,12 @@ fn numbers(language: Grammar, selected: Selection, word: [u8]) -> List<Int> {
 fn expect_ways_numbers(edit rng: random.Rng, language: Grammar) {
   all = sorted_words(language)
   for selected in [Selection {}, random_selection(edit rng)] {
-    var routes = routes_of(language, selected)
+    var routes = routes_of(language, selected), split = routes_of(language, selected, split_all)
     kept = kept_words(language, selected)
     for _ in 0..20 {
       word = all[rng.below(all.size)].last_items([0, 2, 1000, 1000][rng.below(4)])
-      expect routes.numbers(word) == kept.filter(way => way.1 == word).map(way => way.0)
+      expected = kept.filter(way => way.1 == word).map(way => way.0)
+      expect routes.numbers(word) == expected and split.numbers(word) == expected
     }
   }
 }
@@ -104,4 +112,11 @@ test "nor does it, whatever stems and affixes each root has of its own" (seed: u
   bytes =
     sim.bytes_allocated(() => for word in asked { expect not routes.numbers(word).is_empty() })
   expect bytes < 16_000 * asked.size
+}
+
+test "ways stay in order when a change makes roots with different first letters alike" {
+  language =
+    grammar.parse("letters a b c\n<x> = ac | bc | c | bc | ac\nwords <x>? <x>\nchange b -> a / c _")
+  var routes = routes_of(language, Selection {}, split_all)
+  expect routes.numbers([0, 2, 0, 2]) == [5, 6, 8, 9, 25, 26, 28, 29]
 }

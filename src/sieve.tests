@@ -1,12 +1,17 @@
 import random
-import ./helpers { kept_words, random_grammar, random_selection, sorted_paths }
+import ./helpers { kept_words, random_grammar, random_selection, sorted_paths, split_all }
 import ./grammar { Grammar }
 import ./rewriting
 import ./selection { Selection }
 
-fn kept(language: Grammar, selected: Selection) -> List<List<u8>> {
+fn kept(
+  language: Grammar,
+  selected: Selection,
+  min_saving: Int = rewriting.usual_min_saving,
+) -> List<List<u8>> {
   tagged = Tags.new(language, selected)
-  all = rewriting.graph_of_words(language, 1_000_000, tagged) else panic("the graph is small")
+  all = rewriting.graph_of_words(language, 1_000_000, tagged, min_saving)
+    else panic("the graph is small")
   kept_paths(all, tagged).map(paths => sorted_paths(paths)) else []
 }
 
@@ -14,7 +19,8 @@ test "it keeps the words that testing each way does" (seed: u16) {
   var rng = random.new(seed)
   language = random_grammar(edit rng)
   selected = random_selection(edit rng)
-  expect kept(language, selected) == kept_words(language, selected).map(way => copy way.1).sorted()
+  expected = kept_words(language, selected).map(way => copy way.1).sorted()
+  expect kept(language, selected) == expected and kept(language, selected, split_all) == expected
 }
 
 test "a gloss that every way has keeps them all, or none" {

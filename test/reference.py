@@ -158,6 +158,23 @@ def large_grammar(rng, number):
     return "\n".join(lines)
 
 
+def dictionary(rng):
+    """Has compounds of enough roots, in chains of parts, that the program splits their lists."""
+    def root():
+        return "".join(rng.choice(["ptkms", "aei"][n % 2]) for n in range(rng.randint(0, 1), 4))
+
+    lines = ["letters a e i p t k m s", "<v> = a | e | i", "<c> = p | t | k | m | s", "<r0> = ta"]
+    for n in range(40):
+        lines.append(f"<stem{n}> = {root()} | {root()}")
+        choices = [f"<r{n}>", root(), f"<stem{n}>" + rng.choice(["", " +a"])]
+        rng.shuffle(choices)
+        lines.append(f"<r{n + 1}> = " + " | ".join(choices))
+    lines += ["<first> = <r40> +", "words <first>? <r40>"]
+    for after in ["<c> <v> + <c>", *rng.sample(["<v> + <v>", "+ <c> i", "+ p", "<c> <v> #"], 2)]:
+        lines.append(f"change {rng.choice(['<v>', 'a', 't'])} -> {rng.choice('0ek')} / _ {after}")
+    return "\n".join(lines + ["change <c> -> t / <v> + _"])
+
+
 def run(command, split, prefixes=(), stderr=None):
     """A split of None leaves the option out, so that the program's own default is tried."""
     return subprocess.run(
@@ -253,3 +270,10 @@ for source in [random_grammar(rng) for _ in range(60)] + [large_grammar(rng, n) 
     source = with_except(with_glosses(source, rng), rng)
     compare(source, [rng.randint(1, 40), None], rng)
     compare_ways(source, rng)
+
+for _ in range(6):
+    source = with_except(with_glosses(dictionary(rng), rng), rng)
+    compare(source, [None], rng)
+    compare_ways(source, rng)
+    nodes = re.search(r"nodes +(\S+)", run(["stats"], 1_000_000))[1]
+    assert nodes != "0", f"this dictionary has no graph to split:\n{source}"
