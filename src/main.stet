@@ -11,12 +11,14 @@ import ./explainer { Explainer }
 import ./finder { Finder }
 import ./grammar { Grammar }
 import ./lexicon { Lexicon, Limits }
+import ./notice { Notice }
 import ./output
 import ./report
 import ./rewriting
 import ./selection { Selection }
 import ./trie { LeafLimit }
 import ./ways { Ways }
+import ./words { Progress }
 
 // How long `explain` may wait for more input to answer in the same pass, and how much it takes.
 const gather_time = 20ms
@@ -90,12 +92,14 @@ fn run(options: Options) {
   limits = Limits { leaf: options.split }
   match options.command {
     :list(file, listing) => list(file.path(), listing.out?.path(), listing, limits)
-    :find(file, prefixes, finding) => {
+    :find(file, prefixes, finding) => with Progress = Notice.new() {
       language = read_grammar(file.path())
       selected = select(language, finding.wanted, finding.unwanted)
       find(Lexicon.new(language, limits, selected), prefixes, finding)
     }
-    :explain(file, words, explaining) => explain(read_grammar(file.path()), words, explaining)
+    :explain(file, words, explaining) => with Progress = Notice.new() {
+      explain(read_grammar(file.path()), words, explaining)
+    }
     :stats(file) => stats(Lexicon.new(read_grammar(file.path()), limits))
   }
 }

@@ -6,6 +6,9 @@ import ./rewriting
 import ./selection { Selection }
 import ./words
 
+// The words may all turn up early, so a search isn't called slow until it has made this many forms.
+const quiet_forms = 1_000_000
+
 type AllFound {}
 
 // Returns those of the words that no way makes. The grammar mustn't have struck any yet.
@@ -21,9 +24,13 @@ pub fn unmade(language: Grammar, take sought: Set<List<u8>>, graph_work: Int) ->
       if counts[at] > 0 { sought.swap_remove(word) }
     }
   } else {
-    words.each_word(language, Selection {}, words.forms_in_batch, (_, word) => {
-      if sought.swap_remove(word) and sought.is_empty() { fail AllFound {} }
-    }) catch AllFound(_) {}
+    words.each_word(
+      language,
+      Selection {},
+      words.forms_in_batch,
+      (_, word) => if sought.swap_remove(word) and sought.is_empty() { fail AllFound {} },
+      quiet_forms,
+    ) catch AllFound(_) {}
   }
 
   sought

@@ -9,15 +9,30 @@ import ./selection { Selection }
 pub const forms_in_batch = 4096
 const batches_in_round = 24
 
+// Whatever needs a grammar's forms one by one gets them here, so this hears of every such pass.
+pub port Progress {
+  making_every_form(form_count: Int)
+}
+
+type Quiet {}
+
+Quiet is Progress {
+  fn making_every_form(self, _form_count: Int) {}
+}
+
+default Progress = Quiet {}
+
 // Words back to back. Each ends at its item of `ends`, and is made by that of `numbers`.
 type Batch { letters: List<u8> = [], ends: List<Int> = [], numbers: List<Int> = [] }
 
-// Visits each way that's kept, in the expander's order, with its number and its finished word.
+// Visits each way that's kept, in the expander's order, with its number and its finished word. A
+// caller that may stop early can put off telling `Progress` until `quiet_forms` have been made.
 pub inline fn each_word<E>(
   language: Grammar,
   selected: Selection,
   batch_size: Int,
   visit: fn(Int, [u8]) fails E,
+  quiet_forms: Int = 0,
 ) {
   require batch_size >= 1
 
@@ -27,6 +42,7 @@ pub inline fn each_word<E>(
   var next = List.filled(batches_in_round, Batch {})
   var made = 0
   loop {
+    if made >= quiet_forms { Progress.making_every_form(language.form_count()) }
     count = min(language.form_count() - made, batches_in_round * batch_size)
     _ = parallel.both_complete(
       () => for batch in ready { batch.each(visit) },
