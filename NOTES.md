@@ -24,6 +24,10 @@ None.
     whatever is selected.
 13. A grammar with no `except` keeps its answers and its speed.
 14. An `except` that begins a line either strikes its words or has the grammar refused.
+15. Thousands of roots, stems and endings of their own, or parts that each extend the one before don't
+    make a lookup take over five seconds or a gigabyte, even with a selection or a few struck words.
+16. A `find` or `explain` that has to make every form, of over ten million, first says so in one line
+    on standard error. No other run says it.
 
 ## Other rules
 - A word is its spelling. If `sh` is a letter, a stem's `s` and a suffix's `h` are counted and filed
@@ -63,3 +67,8 @@ None.
 - Striking a word doesn't excuse letters in it that Unicode would compose or reorder.
 - A gloss that only struck words have is still in the grammar, so it isn't a bad option.
 - When no word is left, `stats` leaves out the bytes for each word.
+- The notice of a slow lookup counts all the grammar's forms, even those that are struck or aren't
+  selected.
+- That notice also comes before a pass over the forms that checks accents. The search for struck words
+  may end early, so it only gives the notice once it has made a million forms. A grammar may still be
+  refused after that.

@@ -76,6 +76,27 @@ A struck word isn't in the lexicon, however many ways made it. `list`, `find` an
 and its forms out, and `explain` gives it no ways. Striking a word that the grammar wouldn't
 otherwise make is a mistake, whatever is selected, and the first such word is reported with its line.
 
+## Slow lookups
+`find` and `explain` usually answer from a small graph of the grammar, even if it has billions of
+forms. If it has no small graph, they have to make every form first. With over ten million, they say
+so on standard error, once in a run:
+
+    lexicon: this will be slow, as all 103,431,600 forms have to be made first; see "Slow lookups" in README.md
+
+The answer and the exit code are the same as ever. These are the known reasons:
+
+| The reason | What you can do |
+|-|-|
+| There are many changes, such as a few hundred short ones. | Remove those that never apply, and join those that differ in one letter by a part such as `<lip>`. If a change only mends a few words, write their stems out instead. |
+| A change looks far ahead. With thousands of roots, four places may be enough, if they can run on into the next root. | Shorten what follows its `_`. Or end that at a seam, and put the change before any that removes seams. |
+| The grammar is mostly a list of whole words, or has millions of roots. | Write what words share as parts, or divide the dictionary among several grammars. |
+| A long list is named in hundreds of places, as in `<root> +a \| <root> +e \| …`. | Name it once, with a part after it: `<root> <case>`. |
+| A form goes through over a thousand parts. | Join parts. Those that extend each other, as in `<r2> = <r1> \| …`, count as one, so long as nothing else names the earlier ones. |
+| Letters overlap without end, as `ab`, `bc` and `ca` do, so that a word can't be cut into letters until it ends. | Spell some of them another way. |
+
+If the grammar has to stay as it is, ask about all your words in one run, or save the lexicon with
+`list --out` and search that file.
+
 ## How it works
 The trie is built a branch at a time. The grammar becomes a graph whose paths are its forms, and the
 spelling changes are made on that graph, so the forms that begin with any prefix can be found
@@ -83,8 +104,11 @@ without making the others. A branch with over 4,096 forms is split by its next l
 filled. Each small branch then has its forms streamed into the trie on one core, and is sorted,
 written and dropped. `find` only builds the branches that it's asked about.
 
-A grammar may have no small graph, as when it's one long list of words, or a change looks far ahead.
-Then each form is changed by itself and added to one whole trie, whose leaves split as they fill.
+A change copies a node of the graph for each state that it can get there in. A long list of roots is
+first split by its next letters, so that only those are copied, however many roots may come before it.
+
+A grammar may have no small graph, for the reasons above. Then each form is changed by itself and
+added to one whole trie, whose leaves split as they fill.
 
 A selection is made on the graph too, and `explain` searches it for the paths that spell a word.
 With no small graph, a selection tests each form, and `explain` makes every form once for all the
@@ -99,16 +123,16 @@ an extra pass over the forms, as far as the last to be found, and they're never 
 | tokens, grammar, alphabet | The notation, and letters as bytes that sort in the language's order |
 | accents | The search for letters that Unicode would compose, which are refused |
 | slips, struck | The search for struck words that aren't made, and for those in a branch |
-| graph, rules, rewriting | The graph of forms, and the spelling changes on it |
+| graph, rules, rewriting, pieces | The graph of forms, and the spelling changes on it |
 | selection, tags, sieve | The ways that `--with` and `--without` keep, and the graph of those |
-| ways, routes | The search for a word's ways |
+| ways, routes, inlets | The search for a word's ways |
 | branches, fingerprint | The forms that begin with a prefix, and the check on dividing them |
 | expander, changes, words | The stream of forms for a whole trie |
 | trie, leaf | The burst trie, where a crowded leaf splits by its next letter |
 | packing, packed_table | The array hash for short endings, each in eight bytes with its count |
 | byte_table, varint, endings | The array hash for longer endings, and their sort |
 | lexicon, listing, counting, speller | The lines and the counts, which are made on all cores |
-| output, finder, explainer, report, main | The commands |
+| output, finder, explainer, report, notice, main | The commands |
 | tally, proofs/ | The terms that the claims use, and their lemmas |
 
 | On four cores | Forms | Time | Peak memory |
@@ -119,8 +143,10 @@ an extra pass over the forms, as far as the last to be found, and they're never 
 | `find` for 100,000 long prefixes of that | | 0.2 s | 23 MB |
 | `find --count` for 1,000 short ones | | 0.13 s | 19 MB |
 | `stats` for seventeen particles, as one whole trie | 103 million | 15 s | 1.8 GB |
-| `explain --steps` for 10,000 words of the sample | | 0.3 s | 4 MB |
+| `explain --steps` for 10,000 words of the sample | | 0.2 s | 5 MB |
 | `list --out` of the sample with 1,000 struck words | 11 million | 0.2 s | 19 MB |
+| `find` for one word of the sample with 84,375 more roots | | 0.5 s | 43 MB |
+| `explain` for 20,000 roots that each have two stems and their own endings | 99 million | 0.4 s | 86 MB |
 
 Just writing and syncing 2 GB takes about 1 s on that machine. With long compounds or 250 letters, a
 whole trie of a hundred million words takes about 3.5 GB. Reading a grammar takes about 230 bytes for
@@ -192,6 +218,12 @@ left as it was, but lines may already have gone to standard output or a pipe.
 - A crowded leaf does split. The proofs would also allow a trie that never did.
 - Each word of a grammar that's accepted is in Unicode's composed form, and its spelling finds it.
 - `find` takes little memory however the stems are written, and the peak in `stats` is the run's own.
+- Lookups take under five seconds and a gigabyte with up to 84,375 more roots in the sample, with
+  20,000 roots that have their own stems and endings, and with 5,000 parts that each extend the one
+  before.
+- `find` and `explain` say once that they'll be slow, before a pass over more than ten million forms,
+  and other runs don't.
+- A line that begins with `except` strikes its words, or the grammar is refused.
 - A grammar with a mistake is refused with its line. A simulated kill, power cut or failing disk
   leaves `--out` as the old file or the new one.
 - Scripts run ten million forms. Two more are run by hand, with `PROGRAM=tmp/main`:
