@@ -456,3 +456,68 @@ test "ways keep their order among stems, and among parts that extend each other"
     }
   })
 }
+
+test "words that end at a split, or have no letters, keep their places and counts" with scenarios {
+  with_grammar(overlapping, () => {
+    expect run_command("list g --split 1") == CommandResult {
+      stdout: "\t1\nta\t1\ntas\t2\ntass\t1\ntaha\t1\ntasha\t2\ns\t1\nha\t1\nsha\t1\n",
+    }
+  })
+}
+
+test "changes are made in order, once each, and match seams and edges" with scenarios {
+  source = """
+    letters a b c d
+    words aaa | a+b | ab | cdc
+    change aa -> c
+    change ab -> d
+    change + -> 0
+    change 0 -> a / c _ #
+    change c -> b / # _
+    """
+  with_grammar(source, () => {
+    expect run_command("list g") == CommandResult { stdout: "ab\t1\nba\t1\nbdca\t1\nd\t1\n" }
+  })
+}
+
+const overlapping = """
+  letters t s h a sh
+  <stem> = ta | tas | 0
+  <case> = +ha | +s
+  words <stem> <case>? | tasha | sha
+  """
+
+test "a misspelled prefix and one that no word has each get an empty list" with scenarios {
+  with_grammar(overlapping, () => {
+    expect run_command("find g", input: "tas\nx\ns\ntt\n") == CommandResult {
+      exit_code: 2,
+      stdout: "tas\t2\ntass\t1\n\n\ns\t1\n\n\n",
+      stderr: "lexicon: \"x\" can't be spelled with the letters\nlexicon: 1 prefix couldn't be read\n",
+    }
+  })
+}
+
+test "find counts what a selection and except leave, around a misspelled prefix" with scenarios {
+  with_grammar("{houses}\nexcept tags shia", () => {
+    answered = run_command("find g --count --without sea '' 'ta\tg' tag")
+    expect answered.exit_code == 2 and answered.stderr.contains("can't be spelled")
+    expect answered.stdout == "\t4\t5\nta\u{fffd}g\t0\t0\ntag\t2\t3\n"
+  })
+}
+
+test "an accent's mistake is reported before a struck word's" with scenarios {
+  with_grammar("letters m a á\n  \u{301}\nexcept mam\nwords ma | ma+\u{301} #BAD", () => {
+    answered = run_command("find g --without BAD ma")
+    expect answered.exit_code == 1 and answered.stdout.is_empty()
+    expect answered.stderr.starts_with("lexicon: line 2: a word has")
+  })
+}
+
+test "with no small graph, list leaves out what a selection and except do" with scenarios {
+  row = " <seam>".repeat(1100)
+  source = houses.replace("words <stem> <case>?", "<seam> = +\nwords <stem> <case>? | a{row}")
+  with_grammar("{source}\nexcept taga", () => {
+    expect run_command("list g --without sea")
+      == CommandResult { stdout: "tak\t1\ntaks\t1\ntag\t1\ntags\t1\na\t1\n" }
+  })
+}

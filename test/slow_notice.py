@@ -52,6 +52,11 @@ assert run(one_more, "explain", "12") == (0, said + "12\t12\t\n")
 assert run(ten_million, "find", "1234567") == (0, "1234567\t1\n")
 assert run(ten_million, "explain", "12") == (0, "12\t12\t\n")
 
+two_ways = f"{DIGITS}words{' <d>' * 7} #NUMBER | 1234567 #NAME | {LONG_FORM}"
+assert run(two_ways, "explain", "1234567") == (
+    0, notice(10_000_002) + "1234567\t1234567\tNUMBER\n1234567\t1234567\tNAME\n"
+)
+
 # It's said once, however many passes a run makes.
 with start(one_more + "\nexcept oo", "explain") as process:
     for word, lines in [("12", [said]), ("34", [])]:
