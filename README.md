@@ -121,6 +121,7 @@ an extra pass over the forms, as far as the last to be found, and they're never 
 | File in src/ | What it has |
 |-|-|
 | tokens, grammar, alphabet | The notation, and letters as bytes that sort in the language's order |
+| vetting | The mistakes that only show in a grammar's finished words |
 | accents | The search for letters that Unicode would compose, which are refused |
 | slips, struck | The search for struck words that aren't made, and for those in a branch |
 | graph, rules, rewriting, pieces | The graph of forms, and the spelling changes on it |
@@ -170,7 +171,7 @@ way could get in several places may double the graph for `list` and `find`, so t
 - The ways with a gloss and those without it add up to them all, whatever else is selected. This is
   proved of the rule for keeping a way (`counts_add_up`). That `list` and `find` follow that rule,
   and find each way's glosses, is only tested.
-- The list of struck words has every word that was read from `except`, and no other (`check_struck`).
+- The list of struck words has every word that was read from `except`, and no other (`words_struck_by`).
   Looking up a branch of the trie in that list finds exactly its own (`Struck.within`). That those
   words are then left out isn't proved.
 

@@ -1,9 +1,6 @@
-// Reads a grammar. README.md describes the notation.
-import unicode
-import ./accents
+// Reads a grammar. README.md describes the notation. It makes no words, so the mistakes that only
+// show in those are left to vetting.stet.
 import ./alphabet { Alphabet, max_letters }
-import ./rewriting
-import ./slips
 import ./tokens { Mistake, Sign, Statement, Token }
 
 // A symbol is a letter or one of these marks, which only spelling changes can see.
@@ -36,13 +33,18 @@ pub data Change {
   line: Int,
 }
 
+// A word in an `except`. It has no `letters` if it can't be spelled with the language's.
+pub data StruckWord { written: Text, letters: List<u8>?, line: Int }
+
 // A part only names parts before it, so every grammar is finite.
 pub data Grammar {
   alphabet: Alphabet,
+  letter_lines: List<Int>,  // For each letter, the line that lists it.
   parts: List<Part>,
   words: Int,
   changes: List<Change>,
-  struck: Set<List<u8>> = Set(),  // the finished words that `except` takes out of the lexicon
+  excepted: List<StruckWord>,  // in the order that they were written
+  struck: Set<List<u8>>,       // the finished words that those take out of the lexicon
 }
 
 // It includes the forms of struck words.
@@ -75,9 +77,6 @@ pub fn Grammar.sublist_owners(self) -> List<Int?> {
   owners
 }
 
-// A word in an `except`. It has no `letters` if it can't be spelled with the language's.
-type StruckWord { written: Text, letters: List<u8>?, line: Int }
-
 type Parser {
   alphabet: Alphabet,
   parts: List<Part> = [],
@@ -85,7 +84,7 @@ type Parser {
   classes: List<Class?> = [],  // For each part, its symbols, if every choice is a single one.
   words: Int? = none,
   changes: List<Change> = [],
-  struck: List<StruckWord> = [],
+  excepted: List<StruckWord> = [],
 }
 
 pub fn parse(source: Str) -> Grammar {
@@ -97,53 +96,27 @@ pub fn parse(source: Str) -> Grammar {
   words = parser.words
     else fail statements[statements.size - 1].head.mistake("the grammar has no \"words\" statement")
 
-  var language = Grammar {
+  struck = words_struck_by(parser.excepted)
+  Grammar {
     alphabet: parser.alphabet,
+    letter_lines: first.body.map(letter => letter.line),
     parts: parser.parts,
     words,
     changes: parser.changes,
+    excepted: parser.excepted,
+    struck,
   }
-
-  check_accents(language, first)
-  language.struck = check_struck(language, parser.struck)
-  language
 }
 
-// Returns the words' letters, if the grammar makes them all.
-fn check_struck(language: Grammar, named: [StruckWord]) -> Set<List<u8>> {
-  // Every word that's named is struck, and no other.
-  claim if succeeds {
-    every word in named { word.letters is some(letters) and result.has(letters) }
+fn words_struck_by(named: [StruckWord]) -> Set<List<u8>> {
+  // Every word that's named is struck, and no other. Vetting refuses one that has no letters.
+  claim every word in named {
+    if word.letters is some(letters) { result.has(letters) }
   }
 
-  claim if succeeds {
-    every letters in result { named.any(word => word.letters == letters) }
-  }
+  claim every letters in result { named.any(word => word.letters == letters) }
 
-  struck = Set.of(named.filter_map(word => copy word.letters))
-  unmade = slips.unmade(language, struck, rewriting.usual_work(language))
-  for word in named {
-    if word.letters is some(letters) and not unmade.has(letters) { continue }
-    problem = if word.letters is none {
-      "can't be spelled with the letters"
-    } else {
-      "can't be struck, as the grammar doesn't make it"
-    }
-
-    fail Mistake { line: word.line, message: "\"{word.written}\" {problem}" }
-  }
-
-  struck
-}
-
-fn check_accents(language: Grammar, letters: Statement) {
-  clash = accents.find_clash(language) else return
-  earlier = language.alphabet.spellings[clash.earlier]
-  later = language.alphabet.spellings[clash.later]
-  fail letters.body[clash.later].mistake(
-    "a word has \"{later}\" after \"{earlier}\", which Unicode writes as "
-      + "\"{unicode.nfc(earlier + later)}\"; use one letter for both"
-  )
+  Set.of(named.filter_map(word => copy word.letters))
 }
 
 fn parse_letters(statement: Statement) -> Alphabet {
@@ -181,7 +154,7 @@ fn Parser.add(edit self, statement: Statement) {
     :text("change") => @changes.push(@parse_change(statement))
     :text("except") => {
       if statement.body.is_empty() { fail head.mistake("expected a word after \"except\"") }
-      for token in statement.body { @struck.push(@parse_struck(token)) }
+      for token in statement.body { @excepted.push(@parse_struck(token)) }
     }
     else => fail head.unexpected("a <name>, \"words\", \"change\" or \"except\"")
   }

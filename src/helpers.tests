@@ -6,7 +6,20 @@ import ./grammar { Grammar }
 import ./graph { Graph }
 import ./selection { Selection }
 import ./trie { Trie }
+import ./vetting
 import ./words
+
+// Reads a grammar as a command does, and so fails for any kind of mistake.
+pub fn accepted(source: Str) -> Grammar {
+  language = grammar.parse(source)
+  vetting.check(language)
+  language
+}
+
+pub fn refusal(source: Str) -> Text {
+  _ = accepted(source) catch e { return "{e.line}: {e.message}" }
+  "accepted"
+}
 
 // Several of these can be read in more than one way when they meet.
 const spellings = ["a", "b", "c", "é", "ab", "bc", "aa", "abc", "cé", "cab"]
@@ -70,7 +83,7 @@ pub fn with_glosses(edit rng: random.Rng, source: Str) -> Text {
 pub fn random_grammar(edit rng: random.Rng) -> Grammar {
   plain = random_source(edit rng)
   source = with_glosses(edit rng, plain)
-  grammar.parse(source) catch e { panic("{e.message} in {source}") }
+  accepted(source) catch e { panic("{e.message} in {source}") }
 }
 
 // Its parts are often whole choices of later ones. Some are named twice, and some by no word.
@@ -86,7 +99,7 @@ pub fn nested_grammar(edit rng: random.Rng) -> Grammar {
   }
 
   glossed = with_glosses(edit rng, source + "words <p{5 + rng.below(3)}> <p0>?\nchange a+ -> b")
-  grammar.parse(glossed) catch e { panic("{e.message} in {glossed}") }
+  accepted(glossed) catch e { panic("{e.message} in {glossed}") }
 }
 
 // With this as its least saving, a graph splits every node that a rule reaches in several states.

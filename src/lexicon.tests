@@ -2,7 +2,8 @@ import random
 import sim
 import tasks
 import ./helpers {
-  Tally, kept_words, random_grammar, random_selection, sort_and_tally, sorted_words, with_struck,
+  Tally, accepted, kept_words, random_grammar, random_selection, sort_and_tally, sorted_words,
+  with_struck,
 }
 
 fn text_of(language: Grammar, tally: Tally) -> List<u8> {
@@ -176,7 +177,7 @@ test "every word of a grammar that's accepted is composed, and can be found" (se
     (pieces[1] + [""]).flat_map(second => pieces[2].map(third => first + second + third))
   })
 
-  language = grammar.parse(source) catch e {
+  language = accepted(source) catch e {
     expect e.line == 1 and e.message.starts_with("a word has")
     expect spellings.any(word => unicode.nfc(word) != word or has_stacked_marks(word))
     return

@@ -17,6 +17,7 @@ import ./report
 import ./rewriting
 import ./selection { Selection }
 import ./trie { LeafLimit }
+import ./vetting
 import ./ways { Ways }
 import ./words { Progress }
 
@@ -227,10 +228,16 @@ fn print(text: Str) {
 }
 
 fn read_grammar(path: Path) -> Grammar {
-  claim if succeeds { grammar.parse returned _ }
+  claim if succeeds { grammar.parse returned _ and vetting.check returned _ }
 
   source = io.read_text(path) catch e { fail Failure.bad_input("{e}") }
-  grammar.parse(source) catch e { fail Failure.bad_grammar("line {e.line}: {e.message}") }
+  {
+    language = grammar.parse(source)
+    vetting.check(language)
+    language
+  } catch e {
+    fail Failure.bad_grammar("line {e.line}: {e.message}")
+  }
 }
 
 fn select(language: Grammar, wanted: [Text], unwanted: [Text]) -> Selection {

@@ -11,10 +11,8 @@ const quiet_forms = 1_000_000
 
 type AllFound {}
 
-// Returns those of the words that no way makes. The grammar mustn't have struck any yet.
+// Returns those of the words that no way makes. Whether they're struck makes no difference.
 pub fn unmade(language: Grammar, take sought: Set<List<u8>>, graph_work: Int) -> Set<List<u8>> {
-  require language.struck.is_empty()
-
   if sought.is_empty() { return sought }
 
   if rewriting.graph_of_words(language, graph_work) is some(paths) {
