@@ -121,6 +121,7 @@ an extra pass over the forms, as far as the last to be found, and they're never 
 | File in src/ | What it has |
 |-|-|
 | tokens, grammar, alphabet | The notation, and letters as bytes that sort in the language's order |
+| maker | The finished words, as a graph or one by one, for whatever needs them |
 | vetting | The mistakes that only show in a grammar's finished words |
 | accents | The search for letters that Unicode would compose, which are refused |
 | slips, struck | The search for struck words that aren't made, and for those in a branch |

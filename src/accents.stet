@@ -5,11 +5,9 @@
 // never meet.
 import unicode
 import ./alphabet { Alphabet }
-import ./grammar { Grammar }
 import ./graph { Graph }
-import ./rewriting
+import ./maker { Maker }
 import ./selection { Selection }
-import ./words
 
 // Two such letters, with nothing but combining marks between them.
 pub data Clash { earlier: u8, later: u8 }
@@ -19,20 +17,15 @@ type Neighbor { clashes_after: Set<u8>, is_only_marks: Bool }
 
 type Search { neighbors: List<Neighbor>, found: Clash? = none }
 
-pub fn find_clash(language: Grammar) -> Clash? {
-  spellings = language.alphabet.spellings
-  var search = Search { neighbors: spellings.map(each => Neighbor.new(each, language.alphabet)) }
+pub fn find_clash(edit maker: Maker) -> Clash? {
+  alphabet = maker.language.alphabet
+  var search = Search { neighbors: alphabet.spellings.map(each => Neighbor.new(each, alphabet)) }
   if search.neighbors.all(each => each.clashes_after.is_empty()) { return none }
 
-  if rewriting.graph_of_words(language, rewriting.usual_work(language)) is some(paths) {
+  if maker.graph() is some(paths) {
     search.read_graph(paths)
   } else {
-    words.each_word(
-      language,
-      Selection {},
-      words.forms_in_batch,
-      (_, word) => _ = search.read_back(word, Set()),
-    )
+    maker.each_word(Selection {}, (_, word) => _ = search.read_back(word, Set()))
   }
 
   search.found

@@ -12,7 +12,7 @@ import ./words
 // Reads a grammar as a command does, and so fails for any kind of mistake.
 pub fn accepted(source: Str) -> Grammar {
   language = grammar.parse(source)
-  vetting.check(language)
+  _ = vetting.check(language)
   language
 }
 

@@ -8,23 +8,20 @@ import parallel
 import unicode
 import ./alphabet { Alphabet }
 import ./branches { Branch, WordGraph }
-import ./grammar { Grammar }
 import ./leaf { Totals }
-import ./rewriting
+import ./maker { Maker }
 import ./selection { Selection }
 import ./sieve
 import ./speller { Page, Speller }
 import ./struck { Struck }
 import ./tags { Tags }
 import ./trie { LeafLimit, Memory, Section, Trie }
-import ./words
 
 // These only change how the work is done. Tests make them small.
 pub data Limits {
   leaf: LeafLimit,
-  branch: Int = 4096,       // the paths that go into one trie
-  job: Int = 8192,          // the paths that a core takes at a time
-  graph_work: Int? = none,  // By default, it's `rewriting.usual_work`.
+  branch: Int = 4096,  // the paths that go into one trie
+  job: Int = 8192,     // the paths that a core takes at a time
 }
 
 type Source = graph(WordGraph) | whole(Trie)
@@ -39,11 +36,12 @@ pub type Lexicon {
 }
 
 pub fn Lexicon.new(
-  grammar: Grammar,
+  edit maker: Maker,
   limits: Limits,
   selected: Selection = Selection {},
 ) -> Lexicon {
-  (source, form_count) = make_source(grammar, limits, selected)
+  (source, form_count) = make_source(edit maker, limits, selected)
+  grammar = maker.language
   in_graph = if source is :graph(forms) {
     Struck.new(grammar.struck, forms)
   } else {
@@ -61,13 +59,14 @@ pub fn Lexicon.new(
 }
 
 // Returns it with the number of ways that it has.
-fn make_source(grammar: Grammar, limits: Limits, selected: Selection) -> (Source, Int) {
+fn make_source(edit maker: Maker, limits: Limits, selected: Selection) -> (Source, Int) {
+  tagged = Tags.new(maker.language, selected)
+  paths = maker.take_graph(tagged)
+  grammar = maker.language
   letter_count = grammar.alphabet.size()
-  max_work = limits.graph_work else rewriting.usual_work(grammar)
-  tagged = Tags.new(grammar, selected)
-  all = rewriting.graph_of_words(grammar, max_work, tagged) else {
+  all = paths else {
     var whole = Trie.new(letter_count, limits.leaf), added = 0, left_out = 0
-    words.each_word(grammar, selected, words.forms_in_batch, (_, word) => {
+    maker.each_word(selected, (_, word) => {
       if grammar.strikes(word) {
         left_out += 1
       } else {

@@ -1,9 +1,21 @@
 import random
 import sim
 import tasks
+import ./grammar { Grammar }
 import ./helpers {
   Tally, accepted, kept_words, random_grammar, random_selection, sort_and_tally, sorted_words,
   with_struck,
+}
+
+// With a `graph_work` of 0, it's a whole trie.
+fn lexicon_of(
+  language: Grammar,
+  limits: Limits,
+  graph_work: Int? = none,
+  selected: Selection = Selection {},
+) -> Lexicon {
+  var maker = Maker.new(language, graph_work)
+  Lexicon.new(edit maker, limits, selected)
 }
 
 fn text_of(language: Grammar, tally: Tally) -> List<u8> {
@@ -25,13 +37,8 @@ test "by branches or from a whole trie, it gives what sorting and tallying does"
   language = random_grammar(edit rng)
   all = sort_and_tally(sorted_words(language))
   is_whole = rng.below(3) == 0
-  lexicon = Lexicon.new(language, Limits {
-    leaf: 1 + rng.below(20),
-    branch: 1 + rng.below(40),
-    job: 1 + rng.below(80),
-    graph_work: if is_whole { 0 } else { none },
-  })
-
+  limits = Limits { leaf: 1 + rng.below(20), branch: 1 + rng.below(40), job: 1 + rng.below(80) }
+  lexicon = lexicon_of(language, limits, if is_whole { 0 } else { none })
   expect (lexicon.source is :whole(_)) == is_whole
   expect lexicon.stats().0 == totals_of(all)
 
@@ -52,25 +59,31 @@ test "by branches or from a whole trie, it gives what sorting and tallying does"
   expect lexicon.totals(prefixes, edit fresh) == totals
 }
 
-fn listed(language: Grammar, limits: Limits, selected: Selection) -> Text {
-  lexicon = Lexicon.new(language, limits, selected)
+fn listed(lexicon: Lexicon) -> Text {
   var written = List<u8>()
   lexicon.write(lexicon.pieces([[]]), text => written.extend(text))
   written.utf8_lossy()
 }
 
-fn random_limits(edit rng: random.Rng) -> Limits {
-  Limits { leaf: 1 + rng.below(20), job: 1 + rng.below(80), graph_work: 100_000 * rng.below(3) }
+// A third of them are whole tries.
+fn random_lexicon(
+  edit rng: random.Rng,
+  language: Grammar,
+  selected: Selection,
+  branch: Int = 4096,
+) -> Lexicon {
+  limits = Limits { leaf: 1 + rng.below(20), branch, job: 1 + rng.below(80) }
+  lexicon_of(language, limits, 100_000 * rng.below(3), selected)
 }
 
 test "with a selection, it counts just the ways that are kept" (seed: u16) {
   var rng = random.new(seed), counted = Counted.new()
   language = random_grammar(edit rng)
   selected = random_selection(edit rng)
-  limits = random_limits(edit rng)
+  lexicon = random_lexicon(edit rng, language, selected)
   kept = sort_and_tally(kept_words(language, selected).map(way => copy way.1))
-  expect listed(language, limits, selected).bytes == text_of(language, kept)
-  expect Lexicon.new(language, limits, selected).totals([[], [1]], edit counted)
+  expect listed(lexicon).bytes == text_of(language, kept)
+  expect lexicon.totals([[], [1]], edit counted)
     == [totals_of(kept), totals_of(kept.filter(entry => entry.0.first() == 1))]
 }
 
@@ -79,11 +92,11 @@ test "it gives what it would without except, less the struck words" (seed: u16) 
   plain = random_grammar(edit rng)
   language = with_struck(edit rng, plain)
   selected = if rng.below(2) == 0 { Selection {} } else { random_selection(edit rng) }
-  limits = Limits { ..random_limits(edit rng), branch: 1 + rng.below(80) }
+  branch = 1 + rng.below(80)
   left = sort_and_tally(kept_words(plain, selected).map(way => copy way.1))
     .filter(entry => not language.struck.has(entry.0))
 
-  lexicon = Lexicon.new(language, limits, selected)
+  lexicon = random_lexicon(edit rng, language, selected, branch)
   expect lexicon.stats().0 == totals_of(left)
 
   all = sorted_words(plain)
@@ -110,10 +123,10 @@ fn counts_in(listing: Str) -> Map<Text, Int> {
 test "a word's counts with a gloss and without it add up to its whole count" (seed: u16) {
   var rng = random.new(seed)
   language = random_grammar(edit rng)
-  having = listed(language, random_limits(edit rng), Selection { wanted: ["A"] })
-  lacking = listed(language, random_limits(edit rng), Selection { unwanted: ["A"] })
+  having = listed(random_lexicon(edit rng, language, Selection { wanted: ["A"] }))
+  lacking = listed(random_lexicon(edit rng, language, Selection { unwanted: ["A"] }))
   expect counts_in(having + lacking)
-    == counts_in(listed(language, random_limits(edit rng), Selection {}))
+    == counts_in(listed(random_lexicon(edit rng, language, Selection {})))
 }
 
 type Use = list | list_in_turns | count | stats
@@ -133,14 +146,14 @@ test "counts that don't add up to the grammar's forms stop the program" {
   (use, error) = (each(Use.all), each(-1, 0, 1))
   language =
     grammar.parse("letters a b\n<x> = a | b | 0\nwords <x> <x> <x>" + each("", "\nexcept ab"))
-  var lexicon = Lexicon.new(language, Limits { leaf: 2, job: 3, graph_work: each(0, 100_000) })
+  var lexicon = lexicon_of(language, Limits { leaf: 2, job: 3 }, graph_work: each(0, 100_000))
   lexicon.form_count += error
   expect (tasks.isolated(() => go_through(lexicon, use)) succeeds) == (error == 0)
 }
 
 test "the counts of many answers may add up to more than an Int holds" {
   language = grammar.parse("letters a\n<x> = 0 | +\nwords a" + " <x>".repeat(62))
-  lexicon = Lexicon.new(language, Limits { leaf: 1 })
+  lexicon = lexicon_of(language, Limits { leaf: 1 })
   var written = List<u8>()
   lexicon.write(lexicon.pieces(List<List<u8>>.filled(5, [0])), text => written.extend(text))
   expect written == "a\t{1 << 62}\n".repeat(5).bytes
@@ -183,7 +196,7 @@ test "every word of a grammar that's accepted is composed, and can be found" (se
     return
   }
 
-  lexicon = Lexicon.new(language, Limits { leaf: 2 })
+  lexicon = lexicon_of(language, Limits { leaf: 2 })
   for word in spellings {
     expect unicode.nfc(word) == word
     prefix = lexicon.letters_of(word) else panic("a word is made of letters")
@@ -202,7 +215,7 @@ test "a prefix with a short answer takes little memory, however the stems are wr
       + "words "
       + stems.map(stem => way.replace("STEM", stem)).join(" | ")
   )
-  lexicon = Lexicon.new(language, Limits { leaf: 4096, graph_work: 1_000_000 })
+  lexicon = lexicon_of(language, Limits { leaf: 4096 }, graph_work: 1_000_000)
   expect lexicon.source is :graph(_)
 
   var prefixes = sorted_words(language), rng = random.new(1), counted = Counted.new()

@@ -11,11 +11,12 @@ import ./explainer { Explainer }
 import ./finder { Finder }
 import ./grammar { Grammar }
 import ./lexicon { Lexicon, Limits }
+import ./maker { Maker }
 import ./notice { Notice }
 import ./output
 import ./report
-import ./rewriting
 import ./selection { Selection }
+import ./tokens { Mistake }
 import ./trie { LeafLimit }
 import ./vetting
 import ./ways { Ways }
@@ -95,24 +96,38 @@ fn run(options: Options) {
     :list(file, listing) => list(file.path(), listing.out?.path(), listing, limits)
     :find(file, prefixes, finding) => with Progress = Notice.new() {
       language = read_grammar(file.path())
+      var maker = vet(language)
       selected = select(language, finding.wanted, finding.unwanted)
-      find(Lexicon.new(language, limits, selected), prefixes, finding)
+      find(Lexicon.new(edit maker, limits, selected), prefixes, finding)
     }
     :explain(file, words, explaining) => with Progress = Notice.new() {
       explain(read_grammar(file.path()), words, explaining)
     }
-    :stats(file) => stats(Lexicon.new(read_grammar(file.path()), limits))
+    :stats(file) => {
+      language = read_grammar(file.path())
+      var maker = vet(language)
+      stats(Lexicon.new(edit maker, limits))
+    }
   }
 }
 
 fn list(path: Path, out: Path?, options: ListOptions, limits: Limits) {
   // Nothing is written for a grammar or a gloss that was refused, or over the grammar itself.
-  claim before output.save(_, _, _, _) { read_grammar returned _ and select returned _ }
-  claim before file_changes.save_by_writer(target, _, _) {
-    read_grammar returned _ and select returned _ and io.is_same_file(path, target) returned false
+  claim before output.save(_, _, _, _) {
+    read_grammar returned _ and vet returned _ and select returned _
   }
 
-  claim before io.save_or_print(_, _) { read_grammar returned _ and select returned _ }
+  claim before file_changes.save_by_writer(target, _, _) {
+    read_grammar returned _
+      and vet returned _
+      and select returned _
+      and io.is_same_file(path, target) returned false
+  }
+
+  claim before io.save_or_print(_, _) {
+    read_grammar returned _ and vet returned _ and select returned _
+  }
+
   claim before io.save_or_print(saved, _) {
     if saved is some(target) { io.is_same_file(path, target) returned false }
   }
@@ -126,13 +141,14 @@ fn list(path: Path, out: Path?, options: ListOptions, limits: Limits) {
   ]
 
   language = read_grammar(path)
+  var maker = vet(language)
   selected = select(language, options.wanted, options.unwanted)
   if out is some(target) {
     is_grammar = io.is_same_file(path, target) catch e { fail write_failure(e) }
     if is_grammar { fail Failure.bad_input("--out would replace the grammar") }
   }
 
-  output.save(language, limits, selected, out) catch e { fail write_failure(e) }
+  output.save(edit maker, limits, selected, out) catch e { fail write_failure(e) }
 }
 
 // With no prefixes it answers each line of standard input, so that one run serves many queries.
@@ -153,9 +169,10 @@ fn find(words: Lexicon, prefixes: [Text], options: FindOptions) {
 
 // With no words it answers each line of standard input, as `find` does.
 fn explain(language: Grammar, words: [Text], options: ExplainOptions) {
+  maker = vet(language)
   selected = select(language, options.wanted, options.unwanted)
   explainer = Explainer.new(language, selected, shows_steps: options.steps)
-  var search = Ways.new(language, selected, rewriting.usual_work(language))
+  var search = Ways.new(maker, selected)
   var misspelled = explainer.answer(edit search, words, ends_answers: false) catch e {
     fail write_failure(e)
   }
@@ -228,16 +245,16 @@ fn print(text: Str) {
 }
 
 fn read_grammar(path: Path) -> Grammar {
-  claim if succeeds { grammar.parse returned _ and vetting.check returned _ }
+  claim if succeeds { grammar.parse returned _ }
 
   source = io.read_text(path) catch e { fail Failure.bad_input("{e}") }
-  {
-    language = grammar.parse(source)
-    vetting.check(language)
-    language
-  } catch e {
-    fail Failure.bad_grammar("line {e.line}: {e.message}")
-  }
+  grammar.parse(source) catch e { fail refusal(e) }
+}
+
+fn vet(language: Grammar) -> Maker {
+  claim if succeeds { vetting.check returned _ }
+
+  vetting.check(language) catch e { fail refusal(e) }
 }
 
 fn select(language: Grammar, wanted: [Text], unwanted: [Text]) -> Selection {
@@ -247,5 +264,7 @@ fn select(language: Grammar, wanted: [Text], unwanted: [Text]) -> Selection {
     fail Failure.bad_input("the grammar has no gloss \"{e.name}\"")
   }
 }
+
+fn refusal(mistake: Mistake) -> Failure { :bad_grammar("line {mistake.line}: {mistake.message}") }
 
 fn write_failure(error: io.Error) -> Failure { :write_failed("can't write the output: {error}") }

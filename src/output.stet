@@ -1,15 +1,15 @@
 // Sends a lexicon's lines to a file or to standard output.
 import file_changes
 import io
-import ./grammar { Grammar }
 import ./lexicon { Lexicon, Limits, Piece }
+import ./maker { Maker }
 import ./selection { Selection }
 
 // Writes the words, as `io.save_or_print` would. The lexicon is only made once the output is open,
 // so that a bad path is reported before any long build, and not after it.
-pub fn save(language: Grammar, limits: Limits, selected: Selection, out: Path?) {
+pub fn save(edit maker: Maker, limits: Limits, selected: Selection, out: Path?) {
   path = out else {
-    words = Lexicon.new(language, limits, selected)
+    words = Lexicon.new(edit maker, limits, selected)
     return print(words, words.pieces([[]]))
   }
 
@@ -20,7 +20,7 @@ pub fn save(language: Grammar, limits: Limits, selected: Selection, out: Path?) 
     if io.stat_no_follow(path) is none | some(io.Stat { kind: :file, .. }) {
       return file_changes.save_by_writer(path, (edit writer) => {
         has_begun = true
-        words = Lexicon.new(language, limits, selected)
+        words = Lexicon.new(edit maker, limits, selected)
         words.write(words.pieces([[]]), text => writer.add(text))
       })
     }
@@ -30,7 +30,7 @@ pub fn save(language: Grammar, limits: Limits, selected: Selection, out: Path?) 
 
   // This takes links, pipes and devices, and reports what's wrong with any other path.
   io.save_or_print(path, add => {
-    words = Lexicon.new(language, limits, selected)
+    words = Lexicon.new(edit maker, limits, selected)
     words.write_in_turns(words.pieces([[]]), add)
   })
 }

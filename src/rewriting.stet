@@ -12,14 +12,8 @@ import ./rules { Rule, State }
 // A graph without tags is never allowed more work than this, which bounds its memory.
 const max_work_each = 8_000_000
 
-// A graph may always take this much work, however few forms it has.
-const min_work = 100_000
-
 // A node is split if that would save more edges than this.
 pub const usual_min_saving = 1000
-
-// The work that a graph is worth, which is far less than building a whole trie would take.
-pub fn usual_work(language: Grammar) -> Int { max(language.form_count() / 2, min_work) }
 
 // Returns a graph whose paths are the finished words, or none if that's over `max_work` in all.
 //

@@ -1,4 +1,5 @@
 import random
+import ./grammar { Grammar }
 import ./helpers { random_grammar, sorted_words }
 
 test "with a graph or without, it finds just the words that no way makes" (seed: u16) {
@@ -10,12 +11,15 @@ test "with a graph or without, it finds just the words that no way makes" (seed:
     start + List.filled(rng.below(4) / 3, u8(rng.below(5)))
   }))
 
+  striking = Grammar { ..language, struck: sought }
   for graph_work in [0, 1_000_000] {
-    expect unmade(language, sought, graph_work) == sought.difference(Set.of(all))
+    var maker = Maker.new(striking, graph_work)
+    expect unmade(edit maker) == sought.difference(Set.of(all))
   }
 }
 
 test "without a graph, it stops making forms once it has found every word" {
-  language = grammar.parse("letters a b\n<x> = a | b\nwords b |" + " <x>".repeat(50))
-  expect unmade(language, Set<List<u8>>.of([[1]]), 0).is_empty()
+  language = grammar.parse("letters a b\nexcept b\n<x> = a | b\nwords b |" + " <x>".repeat(50))
+  var maker = Maker.new(language, graph_work: 0)
+  expect unmade(edit maker).is_empty()
 }

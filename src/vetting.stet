@@ -1,24 +1,26 @@
 // Refuses a grammar for the mistakes that only show in its finished words.
 import unicode
-import ./accents
+import ./accents { Clash }
 import ./grammar { Grammar }
-import ./rewriting
+import ./maker { Maker }
 import ./slips
 import ./tokens { Mistake }
 
-pub fn check(language: Grammar) {
-  // So each word that's named in an `except` is among the struck ones (see
-  // `grammar.words_struck_by`).
+// Returns the maker of its words, which has any graph that the checks have built.
+pub fn check(language: Grammar) -> Maker {
+  // So each word that's named in an `except` is among the struck ones.
   claim if succeeds {
     every word in language.excepted { word.letters is not none }
   }
 
-  check_accents(language)
-  check_struck(language)
+  var maker = Maker.new(language)
+  check_accents(language, accents.find_clash(edit maker))
+  check_struck(language, slips.unmade(edit maker))
+  maker
 }
 
-fn check_accents(language: Grammar) {
-  clash = accents.find_clash(language) else return
+fn check_accents(language: Grammar, found: Clash?) {
+  clash = found else return
   earlier = language.alphabet.spellings[clash.earlier]
   later = language.alphabet.spellings[clash.later]
   fail Mistake {
@@ -28,12 +30,11 @@ fn check_accents(language: Grammar) {
   }
 }
 
-fn check_struck(language: Grammar) {
+fn check_struck(language: Grammar, unmade: Set<List<u8>>) {
   claim if succeeds {
     every word in language.excepted { word.letters is not none }
   }
 
-  unmade = slips.unmade(language, language.struck, rewriting.usual_work(language))
   for word in language.excepted {
     if word.letters is some(letters) and not unmade.has(letters) { continue }
     problem = if word.letters is none {

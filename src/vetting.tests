@@ -1,4 +1,5 @@
 import random
+import ./grammar { Grammar }
 import ./helpers { accepted, random_source, refusal, sorted_words }
 
 test "an accent reaches its vowel across other marks, but not across a letter" {

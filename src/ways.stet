@@ -1,26 +1,22 @@
 // Finds the ways that words are made, by their numbers in the expander's order.
-import ./grammar { Grammar }
-import ./rewriting
+import ./maker { Maker }
 import ./routes { Routes }
 import ./selection { Selection }
 import ./tags { Tags }
-import ./words
 
 // The most ways that a pass over the forms holds for words whose turn hasn't come.
 pub const usual_max_held = 8_000_000
 
 // Only a grammar that has no small graph is without routes.
-pub type Ways { language: read Grammar, selected: read Selection, routes: Routes? }
+pub type Ways { maker: Maker, selected: read Selection, routes: Routes? }
 
 // Each holds the index of a word that was asked about.
 pub type Found = way(word: Int, number: Int) | end(word: Int)
 
-pub fn Ways.new(language: Grammar, selected: Selection, graph_work: Int) -> Ways {
-  tagged = Tags.new(language, selected)
-  paths = rewriting.graph_of_words(language, graph_work, tagged)
-    else return Ways { language, selected, routes: none }
-
-  Ways { language, selected, routes: Routes.new(paths, tagged) }
+pub fn Ways.new(take maker: Maker, selected: Selection) -> Ways {
+  tagged = Tags.new(maker.language, selected)
+  paths = maker.take_graph(tagged) else return Ways { maker, selected, routes: none }
+  Ways { maker, selected, routes: Routes.new(paths, tagged) }
 }
 
 // Whether each call of `find` has to make every form.
@@ -66,7 +62,7 @@ fn Ways.pass<E>(
   }
 
   var held = List.filled(later.size, List<Int>()), held_count = 0
-  words.each_word(@language, @selected, words.forms_in_batch, (number, word) => {
+  @maker.each_word(@selected, (number, word) => {
     if word == first_word { visit(:way(first, number)) }
     if later.position(word) is some(at) and at < held.size {
       held[at].push(number)

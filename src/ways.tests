@@ -21,7 +21,7 @@ test "with a graph or without, words get their ways in turn, however few are hel
   }
 
   for graph_work in [0, 1_000_000] {
-    var ways = Ways.new(language, selected, graph_work)
+    var ways = Ways.new(Maker.new(language, graph_work), selected)
     expect ways.makes_every_form() == (graph_work == 0)
     var found = List<Found>()
     ways.find(asked, [0, 3, 10, 1000][rng.below(4)], next => found.push(next))
