@@ -1,16 +1,20 @@
 // Prints the ways that words are made on standard output.
 import io
-import unicode
 import ./changes { Changes }
 import ./expander { Expander, Way }
 import ./grammar { Grammar, seam }
+import ./lookups { Lookup, Queries }
+import ./maker { Maker }
 import ./selection { Selection }
 import ./ways { Ways }
 
 // Lines are printed once there are this many bytes of them.
 const page_bytes = 65_536
 
-pub type Explainer {
+pub type Explainer { search: Ways, describer: Describer }
+
+// Turns a way's number into its lines.
+type Describer {
   language: read Grammar,
   selected: read Selection,
   expander: Expander,
@@ -18,46 +22,47 @@ pub type Explainer {
   shows_steps: Bool,
 }
 
-pub fn Explainer.new(language: Grammar, selected: Selection, shows_steps: Bool) -> Explainer {
-  Explainer {
+pub fn Explainer.new(take maker: Maker, selected: Selection, shows_steps: Bool) -> Explainer {
+  language = maker.language
+  describer = Describer {
     language,
     selected,
     expander: Expander.new(language, _ => true),
     changes: Changes.new(language.changes),
     shows_steps,
   }
+
+  Explainer { search: Ways.new(maker, selected), describer }
 }
 
-// Returns how many of the texts aren't made of the language's letters. With `ends_answers`, a blank
-// line tells another program that a word's ways are complete.
-pub fn Explainer.answer(self, edit search: Ways, texts: [Text], ends_answers: Bool) -> Int {
-  asked = texts.map(text => @language.alphabet.read(unicode.nfc(text)))
-  unstruck: List<List<u8>?> = asked.map(
-    word => if word is some(letters) and @language.strikes(letters) { none } else { copy word }
-  )
-  var page = List<u8>(), last_number: Int? = none
-  search.find(unstruck, ways.usual_max_held, found => {
-    match found {
-      :way(index, number) => {
-        if last_number is some(last) and last >= number { panic("a way came out of order") }
-        last_number = number
-        word = asked[index] else panic("only a word has ways")
-        @expander.each_way(number, number + 1, (_, way) => @add_way(word, way, edit page))
-        if page.size >= page_bytes { print(edit page) }
-      }
-      :end(index) => {
-        if last_number.take() is none {
-          print(edit page)
-          report_no_ways(texts[index], is_word: asked[index] is not none)
+pub Explainer is Lookup {
+  fn answer(edit self, take asked: Queries) {
+    describer = @describer
+    var page = List<u8>(), last_number: Int? = none
+    @search.find(asked.letters, ways.usual_max_held, found => {
+      match found {
+        :way(index, number) => {
+          if last_number is some(last) and last >= number { panic("a way came out of order") }
+          last_number = number
+          word = asked.letters[index] else panic("only a word has ways")
+          describer.add_way(word, number, edit page)
+          if page.size >= page_bytes { print(edit page) }
         }
+        :end(index) => {
+          if last_number.take() is none {
+            print(edit page)
+            report_no_ways(asked, index)
+          }
 
-        if ends_answers { page.push('\n') }
+          if asked.ends_answers { page.push('\n') }
+        }
       }
-    }
-  })
+    })
 
-  print(edit page)
-  asked.count(word => word is none)
+    print(edit page)
+  }
+
+  fn makes_every_form(self) -> Bool { @search.makes_every_form() }
 }
 
 fn print(edit page: List<u8>) {
@@ -65,12 +70,16 @@ fn print(edit page: List<u8>) {
   page.clear()
 }
 
-fn report_no_ways(text: Str, is_word: Bool) {
-  problem = if is_word { "has no ways" } else { "can't be spelled with the letters" }
-  io.print_error("lexicon: \"{text}\" {problem}")
+fn report_no_ways(asked: Queries, index: Int) {
+  if asked.letters[index] is none { return lookups.report_misspelled(asked.typed[index]) }
+  io.print_error("lexicon: \"{asked.typed[index]}\" has no ways")
 }
 
-fn Explainer.add_way(self, word: [u8], way: Way, edit page: List<u8>) {
+fn Describer.add_way(self, word: [u8], number: Int, edit page: List<u8>) {
+  @expander.each_way(number, number + 1, (_, way) => @add_lines(word, way, edit page))
+}
+
+fn Describer.add_lines(self, word: [u8], way: Way, edit page: List<u8>) {
   @check_way(word, way)
   @language.alphabet.spell(word, edit page)
   page.push('\t')
@@ -85,7 +94,7 @@ fn Explainer.add_way(self, word: [u8], way: Way, edit page: List<u8>) {
   if @shows_steps { @add_steps(way.form, edit page) }
 }
 
-fn Explainer.add_steps(self, form: [u8], edit page: List<u8>) {
+fn Describer.add_steps(self, form: [u8], edit page: List<u8>) {
   var before = @spell_form(form), word = List<u8>(), spare = List<u8>()
   @changes.apply_in_steps(form, edit word, edit spare, (change, changed) => {
     after = @spell_form(changed)
@@ -96,7 +105,7 @@ fn Explainer.add_steps(self, form: [u8], edit page: List<u8>) {
 
 // Stops the program if the search gave a wrong way, which only a bug can cause. This goes by the
 // way's own form and glosses, and so doesn't trust the graph.
-fn Explainer.check_way(self, word: [u8], way: Way) {
+fn Describer.check_way(self, word: [u8], way: Way) {
   var made = List<u8>(), spare = List<u8>()
   @changes.apply(way.form, edit made, edit spare)
   @language.alphabet.merge_letters(edit made)
@@ -105,7 +114,7 @@ fn Explainer.check_way(self, word: [u8], way: Way) {
 }
 
 // Spells the letters and the seams, but not the word's edges.
-fn Explainer.spell_form(self, form: [u8]) -> List<u8> {
+fn Describer.spell_form(self, form: [u8]) -> List<u8> {
   var text = List<u8>()
   for symbol in form {
     if symbol == seam { text.push('+') }

@@ -1,44 +1,47 @@
 // Answers prefix queries on standard output. It takes many at a time, so that all cores can help.
 import io
-import parallel
 import printf
 import ./leaf { Totals }
 import ./lexicon { Counted, Lexicon, Piece }
+import ./lookups { Lookup, Queries }
 import ./output
 
 pub type Finder {
   words: read Lexicon,
-  counts: Bool,        // whether to count the words, and not list them
-  ends_answers: Bool,  // whether a blank line tells another program that a list is complete
+  counts: Bool,  // whether to count the words, and not list them
   counted: Counted = Counted.new(),
-  pub readonly misspelled: Int = 0,
 }
 
-pub fn Finder.new(words: Lexicon, counts: Bool, ends_answers: Bool) -> Finder {
-  Finder { words, counts, ends_answers }
-}
+pub fn Finder.new(words: Lexicon, counts: Bool) -> Finder { Finder { words, counts } }
 
-// A prefix that isn't made of the language's letters is reported in its turn. No word begins with
-// it.
-pub fn Finder.answer(edit self, prefixes: [Text]) {
-  words = @words
-  var letters = parallel.map(prefixes, prefix => words.letters_of(prefix))
-  var done = 0
-  while done < prefixes.size {
-    var readable = List<List<u8>>()
-    for edit next in letters[done..] { readable.push(next.take() else break) }
-    end = done + readable.size
-    if @counts { @count(prefixes[done..end], readable) } else { @list(readable) }
-    if end < prefixes.size { @refuse(prefixes[end]) }
-    done = end + 1
+pub Finder is Lookup {
+  // The prefixes between two misspelled ones are answered together.
+  fn answer(edit self, take asked: Queries) {
+    var letters = take asked.letters, done = 0
+    while done < letters.size {
+      var readable = List<List<u8>>()
+      for edit next in letters[done..] { readable.push(next.take() else break) }
+      end = done + readable.size
+      if @counts {
+        @count(asked.typed[done..end], readable)
+      } else {
+        @list(readable, asked.ends_answers)
+      }
+
+      if end < letters.size { @refuse(asked.typed[end], asked.ends_answers) }
+      done = end + 1
+    }
   }
+
+  // Even a whole trie is only built once.
+  fn makes_every_form(self) -> Bool { false }
 }
 
-fn Finder.list(self, prefixes: [List<u8>]) {
+fn Finder.list(self, prefixes: [List<u8>], ends_answers: Bool) {
   var pieces = List<Piece>()
   for found in take @words.pieces(prefixes) {
     pieces.push(found)
-    if @ends_answers { pieces.push(:blank_line) }
+    if ends_answers { pieces.push(:blank_line) }
   }
 
   output.print(@words, pieces)
@@ -49,13 +52,12 @@ fn Finder.count(edit self, prefixes: [Text], letters: [List<u8>]) {
   io.with_stdout(add => for at, prefix in prefixes { add(count_line(prefix, answers[at])) })
 }
 
-fn Finder.refuse(edit self, prefix: Str) {
-  @misspelled += 1
-  io.print_error("lexicon: \"{prefix}\" can't be spelled with the letters")
+fn Finder.refuse(self, prefix: Str, ends_answers: Bool) {
+  lookups.report_misspelled(prefix)
   if @counts {
     // A tab or a line break in the prefix would pass for the answer's own.
     io.with_stdout(add => add(count_line(printf.replace_control_chars(prefix), Totals {})))
-  } else if @ends_answers {
+  } else if ends_answers {
     io.with_stdout(add => add("\n"))
   }
 }

@@ -5,7 +5,6 @@
 part counting, listing
 
 import parallel
-import unicode
 import ./alphabet { Alphabet }
 import ./branches { Branch, WordGraph }
 import ./leaf { Totals }
@@ -100,9 +99,6 @@ fn Lexicon.forms_in(self, branch: Branch) -> Int {
   all = if branch.prefix.is_empty() { @form_count } else { @graph().forms(branch) }
   all - @struck.within(branch).sum(entry => entry.count)
 }
-
-// Returns none if the text isn't made of the language's letters.
-pub fn Lexicon.letters_of(self, text: Str) -> List<u8>? { @alphabet.read(unicode.nfc(text)) }
 
 fn Lexicon.graph(self) -> read WordGraph {
   :graph(forms) = @source else panic("a branch comes from a graph")

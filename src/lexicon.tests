@@ -1,11 +1,13 @@
 import random
 import sim
 import tasks
+import unicode
 import ./grammar { Grammar }
 import ./helpers {
   Tally, accepted, kept_words, random_grammar, random_selection, sort_and_tally, sorted_words,
   with_struck,
 }
+import ./lookups
 
 // With a `graph_work` of 0, it's a whole trie.
 fn lexicon_of(
@@ -199,7 +201,7 @@ test "every word of a grammar that's accepted is composed, and can be found" (se
   lexicon = lexicon_of(language, Limits { leaf: 2 })
   for word in spellings {
     expect unicode.nfc(word) == word
-    prefix = lexicon.letters_of(word) else panic("a word is made of letters")
+    prefix = lookups.letters_of(language.alphabet, word) else panic("a word is made of letters")
     var counted = Counted.new()
     expect lexicon.totals([prefix], edit counted)[0].forms
       >= spellings.count(other => other == word)

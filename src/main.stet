@@ -5,12 +5,12 @@ import cli
 import file_changes
 import io
 import system
-import tasks
 import unix { Process }
 import ./explainer { Explainer }
 import ./finder { Finder }
 import ./grammar { Grammar }
 import ./lexicon { Lexicon, Limits }
+import ./lookups { InputError, Lookup }
 import ./maker { Maker }
 import ./notice { Notice }
 import ./output
@@ -19,12 +19,7 @@ import ./selection { Selection }
 import ./tokens { Mistake }
 import ./trie { LeafLimit }
 import ./vetting
-import ./ways { Ways }
 import ./words { Progress }
-
-// How long `explain` may wait for more input to answer in the same pass, and how much it takes.
-const gather_time = 20ms
-const gather_bytes = 1 << 24
 
 // Generates every word of an invented language, and counts the ways that each is made.
 data Options {
@@ -95,19 +90,12 @@ fn run(options: Options) {
   match options.command {
     :list(file, listing) => list(file.path(), listing.out?.path(), listing, limits)
     :find(file, prefixes, finding) => with Progress = Notice.new() {
-      language = read_grammar(file.path())
-      var maker = vet(language)
-      selected = select(language, finding.wanted, finding.unwanted)
-      find(Lexicon.new(edit maker, limits, selected), prefixes, finding)
+      find(file.path(), prefixes, finding, limits)
     }
     :explain(file, words, explaining) => with Progress = Notice.new() {
-      explain(read_grammar(file.path()), words, explaining)
+      explain(file.path(), words, explaining)
     }
-    :stats(file) => {
-      language = read_grammar(file.path())
-      var maker = vet(language)
-      stats(Lexicon.new(edit maker, limits))
-    }
+    :stats(file) => stats(file.path(), limits)
   }
 }
 
@@ -151,78 +139,41 @@ fn list(path: Path, out: Path?, options: ListOptions, limits: Limits) {
   output.save(edit maker, limits, selected, out) catch e { fail write_failure(e) }
 }
 
-// With no prefixes it answers each line of standard input, so that one run serves many queries.
-fn find(words: Lexicon, prefixes: [Text], options: FindOptions) {
-  var finder = Finder.new(words, counts: options.count, ends_answers: prefixes.is_empty())
-  finder.answer(prefixes) catch e { fail write_failure(e) }
-  if prefixes.is_empty() {
-    var input = io.stdin()
-    while (lines_at_hand(edit input) catch e { fail Failure.bad_input("{e}") }) is some(lines) {
-      finder.answer(lines) catch e { fail write_failure(e) }
-    }
-  }
-
-  if finder.misspelled > 0 {
-    fail Failure.bad_input("{finder.misspelled.with_noun("prefix", "prefixes")} couldn't be read")
-  }
+fn find(path: Path, prefixes: [Text], options: FindOptions, limits: Limits) {
+  language = read_grammar(path)
+  var maker = vet(language)
+  selected = select(language, options.wanted, options.unwanted)
+  words = Lexicon.new(edit maker, limits, selected)
+  var finder = Finder.new(words, counts: options.count)
+  look_up(edit finder, language, prefixes, "prefix", "prefixes")
 }
 
-// With no words it answers each line of standard input, as `find` does.
-fn explain(language: Grammar, words: [Text], options: ExplainOptions) {
+fn explain(path: Path, words: [Text], options: ExplainOptions) {
+  language = read_grammar(path)
   maker = vet(language)
   selected = select(language, options.wanted, options.unwanted)
-  explainer = Explainer.new(language, selected, shows_steps: options.steps)
-  var search = Ways.new(maker, selected)
-  var misspelled = explainer.answer(edit search, words, ends_answers: false) catch e {
-    fail write_failure(e)
-  }
+  var explainer = Explainer.new(maker, selected, shows_steps: options.steps)
+  look_up(edit explainer, language, words, "word", "words")
+}
 
-  if words.is_empty() {
-    var input = io.stdin()
-    loop {
-      at_hand = {
-        if search.makes_every_form() { gather(edit input) }
-        lines_at_hand(edit input)
-      } catch e {
-        fail Failure.bad_input("{e}")
-      }
-
-      lines = at_hand else break
-      more = explainer.answer(edit search, lines, ends_answers: true) catch e {
-        fail write_failure(e)
-      }
-
-      misspelled += more
+// `noun` and `nouns` are what the command calls one query, and several.
+fn look_up<L: Lookup>(edit lookup: L, language: Grammar, given: [Text], noun: Str, nouns: Str) {
+  misspelled = lookups.answer_all(edit lookup, language.alphabet, given) catch e {
+    match e {
+      InputError(unread) => fail Failure.bad_input("{unread.cause}")
+      io.Error(unwritten) => fail write_failure(unwritten)
     }
   }
 
   if misspelled > 0 {
-    fail Failure.bad_input("{misspelled.with_noun("word", "words")} couldn't be read")
+    fail Failure.bad_input("{misspelled.with_noun(noun, nouns)} couldn't be read")
   }
 }
 
-// Waits for input, and then a moment for what follows it. Words that are sent together arrive in
-// small pieces, and each piece would otherwise cost a pass over every form.
-fn gather(edit input: io.Reader) {
-  _ = input.fill(1)
-  _ = tasks.limit_waits(gather_time, () => input.fill(gather_bytes)) catch e {
-    if e.reason is not :busy | :canceled { fail e }
-  }
-}
-
-// Waits for one line, and returns it with any others that have already come. Another program may
-// want their answers before it sends more.
-fn lines_at_hand(edit input: io.Reader) -> List<Text>? {
-  var lines = List<Text>()
-  while lines.is_empty() or input.buffered().has('\n') {
-    line = try input.read_line()
-    lines.push(line.utf8_lossy())
-  }
-
-  lines
-}
-
-fn stats(words: Lexicon) {
+fn stats(path: Path, limits: Limits) {
+  language = read_grammar(path)
+  var maker = vet(language)
+  words = Lexicon.new(edit maker, limits)
   (totals, memory) = words.stats()
   print(report.describe(totals, memory, peak_bytes()))
 }

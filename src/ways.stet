@@ -22,8 +22,8 @@ pub fn Ways.new(take maker: Maker, selected: Selection) -> Ways {
 // Whether each call of `find` has to make every form.
 pub fn Ways.makes_every_form(self) -> Bool { @routes is none }
 
-// For each word in turn, visits the ways that are kept, in order, and then its end. A word that's
-// none has no ways.
+// For each word in turn, visits the ways that are kept, in order, and then its end. A misspelled
+// word is none, and has no ways. Nor has a struck one.
 pub fn Ways.find<E>(
   edit self,
   asked: [List<u8>?],
@@ -32,7 +32,7 @@ pub fn Ways.find<E>(
 ) {
   var done = 0
   while done < asked.size {
-    if asked[done] is some(word) {
+    if asked[done] is some(word) and @is_sought(word) {
       edit routes = @routes else {
         done = @pass(word, asked, done, max_held, visit)
         continue
@@ -46,6 +46,9 @@ pub fn Ways.find<E>(
   }
 }
 
+// The graph and the forms both still have the struck words, so those are never searched for.
+fn Ways.is_sought(self, word: [u8]) -> Bool { not @maker.language.strikes(word) }
+
 // Makes every form once. The word that's `first` is answered as its ways come, and as many later
 // ones as can be held are answered afterward. Returns the index of the first that wasn't.
 fn Ways.pass<E>(
@@ -58,7 +61,7 @@ fn Ways.pass<E>(
 ) -> Int {
   var later = Set<List<u8>>()
   for next in asked[first + 1..] {
-    if next is some(word) { later.add(word) }
+    if next is some(word) and @is_sought(word) { later.add(word) }
   }
 
   var held = List.filled(later.size, List<Int>()), held_count = 0
@@ -73,7 +76,7 @@ fn Ways.pass<E>(
 
   visit(:end(first))
   for index in first + 1..asked.size {
-    if asked[index] is some(word) {
+    if asked[index] is some(word) and @is_sought(word) {
       at = later.position(word) else panic("each later word was added")
       numbers = held.get(at) else return index
       for number in numbers { visit(:way(index, number)) }

@@ -1,16 +1,23 @@
 import random
-import ./helpers { kept_words, random_grammar, random_selection, sorted_words }
+import ./grammar { Grammar }
+import ./helpers { kept_words, random_grammar, random_selection, sorted_words, with_struck }
 
 test "with a graph or without, words get their ways in turn, however few are held" (seed: u16) {
   var rng = random.new(seed)
-  language = random_grammar(edit rng)
+  plain = random_grammar(edit rng)
   selected = if rng.below(2) == 0 { Selection {} } else { random_selection(edit rng) }
-  all = sorted_words(language)
+  all = sorted_words(plain)
   var pool: List<List<u8>?> = [none, List<u8>()]
   for _ in 0..4 { pool.push(all[rng.below(all.size)]) }
   asked = List.filled_by(rng.below(10), _ => copy pool[rng.below(pool.size)])
 
-  kept = kept_words(language, selected)
+  for language in [copy plain, with_struck(edit rng, plain)] {
+    expect_ways(edit rng, language, selected, asked)
+  }
+}
+
+fn expect_ways(edit rng: random.Rng, language: Grammar, selected: Selection, asked: [List<u8>?]) {
+  kept = kept_words(language, selected).filter(way => not language.struck.has(way.1))
   var expected = List<Found>()
   for index, word in asked {
     for (number, made) in kept {
