@@ -135,7 +135,7 @@ an extra pass over the forms, as far as the last to be found, and they're never 
 | byte_table, varint, endings | The array hash for longer endings, and their sort |
 | lexicon, listing, counting, speller | The lines and the counts, which are made on all cores |
 | lookups, input, finder, explainer, notice | The queries of `find` and `explain`, and their answers |
-| main, output, report | The commands |
+| main, output, report, peak | The commands |
 | tally, proofs/ | The terms that the claims use, and their lemmas |
 
 | On four cores | Forms | Time | Peak memory |

@@ -5,7 +5,6 @@ import cli
 import file_changes
 import io
 import system
-import unix { Process }
 import ./explainer { Explainer }
 import ./finder { Finder }
 import ./grammar { Grammar }
@@ -14,6 +13,7 @@ import ./lookups { InputError, Lookup }
 import ./maker { Maker }
 import ./notice { Notice }
 import ./output
+import ./peak
 import ./report
 import ./selection { Selection }
 import ./tokens { Mistake }
@@ -175,23 +175,7 @@ fn stats(path: Path, limits: Limits) {
   var maker = vet(language)
   words = Lexicon.new(edit maker, limits)
   (totals, memory) = words.stats()
-  print(report.describe(totals, memory, peak_bytes()))
-}
-
-// The most memory that this run has used, or none if the system won't say.
-fn peak_bytes() -> Int? {
-  if Process.system() is not :linux {
-    return if Process.resource_usage() is :ok(_, _, peak) { peak } else { none }
-  }
-
-  // On Linux, that figure is never below the memory of the program that started this one.
-  status = io.read_text("/proc/self/status") catch _ { return none }
-  line = try status.lines().first_where(each => each.starts_with("VmHWM:"))
-  kilobytes = try line.words().get(1)?.to_int()
-  kilobytes * 1024
-}
-
-fn print(text: Str) {
+  text = report.describe(totals, memory, peak.bytes())
   io.with_stdout(add => add(text)) catch e { fail write_failure(e) }
 }
 
