@@ -16,7 +16,7 @@ fn Lexicon.is_worth_keeping(self, totals: Totals) -> Bool { totals.words > @limi
 pub fn Lexicon.totals(self, prefixes: [List<u8>], edit counted: Counted) -> List<Totals> {
   new = Set.of(prefixes).keys().into_filtered(prefix => not counted.prefixes.has(prefix))
   answers = match @source {
-    :graph(_) => @totals_by_shares(new, edit counted)
+    :graph(_, _) => @totals_by_shares(new, edit counted)
     :whole(_) => parallel.map(new, prefix => @totals_of_whole(prefix))
   }
 

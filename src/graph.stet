@@ -45,8 +45,13 @@ pub type Graph { pub readonly nodes: List<Node>, pub readonly start: u32, pub re
 
 pub fn Graph.into_nodes(take self) -> List<Node> { take @nodes }
 
+// Its start has no edges, so it has no paths.
+pub fn Graph.empty() -> Graph { Graph { nodes: [Node {}, Node {}], start: 1, work: 0 } }
+
+pub fn Graph.path_count(self) -> Int { @path_counts()[@start] }
+
 // Returns how many paths there are from each node.
-pub fn Graph.path_counts(self) -> List<Int> {
+fn Graph.path_counts(self) -> List<Int> {
   var counts: List<Int> = [1]
   for node in @nodes[1..] { counts.push(node.edges.sum(edge => counts[edge.target])) }
   counts

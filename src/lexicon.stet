@@ -7,6 +7,8 @@ part counting, listing
 import parallel
 import ./alphabet { Alphabet }
 import ./branches { Branch, WordGraph }
+import ./grammar { Grammar }
+import ./graph { Graph }
 import ./leaf { Totals }
 import ./maker { Maker }
 import ./selection { Selection }
@@ -23,14 +25,14 @@ pub data Limits {
   job: Int = 8192,     // the paths that a core takes at a time
 }
 
-type Source = graph(WordGraph) | whole(Trie)
+// A graph still has the struck words, so they come with it. A whole trie is never given one.
+type Source = graph(WordGraph, Struck) | whole(Trie)
 
 pub type Lexicon {
   alphabet: Alphabet,
   speller: Speller,
   limits: Limits,
   source: Source,
-  struck: Struck,   // It's empty for a whole trie, which is never given a struck word.
   form_count: Int,  // the forms that the source has
 }
 
@@ -39,54 +41,48 @@ pub fn Lexicon.new(
   limits: Limits,
   selected: Selection = Selection {},
 ) -> Lexicon {
-  (source, form_count) = make_source(edit maker, limits, selected)
-  grammar = maker.language
-  in_graph = if source is :graph(forms) {
-    Struck.new(grammar.struck, forms)
-  } else {
-    Struck.empty()
+  language = maker.language
+  tagged = Tags.new(language, selected)
+  (source, form_count) = match take maker.take_graph(tagged) {
+    some(all) => graph_source(language, all, selected, tagged)
+    none => whole_source(maker, selected, limits.leaf)
   }
 
-  Lexicon {
-    alphabet: grammar.alphabet,
-    speller: Speller.new(grammar.alphabet),
-    limits,
-    source,
-    struck: in_graph,
-    form_count,
-  }
+  speller = Speller.new(language.alphabet)
+  Lexicon { alphabet: language.alphabet, speller, limits, source, form_count }
 }
 
-// Returns it with the number of ways that it has.
-fn make_source(edit maker: Maker, limits: Limits, selected: Selection) -> (Source, Int) {
-  tagged = Tags.new(maker.language, selected)
-  paths = maker.take_graph(tagged)
-  grammar = maker.language
-  letter_count = grammar.alphabet.size()
-  all = paths else {
-    var whole = Trie.new(letter_count, limits.leaf), added = 0, left_out = 0
-    maker.each_word(selected, (_, word) => {
-      if grammar.strikes(word) {
-        left_out += 1
-      } else {
-        whole.add(word)
-        added += 1
-      }
-    })
+// Returns the selected ways of a graph that has them all, and how many they are.
+fn graph_source(
+  language: Grammar,
+  take all: Graph,
+  selected: Selection,
+  tagged: Tags,
+) -> (Source, Int) {
+  check_forms(all.path_count(), language.form_count())
+  kept = if selected.is_everything() { all } else { sieve.kept_paths(all, tagged) }
+  form_count = kept.path_count()
+  forms = WordGraph.new(kept, language.alphabet.size())
+  check_forms(forms.path_count(), form_count)
+  struck = Struck.new(language.struck, forms)
+  (:graph(forms, struck), form_count)
+}
 
-    if selected.is_everything() { check_forms(added + left_out, grammar.form_count()) }
-    return (:whole(whole), added)
-  }
+// Returns a trie of the selected ways whose words aren't struck, and how many they are.
+fn whole_source(maker: Maker, selected: Selection, leaf: LeafLimit) -> (Source, Int) {
+  language = maker.language
+  var whole = Trie.new(language.alphabet.size(), leaf), added = 0, left_out = 0
+  maker.each_word(selected, (_, word) => {
+    if language.strikes(word) {
+      left_out += 1
+    } else {
+      whole.add(word)
+      added += 1
+    }
+  })
 
-  if selected.is_everything() {
-    forms = WordGraph.new(all, letter_count)
-    check_forms(forms.path_count(), grammar.form_count())
-    return (:graph(forms), grammar.form_count())
-  }
-
-  check_forms(all.path_counts()[all.start], grammar.form_count())
-  kept = sieve.kept_paths(all, tagged) else return (:whole(Trie.new(letter_count, limits.leaf)), 0)
-  (:graph(WordGraph.new(kept, letter_count)), kept.path_counts()[kept.start])
+  if selected.is_everything() { check_forms(added + left_out, language.form_count()) }
+  (:whole(whole), added)
 }
 
 // Stops the program if a form was lost or counted twice, which only a bug can cause.
@@ -97,12 +93,17 @@ fn check_forms(counted: i128, made: i128) {
 // Returns how many forms a branch has to list, without building its trie.
 fn Lexicon.forms_in(self, branch: Branch) -> Int {
   all = if branch.prefix.is_empty() { @form_count } else { @graph().forms(branch) }
-  all - @struck.within(branch).sum(entry => entry.count)
+  all - @struck().within(branch).sum(entry => entry.count)
 }
 
 fn Lexicon.graph(self) -> read WordGraph {
-  :graph(forms) = @source else panic("a branch comes from a graph")
+  :graph(forms, _) = @source else panic("a branch comes from a graph")
   forms
+}
+
+fn Lexicon.struck(self) -> read Struck {
+  :graph(_, struck) = @source else panic("a branch comes from a graph")
+  struck
 }
 
 fn Lexicon.whole(self) -> read Trie {
@@ -117,12 +118,12 @@ inline fn Lexicon.each_trie(self, branch: Branch, visit: fn([u8], Trie)) -> igno
   forms = @graph()
   forms.each_part(
     branch,
-    part => if @struck.within(part).is_empty() {
+    part => if @struck().within(part).is_empty() {
       forms.is_small(part, @limits.branch)
     } else {
       part.is_only_prefix()
     },
-    part => if @struck.within(part).is_empty() {
+    part => if @struck().within(part).is_empty() {
       var endings = Trie.new(@alphabet.size(), @limits.leaf)
       forms.stream(part, edit endings)
       visit(part.prefix, endings)

@@ -2,7 +2,6 @@ import random
 import sim
 import tasks
 import unicode
-import ./grammar { Grammar }
 import ./helpers {
   Tally, accepted, kept_words, random_grammar, random_selection, sort_and_tally, sorted_words,
   with_struck,
@@ -112,6 +111,16 @@ test "it gives what it would without except, less the struck words" (seed: u16) 
   }
 }
 
+test "a selection that keeps nothing leaves an empty graph, and not a whole trie" {
+  language =
+    grammar.parse("letters a b\n<x> = a #A | b #B | 0\nwords #ALL <x>" + each("", "\nexcept a 0"))
+  selected = each(Selection { unwanted: ["ALL"] }, Selection { wanted: ["A", "B"] })
+  lexicon = lexicon_of(language, Limits { leaf: 2 }, selected: selected)
+  var counted = Counted.new()
+  expect lexicon.source is :graph(_, _) and listed(lexicon) == ""
+  expect lexicon.totals([[], [0]], edit counted) == [Totals {}, Totals {}]
+}
+
 fn counts_in(listing: Str) -> Map<Text, Int> {
   var counts = Map<Text, Int>()
   for line in listing.lines() {
@@ -218,7 +227,7 @@ test "a prefix with a short answer takes little memory, however the stems are wr
       + stems.map(stem => way.replace("STEM", stem)).join(" | ")
   )
   lexicon = lexicon_of(language, Limits { leaf: 4096 }, graph_work: 1_000_000)
-  expect lexicon.source is :graph(_)
+  expect lexicon.source is :graph(_, _)
 
   var prefixes = sorted_words(language), rng = random.new(1), counted = Counted.new()
   rng.shuffle(edit prefixes)

@@ -9,7 +9,7 @@ pub type Piece = branch(Branch) | prefix(List<u8>) | section(Section) | blank_li
 
 // Returns a piece for each prefix, which has the words that begin with it.
 pub fn Lexicon.pieces(self, prefixes: [List<u8>]) -> List<Piece> {
-  :graph(forms) = @source else return prefixes.map(Piece.prefix)
+  :graph(forms, _) = @source else return prefixes.map(Piece.prefix)
   var pieces = List<Piece>()
   for branch in take forms.branches(prefixes) { pieces.push(:branch(branch)) }
   pieces

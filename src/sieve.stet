@@ -10,8 +10,8 @@ type Sieve {
   copies: Map<(u32, List<u64>), u32?> = Map(),  // the new node, by the old one and what's needed
 }
 
-// Returns a graph of the paths that are kept, or none if there aren't any.
-pub fn kept_paths(all: Graph, tagged: Tags) -> Graph? {
+// Returns a graph of the paths that are kept, which may be empty.
+pub fn kept_paths(all: Graph, tagged: Tags) -> Graph {
   var supplies = List<Supply>()
   for node in all.nodes {
     var supply = Supply.new()
@@ -19,13 +19,14 @@ pub fn kept_paths(all: Graph, tagged: Tags) -> Graph? {
     supplies.push(supply)
   }
 
-  needed = try tagged.needed_at_start
+  needed = tagged.needed_at_start else return Graph.empty()
   var sieve = Sieve { builder: Builder.new(Int.max_value()), supplies }
-  start = sieve.copy_node(all, tagged, all.start, needed) catch _ {
+  copied = sieve.copy_node(all, tagged, all.start, needed) catch _ {
     panic("the work has no limit, and no path gets longer")
   }
 
-  (take sieve.builder).finish(try start)
+  start = copied else return Graph.empty()
+  (take sieve.builder).finish(start)
 }
 
 fn Sieve.copy_node(edit self, all: Graph, tagged: Tags, number: u32, needed: BitSet) -> u32? {

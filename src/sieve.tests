@@ -12,7 +12,7 @@ fn kept(
   tagged = Tags.new(language, selected)
   all = rewriting.graph_of_words(language, 1_000_000, tagged, min_saving)
     else panic("the graph is small")
-  kept_paths(all, tagged).map(paths => sorted_paths(paths)) else []
+  sorted_paths(kept_paths(all, tagged))
 }
 
 test "it keeps the words that testing each way does" (seed: u16) {

@@ -9,8 +9,6 @@ pub type Struck { entries: List<Entry> }
     every i in 0..j { @entries[i].word <= @entries[j].word }
   }
 
-pub fn Struck.empty() -> Struck { Struck { entries: [] } }
-
 // A word's count is 0 if a selection has already taken it out of the graph.
 pub fn Struck.new(words: Set<List<u8>>, forms: WordGraph) -> Struck {
   claim every word: List<u8> {
