@@ -292,19 +292,14 @@ fn WordGraph.fingerprint(self, branch: Branch) -> Fingerprint {
   all
 }
 
-// Divides the branch until its parts are small, and visits those in order. Returns how many times
-// it had to.
-pub inline fn WordGraph.each_part(
-  self,
-  branch: Branch,
-  is_small: fn(Branch) -> Bool,
-  visit: fn(Branch),
-) -> Int {
+pub type Verdict = done | divide
+
+// Visits the branch, and then in order the parts of each one that the visit asks to divide. Returns
+// how many were divided.
+pub inline fn WordGraph.descend(self, branch: Branch, visit: fn(Branch) -> Verdict) -> Int {
   var to_do: List<Branch> = [branch], divided = 0
   while to_do.pop() is some(next) {
-    if is_small(next) {
-      visit(next)
-    } else {
+    if visit(next) is :divide {
       var parts = @divide(next)
       parts.reverse()
       to_do.append(parts)

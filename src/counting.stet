@@ -37,8 +37,11 @@ fn Lexicon.shares(self, branch: Branch) -> (List<Branch>, Int) {
   forms = @graph()
   max_paths = max(@limits.job, forms.path_count() / shares_in_language)
   var shares = List<Branch>()
-  divided =
-    forms.each_part(branch, part => forms.paths(part) <= max_paths, share => { shares.push(share) })
+  divided = forms.descend(branch, next => {
+    if forms.paths(next) > max_paths { return :divide }
+    shares.push(next)
+    :done
+  })
 
   (shares, divided)
 }

@@ -116,17 +116,16 @@ fn Lexicon.whole(self) -> read Trie {
 // Returns how many branches it had to divide.
 inline fn Lexicon.each_trie(self, branch: Branch, visit: fn([u8], Trie)) -> ignorable Int {
   forms = @graph()
-  forms.each_part(
-    branch,
-    part => if @struck().within(part).is_empty() {
-      forms.is_small(part, @limits.branch)
-    } else {
-      part.is_only_prefix()
-    },
-    part => if @struck().within(part).is_empty() {
-      var endings = Trie.new(@alphabet.size(), @limits.leaf)
-      forms.stream(part, edit endings)
-      visit(part.prefix, endings)
-    },
-  )
+  forms.descend(branch, next => {
+    if not @struck().within(next).is_empty() {
+      return if next.is_only_prefix() { :done } else { :divide }
+    }
+
+    if not forms.is_small(next, @limits.branch) { return :divide }
+
+    var endings = Trie.new(@alphabet.size(), @limits.leaf)
+    forms.stream(next, edit endings)
+    visit(next.prefix, endings)
+    :done
+  })
 }
