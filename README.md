@@ -125,7 +125,7 @@ an extra pass over the forms, as far as the last to be found, and they're never 
 | vetting | The mistakes that only show in a grammar's finished words |
 | accents | The search for letters that Unicode would compose, which are refused |
 | slips, struck | The search for struck words that aren't made, and for those in a branch |
-| graph, rules, rewriting, pieces | The graph of forms, and the spelling changes on it |
+| graph, sublists, rules, rewriting, pieces | The graph of forms, and the spelling changes on it |
 | selection, tags, sieve | The ways that `--with` and `--without` keep, and the graph of those |
 | ways, routes, inlets | The search for a word's ways |
 | branches, fingerprint | The forms that begin with a prefix, and the check on dividing them |

@@ -59,24 +59,6 @@ pub fn Grammar.has_gloss(self, name: Str) -> Bool {
   @parts.any(part => part.glosses.any(gloss => gloss.name == name))
 }
 
-// A sublist is a part that the words only reach as a whole choice of one other part, so its own
-// choices could as well be written there. For each part that is one, this gives that other part.
-pub fn Grammar.sublist_owners(self) -> List<Int?> {
-  var uses = List.filled(@parts.size, 0), owners = List<Int?>.filled(@parts.size, none)
-  for number, part in reverse @parts {
-    if number != @words and uses[number] == 0 { continue }
-    for choice in part.choices {
-      for item in choice {
-        :part(inner) = item else continue
-        uses[inner] += 1
-        owners[inner] = if uses[inner] == 1 and choice.size == 1 { number } else { none }
-      }
-    }
-  }
-
-  owners
-}
-
 type Parser {
   alphabet: Alphabet,
   parts: List<Part> = [],

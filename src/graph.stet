@@ -2,6 +2,7 @@
 // make a form, which is the labels on that path, joined. Forms that go on alike share their nodes,
 // so a few thousand edges can hold a hundred million of them.
 import ./grammar { Grammar, word_end, word_start }
+import ./sublists { Sublists }
 import ./tags { Tags }
 
 // The graph would cost more than it saves, or has a path that's too long to follow by recursion.
@@ -108,7 +109,7 @@ pub fn Builder.finish(take self, start: u32) -> Graph {
 // The graph of the forms before any spelling change, each between `word_start` and `word_end`.
 pub fn Graph.of_forms(language: Grammar, max_work: Int, tagged: Tags = Tags.blank()) -> Graph {
   var builder = Builder.new(max_work)
-  var parts = Parts { language, tagged, owners: language.sublist_owners() }
+  var parts = Parts { language, tagged, sublists: Sublists.new(language) }
   last = builder.add_before([word_end], end)
   words = parts.add(language.words, last, edit builder) catch TooDeep(_) { fail TooLarge {} }
   start = builder.add_before([word_start], words)
@@ -134,7 +135,7 @@ fn Graph.number_paths(edit self) {
 type Parts {
   language: read Grammar,
   tagged: read Tags,
-  owners: List<Int?>,
+  sublists: Sublists,
   made: Map<(Int, u32), u32> = Map(),  // the node, by its part and what follows that
 }
 
@@ -150,7 +151,7 @@ fn Parts.add(edit self, part: Int, next: u32, edit builder: Builder) -> u32 {
   while to_do.pop() is some((owner, index)) {
     choice = language.parts[owner].choices.get(index) else continue
     to_do.push((owner, index + 1))
-    if choice is [:part(inner)] and @owners[inner] == owner {
+    if @sublists.named_by(owner, choice) is some(inner) {
       builder.spend(0)
       to_do.push((inner, 0))
       continue

@@ -6,6 +6,7 @@
 import bitset { BitSet }
 import ./grammar { Grammar }
 import ./selection { Selection }
+import ./sublists { Sublists }
 
 // This stands for every unwanted gloss. The wanted ones are numbered from 1.
 const unwanted = 0
@@ -49,12 +50,12 @@ pub fn Tags.new(language: Grammar, selected: Selection) -> Tags {
 
   var tags = Tags { needed_at_start: still_needed(needed, passed_up[language.words]) }
   var known = Map<List<u64>, u32>()
-  owners = language.sublist_owners()
+  sublists = Sublists.new(language)
   while sets_of.pop() is some(sets) {
     number = sets_of.size
     for choice, set in sets {
       if set.is_empty() { continue }
-      if language.parts[number].choices[choice] is [:part(inner)] and owners[inner] == number {
+      if sublists.named_by(number, language.parts[number].choices[choice]) is some(inner) {
         for edit below in sets_of[inner] { below.add_all(set) }
       } else {
         tag = known.get_or_insert(set.key(), u32(tags.sets.size))
