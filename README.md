@@ -115,7 +115,7 @@ With no small graph, a selection tests each form, and `explain` makes every form
 words that it has at hand. It only needs another pass if they have over eight million ways.
 
 The struck words are looked up in the graph as the grammar is read. A branch that has one is divided
-until that word is a part by itself, which is passed over. With no small graph, looking them up takes
+until that word is a branch by itself, which is passed over. With no small graph, looking them up takes
 an extra pass over the forms, as far as the last to be found, and they're never added to the trie.
 
 | File in src/ | What it has |
@@ -197,7 +197,7 @@ left as it was, but lines may already have gone to standard output or a pipe.
   out is only tested.
 - Each way that `explain` prints makes its word when its form is changed afresh, has the glosses that
   the selection asks for, and comes after the way before it. That none is missed is only tested.
-- Dividing a branch gives parts that are in order, and that together have the branch's words, each
+- Dividing a branch gives smaller ones that are in order, and that together have the branch's words, each
   as often. This compares fingerprints, so it could miss a rare mistake. It doesn't cover finding
   the branch for a prefix.
 - A trie is only given the language's letters, and splitting a leaf keeps its number of words. No

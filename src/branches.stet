@@ -156,7 +156,7 @@ pub type Branch { pub readonly prefix: List<u8>, count: Int = 0, strands: List<S
 // Whether it has no word but its prefix, and so can't be divided any further.
 pub fn Branch.is_only_prefix(self) -> Bool { @strands.is_empty() }
 
-// Whether the word falls in the branch's stretch of the listing.
+// Whether the word falls in the branch's range of the listing.
 pub fn Branch.covers(self, word: [u8]) -> Bool {
   if @is_only_prefix() { word == @prefix } else { word.starts_with(@prefix) }
 }
@@ -234,43 +234,43 @@ fn WordGraph.step(self, strands: [Strand], letter: u8) -> Branch {
   next
 }
 
-// Splits a branch by its next letter, and returns the parts in order. If its prefix is a word, the
-// first part has only that.
+// Splits a branch by its next letter, and returns its children in order. If its prefix is a word,
+// the first child has only that.
 pub fn WordGraph.divide(self, branch: Branch) -> List<Branch> {
-  var parts = List<Branch>(), arrivals = Arrivals(), rest = copy branch.strands
+  var children = List<Branch>(), arrivals = Arrivals(), rest = copy branch.strands
   if branch.count > 0 {
-    parts.push(Branch { prefix: branch.prefix, count: branch.count })
+    children.push(Branch { prefix: branch.prefix, count: branch.count })
   }
 
   while not rest.is_empty() {
     var letter = u8.max_value()
     for strand in rest { letter = min(letter, @next_letter(strand)) }
 
-    var part = Branch { prefix: concat([branch.prefix, [letter]]) }
+    var child = Branch { prefix: concat([branch.prefix, [letter]]) }
     for edit strand in rest {
       if @next_letter(strand) != letter { continue }
       to = @end_of_letters(strand, Int(letter) + 1)
-      @add_strand(Strand { ..strand, to, offset: strand.offset + 1 }, edit arrivals, edit part)
+      @add_strand(Strand { ..strand, to, offset: strand.offset + 1 }, edit arrivals, edit child)
       strand.from = to
     }
 
     rest.retain(strand => strand.from < strand.to)
-    @go_on(edit arrivals, edit part)
-    parts.push(part)
+    @go_on(edit arrivals, edit child)
+    children.push(child)
   }
 
-  if not @is_division(branch, parts) { panic("dividing a branch changed its forms") }
-  parts
+  if not @is_division(branch, children) { panic("dividing a branch changed its forms") }
+  children
 }
 
-// Whether the parts are in order, and together have each of the branch's words as often as it does.
-// It goes by the edges' own labels, and so doesn't trust the search that made the strands.
-fn WordGraph.is_division(self, branch: Branch, parts: [Branch]) -> Bool {
+// Whether the children are in order, and together have each of the branch's words as often as it
+// does. It goes by the edges' own labels, and so doesn't trust the search that made the strands.
+fn WordGraph.is_division(self, branch: Branch, children: [Branch]) -> Bool {
   var together = Fingerprint {}
-  for at, part in parts {
-    if at > 0 and parts[at - 1].prefix >= part.prefix { return false }
-    if not part.strands.all(strand => @follows_prefix(part, strand)) { return false }
-    together = together.plus(@fingerprint(part))
+  for at, child in children {
+    if at > 0 and children[at - 1].prefix >= child.prefix { return false }
+    if not child.strands.all(strand => @follows_prefix(child, strand)) { return false }
+    together = together.plus(@fingerprint(child))
   }
 
   together == @fingerprint(branch)
@@ -294,15 +294,15 @@ fn WordGraph.fingerprint(self, branch: Branch) -> Fingerprint {
 
 pub type Verdict = done | divide
 
-// Visits the branch, and then in order the parts of each one that the visit asks to divide. Returns
-// how many were divided.
+// Visits the branch, and then in order the children of each one that the visit asks to divide.
+// Returns how many were divided.
 pub inline fn WordGraph.descend(self, branch: Branch, visit: fn(Branch) -> Verdict) -> Int {
   var to_do: List<Branch> = [branch], divided = 0
   while to_do.pop() is some(next) {
     if visit(next) is :divide {
-      var parts = @divide(next)
-      parts.reverse()
-      to_do.append(parts)
+      var children = @divide(next)
+      children.reverse()
+      to_do.append(children)
       divided += 1
     }
   }

@@ -10,7 +10,7 @@ fn word_graph(language: Grammar) -> WordGraph {
 
 fn WordGraph.tally(self, branch: Branch, max_paths: Int) -> Tally {
   if not @is_small(branch, max_paths) {
-    return @divide(branch).flat_map(part => @tally(part, max_paths))
+    return @divide(branch).flat_map(child => @tally(child, max_paths))
   }
 
   var words = Trie.new(@packing.letter_count, 20)
@@ -82,26 +82,26 @@ test "the check on a division sees a form that's moved, though the sum is the sa
   forms =
     word_graph(grammar.parse("letters a b c\n<x> = aa | ab | ba | bb\nwords <x> <x> | aa | c"))
   branch = forms.branch([0])
-  var parts = forms.divide(branch)
-  expect parts.map(part => (copy part.prefix, part.count)) == [([0, 0], 1), ([0, 1], 0)]
-  expect forms.is_division(branch, parts)
+  var children = forms.divide(branch)
+  expect children.map(child => (copy child.prefix, child.count)) == [([0, 0], 1), ([0, 1], 0)]
+  expect forms.is_division(branch, children)
 
   match each(0..4) {
-    0 => (parts[0].count, parts[1].count) = (0, 1)
-    1 => parts[1].prefix = [0, 2]
-    2 => parts[1] = forms.branch([1, 0])
-    else => parts.swap(0, 1)
+    0 => (children[0].count, children[1].count) = (0, 1)
+    1 => children[1].prefix = [0, 2]
+    2 => children[1] = forms.branch([1, 0])
+    else => children.swap(0, 1)
   }
 
-  expect parts.sum(part => forms.forms(part)) == forms.forms(branch)
-  expect not forms.is_division(branch, parts)
+  expect children.sum(child => forms.forms(child)) == forms.forms(branch)
+  expect not forms.is_division(branch, children)
 }
 
 test "and an edge that's left with its neighbor" {
   forms = word_graph(grammar.parse("letters a b\nwords aa | ab | ba | bb"))
   branch = forms.branch([])
-  var parts = forms.divide(branch)
-  parts[0].strands[0].to += 1
-  parts[1].strands[0].from += 1
-  expect not forms.is_division(branch, parts)
+  var children = forms.divide(branch)
+  children[0].strands[0].to += 1
+  children[1].strands[0].from += 1
+  expect not forms.is_division(branch, children)
 }

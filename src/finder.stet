@@ -2,7 +2,7 @@
 import io
 import printf
 import ./leaf { Totals }
-import ./lexicon { Counted, Lexicon, Piece }
+import ./lexicon { Counted, Lexicon, Stretch }
 import ./lookups { Lookup, Queries }
 import ./output
 
@@ -38,13 +38,13 @@ pub Finder is Lookup {
 }
 
 fn Finder.list(self, prefixes: [List<u8>], ends_answers: Bool) {
-  var pieces = List<Piece>()
-  for found in take @words.pieces(prefixes) {
-    pieces.push(found)
-    if ends_answers { pieces.push(:blank_line) }
+  var stretches = List<Stretch>()
+  for found in take @words.stretches(prefixes) {
+    stretches.push(found)
+    if ends_answers { stretches.push(:blank_line) }
   }
 
-  output.print(@words, pieces)
+  output.print(@words, stretches)
 }
 
 fn Finder.count(edit self, prefixes: [Text], letters: [List<u8>]) {

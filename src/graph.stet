@@ -21,8 +21,11 @@ const symbols_in_work = 8
 pub const end: u32 = 0
 
 // Its label is `from..to` of its node's symbols. It has the tag of the choice that it stands for.
-// Along a path, `paths_before` adds up to the number that the expander gives that way.
-pub data Edge { from: u32, to: u32, target: u32, tag: u32, paths_before: Int = 0 }
+//
+// In a graph of all the ways, the `number_share`s along a path add up to the number that the
+// expander gives that way. A sieved graph is only for counting, so there they're all 0, as the tags
+// are.
+pub data Edge { from: u32, to: u32, target: u32, tag: u32, number_share: Int = 0 }
 
 pub data Node { symbols: List<u8> = [], edges: List<Edge> = [] }
 
@@ -81,7 +84,7 @@ pub fn Builder.spend_on_node(edit self) { @spend(node_work * symbols_in_work) }
 pub fn Builder.add(edit self, take node: Node) -> u32 {
   require not node.edges.is_empty()
 
-  if node.edges is [Edge { from: 0, to: 0, tag: 0, paths_before: 0, target }] { return target }
+  if node.edges is [Edge { from: 0, to: 0, tag: 0, number_share: 0, target }] { return target }
 
   number = @known.get_or_insert(node, u32(@nodes.size))
   if number < @nodes.size { return number }
@@ -126,7 +129,7 @@ fn Graph.number_paths(edit self) {
   for edit node in @nodes {
     var paths = 0
     for edit edge in node.edges {
-      edge.paths_before = paths
+      edge.number_share = paths
       paths += counts[edge.target]
     }
   }

@@ -3,7 +3,7 @@
 // Labels aren't enough to go by, since thousands of roots may each have their own edge for one
 // suffix. So each node has a burst trie of the letters that lead to it, read backward. A crowded
 // leaf splits by the letter before, and follows earlier edges to find that. It only does so when a
-// search comes to it, so a run pays for just the parts that its words need.
+// search comes to it, so a run pays for just the leaves that its words need.
 import ./graph { Graph }
 
 // A leaf with more leads than this is split.
@@ -13,7 +13,7 @@ const max_leads_in_leaf = 8
 const max_leads_of_inlet = 256
 
 // An edge, as its target sees it. Its label is `from..to` of `Inlets.letters`.
-pub data Inlet { source: u32, from: u32, to: u32, tag: u32, paths_before: Int }
+pub data Inlet { source: u32, from: u32, to: u32, tag: u32, number_share: Int }
 
 // One way back from an inlet, which has still to pass the letters `from..to` to get to `node`. It
 // may divide into at most `room` leads.
@@ -46,7 +46,7 @@ pub fn Inlets.new(words: Graph) -> Inlets {
         from,
         to,
         tag: edge.tag,
-        paths_before: edge.paths_before,
+        number_share: edge.number_share,
       })
 
       made.by_target[edge.target].push(inlet)

@@ -112,8 +112,8 @@ fn Lexicon.whole(self) -> read Trie {
 }
 
 // Builds each small branch of this one in turn, and visits its prefix and the trie of what follows.
-// A branch with a struck word is divided until that word is a part by itself, which is passed over.
-// Returns how many branches it had to divide.
+// A branch with a struck word is divided until that word is a branch by itself, which is passed
+// over. Returns how many branches it had to divide.
 inline fn Lexicon.each_trie(self, branch: Branch, visit: fn([u8], Trie)) -> ignorable Int {
   forms = @graph()
   forms.descend(branch, next => {

@@ -48,8 +48,8 @@ test "by branches or from a whole trie, it gives what sorting and tallying does"
     prefix = all[rng.below(all.size)].0.first_items(size) + List.filled(size % 2, u8(rng.below(5)))
     wanted = all.filter(entry => entry.0.starts_with(prefix))
     var written = List<u8>(), in_turns = List<u8>()
-    lexicon.write(lexicon.pieces([prefix]), text => written.extend(text))
-    lexicon.write_in_turns(lexicon.pieces([prefix]), text => in_turns.extend(text))
+    lexicon.write(lexicon.stretches([prefix]), text => written.extend(text))
+    lexicon.write_in_turns(lexicon.stretches([prefix]), text => in_turns.extend(text))
     expect written == text_of(language, wanted) and in_turns == written
     expect lexicon.totals([prefix], edit counted) == [totals_of(wanted)]
     prefixes.push(prefix)
@@ -62,7 +62,7 @@ test "by branches or from a whole trie, it gives what sorting and tallying does"
 
 fn listed(lexicon: Lexicon) -> Text {
   var written = List<u8>()
-  lexicon.write(lexicon.pieces([[]]), text => written.extend(text))
+  lexicon.write(lexicon.stretches([[]]), text => written.extend(text))
   written.utf8_lossy()
 }
 
@@ -105,7 +105,7 @@ test "it gives what it would without except, less the struck words" (seed: u16) 
     prefix = copy all[rng.below(all.size)].first_items(size)
     wanted = left.filter(entry => entry.0.starts_with(prefix))
     var written = List<u8>()
-    lexicon.write(lexicon.pieces([prefix]), text => written.extend(text))
+    lexicon.write(lexicon.stretches([prefix]), text => written.extend(text))
     expect written == text_of(language, wanted)
     expect lexicon.totals([prefix], edit counted) == [totals_of(wanted)]
   }
@@ -145,8 +145,8 @@ type Use = list | list_in_turns | count | stats
 fn go_through(lexicon: Lexicon, use: Use) {
   var counted = Counted.new()
   match use {
-    :list => lexicon.write(lexicon.pieces([[]]), _ => {})
-    :list_in_turns => lexicon.write_in_turns(lexicon.pieces([[]]), _ => {})
+    :list => lexicon.write(lexicon.stretches([[]]), _ => {})
+    :list_in_turns => lexicon.write_in_turns(lexicon.stretches([[]]), _ => {})
     :count => _ = lexicon.totals([[]], edit counted)
     :stats => _ = lexicon.stats()
   }
@@ -166,7 +166,7 @@ test "the counts of many answers may add up to more than an Int holds" {
   language = grammar.parse("letters a\n<x> = 0 | +\nwords a" + " <x>".repeat(62))
   lexicon = lexicon_of(language, Limits { leaf: 1 })
   var written = List<u8>()
-  lexicon.write(lexicon.pieces(List<List<u8>>.filled(5, [0])), text => written.extend(text))
+  lexicon.write(lexicon.stretches(List<List<u8>>.filled(5, [0])), text => written.extend(text))
   expect written == "a\t{1 << 62}\n".repeat(5).bytes
 }
 
@@ -233,5 +233,5 @@ test "a prefix with a short answer takes little memory, however the stems are wr
   rng.shuffle(edit prefixes)
   most = 8000 * prefixes.size
   expect sim.bytes_allocated(() => _ = lexicon.totals(prefixes, edit counted)) < most
-  expect sim.bytes_allocated(() => _ = lexicon.pieces(prefixes)) < most
+  expect sim.bytes_allocated(() => _ = lexicon.stretches(prefixes)) < most
 }

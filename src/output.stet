@@ -1,7 +1,7 @@
 // Sends a lexicon's lines to a file or to standard output.
 import file_changes
 import io
-import ./lexicon { Lexicon, Limits, Piece }
+import ./lexicon { Lexicon, Limits, Stretch }
 import ./maker { Maker }
 import ./selection { Selection }
 
@@ -10,7 +10,7 @@ import ./selection { Selection }
 pub fn save(edit maker: Maker, limits: Limits, selected: Selection, out: Path?) {
   path = out else {
     words = Lexicon.new(edit maker, limits, selected)
-    return print(words, words.pieces([[]]))
+    return print(words, words.stretches([[]]))
   }
 
   // Only a Writer can write while other cores work. It's only tried on a plain file, since a named
@@ -21,7 +21,7 @@ pub fn save(edit maker: Maker, limits: Limits, selected: Selection, out: Path?) 
       return file_changes.save_by_writer(path, (edit writer) => {
         has_begun = true
         words = Lexicon.new(edit maker, limits, selected)
-        words.write(words.pieces([[]]), text => writer.add(text))
+        words.write(words.stretches([[]]), text => writer.add(text))
       })
     }
   } catch e {
@@ -31,10 +31,10 @@ pub fn save(edit maker: Maker, limits: Limits, selected: Selection, out: Path?) 
   // This takes links, pipes and devices, and reports what's wrong with any other path.
   io.save_or_print(path, add => {
     words = Lexicon.new(edit maker, limits, selected)
-    words.write_in_turns(words.pieces([[]]), add)
+    words.write_in_turns(words.stretches([[]]), add)
   })
 }
 
-pub fn print(words: Lexicon, take pieces: List<Piece>) {
-  words.write(pieces, text => io.with_stdout(add => add(text)))
+pub fn print(words: Lexicon, take stretches: List<Stretch>) {
+  words.write(stretches, text => io.with_stdout(add => add(text)))
 }

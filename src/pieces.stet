@@ -5,7 +5,7 @@
 // of roots is split, only its first symbols are copied, and the rest is shared.
 import ./graph { Builder, Edge, Node }
 
-// What's left of a node's paths that begin with the symbol. Its edges keep their tags and numbers.
+// What's left of a node's paths that begin with the symbol. Its edges keep their tags and shares.
 type Piece { symbol: u8, node: u32 }
 
 // A graph's nodes, followed by the pieces that have been made of them.

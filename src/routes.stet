@@ -16,7 +16,7 @@ type Position = (Int, u32)
 
 // A position from which the rest of the word can be spelled, and the edges that do it.
 type Place { exits: List<Exit>, supply: Supply }
-type Exit { paths_before: Int, tag: u32, place: Int }
+type Exit { number_share: Int, tag: u32, place: Int }
 
 // The first place is the word's end. `known` says whether a path from a place has some glosses.
 type Walk { places: List<Place>, known: Map<(Int, List<u64>), Bool> = Map() }
@@ -41,11 +41,11 @@ pub fn Routes.each_path<E>(edit self, word: [u8], visit: fn(Int) fails E) {
   while waiting.pop(is_earlier) is some(path) {
     if path.place == 0 { visit(path.number) }
     for at in 0..walk.places[path.place].exits.size {
-      Exit { paths_before, tag, place } = walk.places[path.place].exits[at]
+      Exit { number_share, tag, place } = walk.places[path.place].exits[at]
       rest = @tagged.after(tag, path.needed) else continue
       if not walk.has_path(@tagged, place, rest) { continue }
       waiting.push(
-        Beginning { number: path.number + paths_before, place, needed: rest },
+        Beginning { number: path.number + number_share, place, needed: rest },
         is_earlier,
       )
     }
@@ -72,7 +72,7 @@ fn Routes.search_back(edit self, word: [u8], edit places: List<Place>) -> Int? {
       }
 
       tag = inlet.tag
-      places[earlier].exits.push(Exit { paths_before: inlet.paths_before, tag, place })
+      places[earlier].exits.push(Exit { number_share: inlet.number_share, tag, place })
       places[earlier].supply.add(@tagged, tag, onward)
     })
   }
