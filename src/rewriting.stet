@@ -15,41 +15,39 @@ const max_work_each = 8_000_000
 // A node is split if that would save more edges than this.
 pub const usual_min_saving = 1000
 
+// The most work that may go into all of a grammar's graphs, and into any one of them.
+type Budget { in_all: Int, each: Int }
+
 // Returns a graph whose paths are the finished words, or none if that's over `max_work` in all.
-//
-// Tags can keep nodes from being shared. That work isn't held against a grammar, or a selection
-// could make it go through every form.
 pub fn graph_of_words(
   language: Grammar,
   max_work: Int,
   tagged: Tags = Tags.blank(),
   min_saving: Int = usual_min_saving,
 ) -> Graph? {
-  rewrite_all(language, tagged, min_saving, max_work, max_work_each) catch TooLarge(_) {
-    if tagged.are_blank() or graph_of_words(language, max_work, min_saving: min_saving) is none {
-      return none
-    }
+  usual = Budget { in_all: max_work, each: max_work_each }
+  words = attempt(language, tagged, min_saving, usual)
+  if words is not none or tagged.are_blank() { return words }
 
-    rewrite_all(language, tagged, min_saving, Int.max_value(), Int.max_value()) catch TooLarge(_) {
-      return none
-    }
-  }
+  // Tags can keep nodes from being shared. That work isn't held against a grammar, or a selection
+  // could make it go through every form. So if it fits without them, it may take what they need.
+  if attempt(language, Tags.blank(), min_saving, usual) is none { return none }
+  attempt(language, tagged, min_saving, Budget { in_all: Int.max_value(), each: Int.max_value() })
 }
 
-fn rewrite_all(
-  language: Grammar,
-  tagged: Tags,
-  min_saving: Int,
-  max_work: Int,
-  max_each: Int,
-) -> Graph {
+fn attempt(language: Grammar, tagged: Tags, min_saving: Int, budget: Budget) -> Graph? {
+  rewrite_all(language, tagged, min_saving, budget) catch TooLarge(_) { none }
+}
+
+fn rewrite_all(language: Grammar, tagged: Tags, min_saving: Int, budget: Budget) -> Graph {
   var all = language.changes.map(change => Rule.change(change))
   all.push(:finish(language.alphabet))
 
-  var forms = Graph.of_forms(language, min(max_work, max_each), tagged), work_left = max_work
+  var forms = Graph.of_forms(language, min(budget.in_all, budget.each), tagged)
+  var work_left = budget.in_all
   for rule in all {
     work_left -= forms.work
-    var pass = Pass.new(language.alphabet.size(), min(work_left, max_each))
+    var pass = Pass.new(language.alphabet.size(), min(work_left, budget.each))
     drafts = pass.copy_graph(rule, forms, min_saving)
     forms = build(take pass.builder, drafts)
   }
