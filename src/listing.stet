@@ -3,7 +3,7 @@ part of lexicon
 
 const jobs_in_round = 16
 
-// Some of the listing, which can be made without looking at the others. A whole trie's words for
+// A stretch of the listing that can be made without looking at the others. A whole trie's words for
 // a prefix only become sections when their turn comes, since there may be very many.
 pub type Stretch = branch(Branch) | prefix(List<u8>) | section(Section) | blank_line
 

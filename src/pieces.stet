@@ -5,6 +5,10 @@
 // of roots is split, only its first symbols are copied, and the rest is shared.
 import ./graph { Builder, Edge, Node }
 
+// A copy of a split node still has up to an edge for each symbol, and the pieces that those lead to
+// may be copied too. So it's reckoned at this many edges for each symbol.
+const split_edges_per_symbol = 2
+
 // What's left of a node's paths that begin with the symbol. Its edges keep their tags and shares.
 type Piece { symbol: u8, node: u32 }
 
@@ -38,7 +42,9 @@ fn Pieces.add(edit self, take node: Node, origin: u32) -> u32 {
 
 // About how many edges each copy of the node would save if it were split. It's wide unless that's
 // negative.
-pub fn Pieces.excess(self, number: u32) -> Int { @widths[number] - 2 * @symbol_count }
+pub fn Pieces.excess(self, number: u32) -> Int {
+  @widths[number] - split_edges_per_symbol * @symbol_count
+}
 
 // An order in which every edge leads to a later node, even once nodes are split.
 pub inline fn Pieces.comes_before(self, a: u32, b: u32) -> Bool {

@@ -15,6 +15,14 @@ const max_work_each = 8_000_000
 // A node is split if that would save more edges than this.
 pub const usual_min_saving = 1000
 
+// Working out a move copies a state and looks up the next one, however few symbols it handles. That
+// counts as the work of this many symbols.
+const symbols_per_move = 16
+
+// A new state takes a slot in `Pass.moves` for each symbol, used or not. Each counts as the work of
+// this many symbols, so that the limit on work also bounds that table's memory.
+const symbols_per_slot = 4
+
 // The most work that may go into all of a grammar's graphs, and into any one of them.
 type Budget { in_all: Int, each: Int }
 
@@ -173,14 +181,14 @@ fn Pass.work_out(edit self, rule: Rule, state: u32, symbol: u8) -> Move {
   var next = copy @states[state]
   from = @outputs.size
   rule.step(edit next, symbol, edit @outputs)
-  @builder.spend(16 + next.held.size + next.matched.size + @outputs.size - from)
+  @builder.spend(symbols_per_move + next.held.size + next.matched.size + @outputs.size - from)
   Move { next_state: @state_number(next), from: u32(from), to: u32(@outputs.size) }
 }
 
 fn Pass.state_number(edit self, state: State) -> u32 {
   number = @state_numbers.get_or_insert(state, u32(@states.size))
   if number == @states.size {
-    @builder.spend(4 * @symbol_count)
+    @builder.spend(symbols_per_slot * @symbol_count)
     @states.push(state)
     @moves.grow_by(@symbol_count, none)
   }
