@@ -1,39 +1,33 @@
 #!/usr/bin/env python3
-"""Checks the memory that the built program, $PROGRAM, takes. It runs in an empty folder."""
+"""Checks the memory that the program takes, and what it says of that."""
 import itertools
-import os
-import pathlib
 import re
-import resource
-import subprocess
 
+from harness import expect_runs_below, run, run_checks
 
-def run(*arguments, lines=()):
-    return subprocess.run(
-        [os.environ["PROGRAM"], *arguments],
-        input="".join(line + "\n" for line in lines),
-        stdout=subprocess.PIPE,
-        encoding="utf-8",
-        check=True,
-    ).stdout
-
-
-# A dictionary that gives each of its 20,000 stems a name, and then looks each one up. Its words of
-# x and y make it large enough to be worth a graph.
-stems = ["".join(letters) for letters in itertools.product("abcdefghij", repeat=5)][::5]
-pathlib.Path("grammar").write_text(
+# A dictionary that gives each of its 20,000 stems a name. Its words of x and y make it large enough
+# to be worth a graph.
+STEMS = ["".join(letters) for letters in itertools.product("abcdefghij", repeat=5)][::5]
+DICTIONARY = (
     "letters a b c d e f g h i j x y\n<case> = +a\n<x> = x | y\n"
-    + "".join(f"<{stem}> = {stem}\n" for stem in stems)
-    + "<stem> = " + " | ".join(f"<{stem}>" for stem in stems)
+    + "".join(f"<{stem}> = {stem}\n" for stem in STEMS)
+    + "<stem> = " + " | ".join(f"<{stem}>" for stem in STEMS)
     + "\nwords <stem> <case>? |" + " <x>" * 23
 )
-assert run("find", "grammar", lines=stems) == "".join(f"{s}\t1\n{s}a\t1\n\n" for s in stems)
-assert run("find", "grammar", "-c", lines=stems) == "".join(f"{s}\t2\t2\n" for s in stems)
-kilobytes = resource.getrusage(resource.RUSAGE_CHILDREN).ru_maxrss
-assert kilobytes < 200_000, f"finding 40,000 words took {kilobytes:,} KB"
+
+
+def check_finding_every_named_stem_takes_little_memory():
+    assert run(DICTIONARY, "find", lines=STEMS) == "".join(f"{s}\t1\n{s}a\t1\n\n" for s in STEMS)
+    assert run(DICTIONARY, "find", "-c", lines=STEMS) == "".join(f"{s}\t2\t2\n" for s in STEMS)
+    expect_runs_below(kilobytes=200_000)
+
 
 # Linux starts a child's resource usage at the memory of the program that started it, so this has to
 # come after the check above.
-ballast = b"x" * 300_000_000
-peak = int(re.search(r"peak +(\S+)", run("stats", "grammar"))[1].replace(",", ""))
-assert 5_000_000 < peak < 200_000_000, f"stats says that it took {peak:,} bytes"
+def check_the_peak_in_stats_is_the_runs_own():
+    _ballast = b"x" * 300_000_000
+    peak = int(re.search(r"peak +(\S+)", run(DICTIONARY, "stats"))[1].replace(",", ""))
+    assert 5_000_000 < peak < 200_000_000, f"stats says that it took {peak:,} bytes"
+
+
+run_checks(globals())
