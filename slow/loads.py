@@ -10,7 +10,10 @@ import random
 import re
 
 SAMPLE = pathlib.Path(__file__).parent.parent / "samples" / "velani.grammar"
+
+# Seventeen particles in place of one make nine times as many forms.
 PARTICLES = "+ko|+ye|+da|+su|+ri|+che|+lo|+fa|+gi|+bu|+ŋe|+tho|+ve|+po|+ki|+du|+ro"
+
 VOWELS = "a e i o u".split()
 CONSONANTS = "p b m f v t d n th s l r ch sh y k g ŋ h".split()
 SUFFIXES = {
