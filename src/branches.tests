@@ -1,11 +1,9 @@
 import random
 import ./grammar { Grammar }
-import ./helpers { Tally, listing, random_grammar, sort_and_tally, sorted_words }
-import ./rewriting
+import ./helpers { Tally, listing, random_grammar, small_graph, sort_and_tally, sorted_words }
 
 fn word_graph(language: Grammar) -> WordGraph {
-  words = rewriting.graph_of_words(language, 1_000_000) else panic("the grammar is small")
-  WordGraph.new(words, language.alphabet.size())
+  WordGraph.new(small_graph(language), language.alphabet.size())
 }
 
 fn WordGraph.tally(self, branch: Branch, max_paths: Int) -> Tally {

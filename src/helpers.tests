@@ -4,7 +4,9 @@ import ./changes { Changes }
 import ./expander { Expander }
 import ./grammar { Grammar }
 import ./graph { Graph }
+import ./rewriting
 import ./selection { Selection }
+import ./tags { Tags }
 import ./trie { Trie }
 import ./vetting
 import ./words
@@ -100,6 +102,25 @@ pub fn nested_grammar(edit rng: random.Rng) -> Grammar {
 
   glossed = with_glosses(edit rng, source + "words <p{5 + rng.below(3)}> <p0>?\nchange a+ -> b")
   accepted(glossed) catch e { panic("{e.message} in {glossed}") }
+}
+
+// A choice with so many parts in a row leaves no small graph. Its grammar needs `seam_part`.
+pub const seam_part = "<seam> = +"
+pub const too_many_seams: Text = " <seam>".repeat(1100)
+
+test "too many seams leave no graph, whatever work is allowed" {
+  language = grammar.parse("letters a\n{seam_part}\nwords a{too_many_seams}")
+  expect rewriting.graph_of_words(language, Int.max_value()) is none
+}
+
+// The graph of a grammar that's known to have one.
+pub fn small_graph(
+  language: Grammar,
+  tagged: Tags = Tags.blank(),
+  min_saving: Int = rewriting.usual_min_saving,
+) -> Graph {
+  rewriting.graph_of_words(language, 1_000_000, tagged, min_saving)
+    else panic("the grammar is small")
 }
 
 // With this as its least saving, a graph splits every node that a rule reaches in several states.

@@ -3,8 +3,8 @@ import sim
 import tasks
 import unicode
 import ./helpers {
-  Tally, accepted, kept_words, random_grammar, random_selection, sort_and_tally, sorted_words,
-  with_struck,
+  Tally, accepted, kept_words, random_grammar, random_selection, seam_part, sort_and_tally,
+  sorted_words, too_many_seams, with_struck,
 }
 import ./lookups
 
@@ -193,10 +193,10 @@ test "every word of a grammar that's accepted is composed, and can be found" (se
     List.filled_by(1 + rng.below(2), _ => copy all[rng.below(all.size)])
   })
 
-  // The pieces only meet once a change has removed the x. Many seams leave no small graph.
-  var source = "letters {letters} x\n<seam> = +\nchange x -> 0\n"
+  // The pieces only meet once a change has removed the x.
+  var source = "letters {letters} x\n{seam_part}\nchange x -> 0\n"
   for at, choices in pieces { source += "<p{at}> = {choices.join(" | ")}\n" }
-  source += "words <p0> x <p1>? x <p2>" + " <seam>".repeat([1, 1100][rng.below(2)])
+  source += "words <p0> x <p1>? x <p2>" + [" <seam>", too_many_seams][rng.below(2)]
   spellings = pieces[0].flat_map(first => {
     (pieces[1] + [""]).flat_map(second => pieces[2].map(third => first + second + third))
   })

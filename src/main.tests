@@ -2,6 +2,7 @@
 import server/scenarios {
   CommandResult, check_all_or_nothing, read_file, run_command, start_command, write_file,
 }
+import ./helpers { seam_part, too_many_seams }
 
 // "t" comes before "a" here, and "sh" is one letter, which comes last.
 const small = """
@@ -252,10 +253,8 @@ test "explain takes a selection, and goes on after a misspelled word" with scena
 }
 
 test "with no word, explain answers each line of its input in the grammar's order" with scenarios {
-  // So many parts in a row leave no small graph.
-  padding = " <seam>".repeat(each(0, 1100))
-  source = "letters a b\n<x> = a #Z | #NIL | a #A\n<seam> = +\nwords <x>? <x>? | a | a"
-  with_grammar(if padding.is_empty() { source } else { "{source} | bb{padding}" }, () => {
+  source = "letters a b\n<x> = a #Z | #NIL | a #A\n{seam_part}\nwords <x>? <x>? | a | a"
+  with_grammar(source + each("", " | bb{too_many_seams}"), () => {
     answered = run_command("explain g", input: "a\nqq\n\nb\n")
     expect answered.exit_code == 2 and answered.stderr.contains("qq")
     expect answered.stdout == """
@@ -372,8 +371,7 @@ test "every word may be struck" with scenarios {
 }
 
 test "a struck word has no ways, wherever it's asked for" with scenarios {
-  // So many parts in a row leave no small graph.
-  source = houses.replace("words", "<seam> = +\nwords" + " <seam>".repeat(each(0, 1100)))
+  source = houses.replace("words", "{seam_part}\nwords" + each("", too_many_seams))
   with_grammar("{source}\nexcept taga", () => {
     answered = run_command("explain g", input: "taga\ntags\ntaga\n")
     expect answered.exit_code == 0
@@ -514,8 +512,8 @@ test "an accent's mistake is reported before a struck word's" with scenarios {
 }
 
 test "with no small graph, list leaves out what a selection and except do" with scenarios {
-  row = " <seam>".repeat(1100)
-  source = houses.replace("words <stem> <case>?", "<seam> = +\nwords <stem> <case>? | a{row}")
+  source =
+    houses.replace("<case>?", "<case>? | a{too_many_seams}").replace("words", "{seam_part}\nwords")
   with_grammar("{source}\nexcept taga", () => {
     expect run_command("list g --without sea")
       == CommandResult { stdout: "tak\t1\ntaks\t1\ntag\t1\ntags\t1\na\t1\n" }

@@ -1,13 +1,10 @@
 import random
-import ./helpers { random_grammar, sorted_paths, sorted_words, split_all }
+import ./helpers { random_grammar, small_graph, sorted_paths, sorted_words, split_all }
 import ./selection { Selection }
 
 fn expect_same_words(language: Grammar) {
   for min_saving in [usual_min_saving, split_all] {
-    words =
-      graph_of_words(language, 1_000_000, min_saving: min_saving) else panic("the grammar is small")
-
-    expect sorted_paths(words) == sorted_words(language)
+    expect sorted_paths(small_graph(language, min_saving: min_saving)) == sorted_words(language)
   }
 }
 
@@ -83,8 +80,7 @@ test "however roots are filed under parts, the graph is as small as for one list
   rest = "words <root> + <root>\nchange 1 + -> o"
   listed = grammar.parse("letters o 1\n<root> = {roots.join(" | ")}\n{rest}")
   nested = grammar.parse("letters o 1\n{parts}<root> = {choices}\n{rest}")
-  flat = graph_of_words(listed, 1_000_000) else panic("a short list has a graph")
-  expect graph_of_words(nested, 1_000_000)?.nodes.size == flat.nodes.size
+  expect small_graph(nested).nodes.size == small_graph(listed).nodes.size
 }
 
 // Each change looks along a root as far as a seam, and perhaps one letter past it.

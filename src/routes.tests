@@ -3,7 +3,8 @@ import sim
 import ./expander { Expander }
 import ./grammar { Grammar, seam }
 import ./helpers {
-  kept_words, nested_grammar, random_grammar, random_selection, sorted_words, split_all,
+  kept_words, nested_grammar, random_grammar, random_selection, small_graph, sorted_words,
+  split_all,
 }
 import ./rewriting
 import ./selection { Selection }
@@ -14,9 +15,7 @@ fn routes_of(
   min_saving: Int = rewriting.usual_min_saving,
 ) -> Routes {
   tagged = Tags.new(language, selected)
-  words = rewriting.graph_of_words(language, 1_000_000, tagged, min_saving)
-    else panic("the graph is small")
-  Routes.new(words, tagged)
+  Routes.new(small_graph(language, tagged, min_saving), tagged)
 }
 
 fn Routes.numbers(edit self, word: [u8]) -> List<Int> {

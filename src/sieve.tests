@@ -1,5 +1,7 @@
 import random
-import ./helpers { kept_words, random_grammar, random_selection, sorted_paths, split_all }
+import ./helpers {
+  kept_words, random_grammar, random_selection, small_graph, sorted_paths, split_all,
+}
 import ./grammar { Grammar }
 import ./rewriting
 import ./selection { Selection }
@@ -10,9 +12,7 @@ fn kept(
   min_saving: Int = rewriting.usual_min_saving,
 ) -> List<List<u8>> {
   tagged = Tags.new(language, selected)
-  all = rewriting.graph_of_words(language, 1_000_000, tagged, min_saving)
-    else panic("the graph is small")
-  sorted_paths(kept_paths(all, tagged))
+  sorted_paths(kept_paths(small_graph(language, tagged, min_saving), tagged))
 }
 
 test "it keeps the words that testing each way does" (seed: u16) {
