@@ -218,31 +218,27 @@ test "a grammar is refused even if its mistake isn't selected" with scenarios {
   })
 }
 
-const glossed = """
-  letters t k g sh s h a i
-  <vowel> = a | i
-  <stem> = tak #house | tag #roof | shi #sea | tas#cup
-  <case> = +a #OBJ | +hi #LOC
-  words <stem> <case>?
-  change k -> g / <vowel> _ + <vowel>
-  """
-
 test "explain gives each whole word's ways, and names one that has none" with scenarios {
-  with_grammar(glossed, () => {
-    expect run_command("explain g taga shi taka tashi ta") == CommandResult {
+  with_grammar(houses, () => {
+    expect run_command("explain g taga shi taka ta") == CommandResult {
       stdout: """
         taga\ttak+a\thouse OBJ
         taga\ttag+a\troof OBJ
-        shi\tshi\tsea
-        tashi\ttas+hi\tcup LOC\n
+        shi\tshi\tsea\n
         """,
       stderr: "lexicon: \"taka\" has no ways\nlexicon: \"ta\" has no ways\n",
     }
   })
 }
 
+test "explain finds a word in which a stem and a suffix meet to make one letter" with scenarios {
+  with_grammar("letters t sh s h a i\n<stem> = shi | tas#cup\nwords <stem> +hi #LOC", () => {
+    expect run_command("explain g tashi") == CommandResult { stdout: "tashi\ttas+hi\tcup LOC\n" }
+  })
+}
+
 test "explain takes a selection, and goes on after a misspelled word" with scenarios {
-  with_grammar(glossed, () => {
+  with_grammar(houses, () => {
     expect run_command("explain g taga --with obj") == refused(2, `the grammar has no gloss "obj"`)
     expect run_command("explain g tax taga --with OBJ --without house") == CommandResult {
       exit_code: 2,
@@ -323,14 +319,17 @@ test "one word of a thousand trillion is explained" with scenarios {
   })
 }
 
-const houses = """
-  letters t k g sh s a i
-  <vowel> = a | i
-  <stem> = tak #house | tag #roof | shi #sea
-  <case> = +a #OBJ | +s #PL
-  words <stem> <case>?
-  change k -> g / <vowel> _ + <vowel>
-  """
+// It's README.md's first example, and has nine lines.
+const houses_file: [u8] = embed "../samples/small.grammar"
+const houses: Text = houses_file.utf8_lossy().trim()
+
+test "list gives README.md's first example" with scenarios {
+  with_grammar(houses, () => {
+    expect run_command("list g") == CommandResult {
+      stdout: "tak\t1\ntaks\t1\ntag\t1\ntags\t1\ntaga\t2\nshi\t1\nshis\t1\nshia\t1\n",
+    }
+  })
+}
 
 test "a struck word is gone, however many ways made it, and longer words stay" with scenarios {
   with_grammar("{houses}\nexcept taga shis\n", () => {
@@ -384,7 +383,7 @@ test "every command refuses a struck word that isn't made, and writes nothing" w
   with_grammar("{houses}\nexcept shis\n  taka\n  shik\n", () => {
     for command in ["list g", "list g -o old --with sea", "find g sh", "explain g shi", "stats g"] {
       expect run_command(command)
-        == refused(1, `line 8: "taka" can't be struck, as the grammar doesn't make it`)
+        == refused(1, `line 11: "taka" can't be struck, as the grammar doesn't make it`)
     }
 
     expect read_file("old") == "earlier\n"
@@ -393,9 +392,9 @@ test "every command refuses a struck word that isn't made, and writes nothing" w
 
 test "an except that isn't a list of words is refused" with scenarios {
   (rest, message) = each(
-    ("shis Taga", `line 7: "Taga" can't be spelled with the letters`),
-    ("tag+a", `line 7: expected a whole word, but found "+"`),
-    ("taga\nexcept // nothing yet", `line 8: expected a word after "except"`),
+    ("shis Taga", `line 10: "Taga" can't be spelled with the letters`),
+    ("tag+a", `line 10: expected a whole word, but found "+"`),
+    ("taga\nexcept // nothing yet", `line 11: expected a word after "except"`),
   )
   with_grammar("{houses}\nexcept {rest}\n", () => {
     expect run_command("list g") == refused(1, message)
