@@ -34,7 +34,9 @@ test "a branch has the words with its prefix, however far it's divided" (seed: u
   }
 }
 
-test "so has each of many that are found together, in any order and with repeats" (seed: u16) {
+test "branches that are found together, in any order and with repeats, have their words" (
+  seed: u16,
+) {
   var rng = random.new(seed)
   language = random_grammar(edit rng)
   forms = word_graph(language)
@@ -95,7 +97,7 @@ test "the check on a division sees a form that's moved, though the sum is the sa
   expect not forms.is_division(branch, children)
 }
 
-test "and an edge that's left with its neighbor" {
+test "the check on a division sees an edge that's left with its neighbor" {
   forms = word_graph(grammar.parse("letters a b\nwords aa | ab | ba | bb"))
   branch = forms.branch([])
   var children = forms.divide(branch)

@@ -18,11 +18,11 @@ fn expect_same_as_map(additions: [(List<u8>, Int)]) {
   expect contents(table) == model.map((ending, count) => (copy ending, count)).sorted()
 }
 
-test "it counts as a Map does" (additions: List<(List<u8>, u16)>) {
+test "a byte table counts as a Map does" (additions: List<(List<u8>, u16)>) {
   expect_same_as_map(additions.map(((ending, count)) => (copy ending, Int(count) + 1)))
 }
 
-test "it does so while buckets move and double, and counts outgrow their bytes" (seed: u8) {
+test "a byte table counts as a Map does while its buckets and counts grow" (seed: u8) {
   var rng = random.new(seed)
   expect_same_as_map(List.filled_by(600, _ => {
     (List.filled_by(rng.below(8), _ => u8(rng.below(2))), 1 + rng.below(1 << rng.below(30)))
@@ -55,7 +55,7 @@ test "endings that differ in only a few letters are spread over the buckets" {
   expect table.buckets.all(bucket => bucket.size <= 3 * max_load * (shared.size + 5))
 }
 
-test "it lists the endings with a prefix in order" (all: List<List<u8>>, prefix: u8?) {
+test "a byte table lists a prefix's endings in order" (all: List<List<u8>>, prefix: u8?) {
   var table = ByteTable.new(), listed = Tally()
   for ending in all { table.add(ending, 1) }
   wanted: List<u8> = if prefix is some(letter) { [letter] } else { [] }

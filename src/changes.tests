@@ -82,7 +82,7 @@ fn random_change(edit rng: random.Rng) -> Change {
   Change { pattern, target_at, target_size, replacement, line: 1 }
 }
 
-test "it agrees with the plain version, over several banks" (seed: u16) {
+test "changes agree with the plain version, over several banks" (seed: u16) {
   var rng = random.new(seed), word = List<u8>(), spare = List<u8>()
   all = List.filled_by(rng.below(30), _ => random_change(edit rng))
   changes = Changes.new(all)

@@ -6,10 +6,10 @@ fn expect_sorted(words: [List<u8>]) {
   expect endings.map(ending => copy ending.letters) == different.sorted()
 }
 
-test "it agrees with the built-in sort" (words: List<List<u8>>) { expect_sorted(words) }
+test "endings sort as the built-in sort does" (words: List<List<u8>>) { expect_sorted(words) }
 
 // Letter 0 looks like the padding in a key, and 255 fills its top bit.
-test "it does so on endings that tie past the end of one key, and of two" {
+test "endings sort in order when they tie past the end of one key, and of two" {
   letter = each(u8(0), u8(255))
   var words = List<List<u8>>()
   for length in reverse 0..24 {

@@ -42,7 +42,7 @@ fn random_part(edit rng: random.Rng, earlier: [List<Text>]) -> (Text, List<Text>
   (choices.join(" | "), all)
 }
 
-test "a run from any number gives those of the plain expansion" (seed: u16) {
+test "a run from any number gives the plain expansion's forms" (seed: u16) {
   var rng = random.new(seed), source = "letters 1 2 3\n", parts = List<List<Text>>()
   for part in 0..4 {
     (choices, made) = random_part(edit rng, parts)

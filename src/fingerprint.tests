@@ -9,7 +9,7 @@ test "letters go before many forms as they do before each" (start: List<u8>, for
   expect of_forms(forms).times(2) == of_forms(forms + forms.reversed())
 }
 
-test "no two pairs of short forms have the same one" {
+test "no two pairs of short forms have the same fingerprint" {
   var forms: List<List<u8>> = [[]], seen = Set<Fingerprint>()
   for at in 0..40 {
     for letter in 0..3 { forms.push(forms[at] + [u8(letter)]) }

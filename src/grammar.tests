@@ -87,7 +87,7 @@ test "a gloss is kept with its place in its choice" {
   expect grammar.form_count() == 1 + 2 + 1
 }
 
-test "any other # in a choice is refused" {
+test "a # in a choice is refused unless it begins a gloss" {
   stray = each("#", "# a", "#0", "##A", "#A#", "#<x>", "#+", "#//A", "#\n  A")
   expect refusal("letters a\n<x> = a\nwords a\n  | a {stray}")
     == `4: expected letters, + or a <name>, but found "#"`

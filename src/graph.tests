@@ -1,7 +1,7 @@
 import random
 import ./helpers { random_grammar, sorted_forms, sorted_paths }
 
-test "its paths are the expander's forms" (seed: u16) {
+test "a graph's paths are the expander's forms" (seed: u16) {
   var rng = random.new(seed)
   language = random_grammar(edit rng)
   expected = sorted_forms(language).map(form => concat([[word_start], form, [word_end]]))
@@ -15,7 +15,7 @@ test "forms that go on alike share their nodes" {
   expect Graph.of_forms(largest, 1000).nodes.size == 62 + 3
 }
 
-test "it gives up on too much work, too long a path and parts that nest too deeply" {
+test "a graph is given up for too much work, too long a path or parts that nest too deeply" {
   start = "letters a b\n<p0> = a | b\n<a> = a\n"
   expect Graph.of_forms(grammar.parse(start + "words <p0> <p0>"), 30) fails TooLarge {}
 

@@ -33,7 +33,7 @@ fn totals_of(tally: Tally) -> Totals {
   Totals { words: tally.size, forms: tally.sum(entry => entry.1) }
 }
 
-test "by branches or from a whole trie, it gives what sorting and tallying does" (seed: u16) {
+test "by branches or from a whole trie, a lexicon is the sorted and tallied forms" (seed: u16) {
   var rng = random.new(seed)
   language = random_grammar(edit rng)
   all = sort_and_tally(sorted_words(language))
@@ -77,7 +77,7 @@ fn random_lexicon(
   lexicon_of(language, limits, 100_000 * rng.below(3), selected)
 }
 
-test "with a selection, it counts just the ways that are kept" (seed: u16) {
+test "a lexicon counts just the ways that its selection keeps" (seed: u16) {
   var rng = random.new(seed), counted = Counted.new()
   language = random_grammar(edit rng)
   selected = random_selection(edit rng)
@@ -88,7 +88,7 @@ test "with a selection, it counts just the ways that are kept" (seed: u16) {
     == [totals_of(kept), totals_of(kept.filter(entry => entry.0.first() == 1))]
 }
 
-test "it gives what it would without except, less the struck words" (seed: u16) {
+test "a lexicon is what it would be without except, less the struck words" (seed: u16) {
   var rng = random.new(seed), counted = Counted.new()
   plain = random_grammar(edit rng)
   language = with_struck(edit rng, plain)

@@ -4,7 +4,7 @@ fn contents(table: PackedTable) -> List<(u64, Int)> {
   table.entries().sorted().map(entry => (key_of(entry), table.count(entry)))
 }
 
-test "it counts as a Map does, while it grows and counts outgrow their entries" (seed: u8) {
+test "a packed table counts as a Map does, while it and its counts grow" (seed: u8) {
   var rng = random.new(seed), table = PackedTable.new(), model = Map<u64, Int>()
   keys = [u64(0)] + List.filled_by(rng.below(300), _ => u64(rng.below(1 << 56)) << 8)
   for _ in 0..30 {

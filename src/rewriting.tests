@@ -8,12 +8,12 @@ fn expect_same_words(language: Grammar) {
   }
 }
 
-test "its paths are the words that come from changing each form" (seed: u16) {
+test "a graph's paths are the words that come from changing each form" (seed: u16) {
   var rng = random.new(seed)
   for _ in 0..3 { expect_same_words(random_grammar(edit rng)) }
 }
 
-test "so they are where matches overlap, or touch the word's edges" {
+test "a graph has the right words where matches overlap, or touch the word's edges" {
   change = each(
     "aa -> b",
     "aba -> 0",
@@ -37,7 +37,7 @@ test "letters that meet are read as their spelling is" {
   expect_same_words(grammar.parse("letters {letters}\n<x> = {choices}\nwords <x>? <x>+<x> <x> <x>"))
 }
 
-test "it gives up on a change that has to hold back whole forms" {
+test "a change that has to hold back whole forms leaves no graph" {
   source = "letters a b c\n<x> = a | b | c\nwords" + " <x>".repeat(12)
   expect graph_of_words(grammar.parse(source + "\nchange <x> -> 0 / _ <x> #"), 5000) is not none
 

@@ -49,7 +49,7 @@ test "a word's paths have the numbers of the ways that make it, in order" (seed:
   }
 }
 
-test "it doesn't go through the ways that aren't kept, or that end differently" {
+test "a word's search doesn't go through the ways that aren't kept, or that end differently" {
   language = grammar.parse(
     "letters a b c\n<x> = a #A | a\n<y> = b #B | b #C | c #B #C\nwords" + " <x>".repeat(60) + " <y>"
   )
@@ -79,7 +79,7 @@ test "a word's search doesn't go through the stems, however they're written" {
   }
 }
 
-test "nor does it, whatever stems and affixes each root has of its own" (seed: u16) {
+test "a word's search doesn't go through the roots, whatever each has of its own" (seed: u16) {
   var rng = random.new(seed), source = "letters a b c o 1\n<x> = a | b\n<y> = +c | +ca\n"
   stems = ["ROOT", "ROOT c", "ROOT ab", "b ROOT", "ROOT <x>", "ROOT 1 ROOT"]
   chosen = List.filled_by(1 + rng.below(4), _ => stems[rng.below(stems.size)])

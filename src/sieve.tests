@@ -15,7 +15,7 @@ fn kept(
   sorted_paths(kept_paths(small_graph(language, tagged, min_saving), tagged))
 }
 
-test "it keeps the words that testing each way does" (seed: u16) {
+test "the sieve keeps the words that testing each way does" (seed: u16) {
   var rng = random.new(seed)
   language = random_grammar(edit rng)
   selected = random_selection(edit rng)
@@ -30,7 +30,7 @@ test "a gloss that every way has keeps them all, or none" {
   expect kept(language, Selection { wanted: ["G"], unwanted: ["G"] }) == []
 }
 
-test "it doesn't try every subset of many glosses" {
+test "the sieve doesn't try every subset of many glosses" {
   wanted = List.filled_by(120, n => "G{n}")
   slots = List.filled_by(60, n => "<x{n}> = a | b #G{n} #G{n + 60}\n").join("")
   in_turn = "letters a b\n{slots}words" + List.filled_by(60, n => " <x{n}>").join("")

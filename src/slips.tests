@@ -2,7 +2,7 @@ import random
 import ./grammar { Grammar }
 import ./helpers { random_grammar, sorted_words }
 
-test "with a graph or without, it finds just the words that no way makes" (seed: u16) {
+test "with a graph or without, a struck word is a slip just if no way makes it" (seed: u16) {
   var rng = random.new(seed)
   language = random_grammar(edit rng)
   all = sorted_words(language)
@@ -18,7 +18,7 @@ test "with a graph or without, it finds just the words that no way makes" (seed:
   }
 }
 
-test "without a graph, it stops making forms once it has found every word" {
+test "without a graph, the search for slips stops once it has found every word" {
   language = grammar.parse("letters a b\nexcept b\n<x> = a | b\nwords b |" + " <x>".repeat(50))
   var maker = Maker.new(language, graph_work: 0)
   expect unmade(edit maker).is_empty()

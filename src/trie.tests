@@ -26,7 +26,7 @@ test "after each word, the listing is the words so far, sorted and tallied" (
   }
 }
 
-test "so it is after each batch of packed words" (seed: u8, limit: SmallLimit) {
+test "after each packed batch, the listing is the words so far" (seed: u8, limit: SmallLimit) {
   var rng = random.new(seed), trie = Trie.new(3, limit), added = List<List<u8>>()
   for _ in 0..5 {
     words = List.filled_by(rng.below(40), _ => List.filled_by(rng.below(6), _ => u8(rng.below(3))))
@@ -37,7 +37,7 @@ test "so it is after each batch of packed words" (seed: u8, limit: SmallLimit) {
   }
 }
 
-test "so it is for every run of four short words" {
+test "every run of four short words is listed sorted and tallied" {
   short: List<List<u8>> = [[], [0], [1], [0, 0], [0, 1], [1, 0], [0, 0, 0], [0, 0, 1]]
   limit = each(1, 2, 3)
   for n in 0..8 * 8 * 8 * 8 {

@@ -8,7 +8,7 @@ fn expect_round_trip(number: Natural) {
 
 test "a number reads back as it was written" (number: Natural) { expect_round_trip(number) }
 
-test "so do the numbers on each side of every power of two" {
+test "the numbers on each side of every power of two read back as they were written" {
   for bit in 0..63 {
     expect_round_trip((1 << bit) - 1)
     expect_round_trip(1 << bit)
