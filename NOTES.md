@@ -55,7 +55,6 @@ None.
 - A prefix or a word that isn't made of letters is reported and gets an empty answer. The others are
   still answered, and the exit code is 2. In a prefix's line of counts, a tab or any other control
   character is shown as U+FFFD.
-- When `find` reads standard input, a blank line ends each list of words.
 - `--steps` compares spellings, so it has no line for a change that only joins `s` and `h` into `sh`.
 - The notice of a slow lookup counts all the grammar's forms, even those that are struck or aren't
   selected.
